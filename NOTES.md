@@ -1,0 +1,23 @@
+# Notes
+
+## Open questions
+SPEC.md leaves these open. Each has the answer that the program gives today.
+
+- **May extra time run past the end of a period?** Yes. Only an exam's ordinary length has to fit.
+  The student, and the room that they sit in, stay busy until they finish.
+- **Which rooms are nearby?** Those that rooms.csv gives the same site.
+- **How small must an exam be to share a room?** Small enough for the seats that are left. A part of
+  a split exam may share too, since an awkward seating is better than an exam with no place.
+- **What is back-to-back?** Two periods in a row on one date, however long the break between them.
+- **Which exams are left out when not all fit?** The search leaves out as few students' papers as it
+  can, so it gives up two tiny exams before one large one.
+
+## Rules that must always hold
+1. No student has overlapping exams, counting any extra time they are granted.
+2. All parts of a split exam start together, in nearby rooms, and their seat counts add up to its
+   enrollment. Everyone who is enrolled has one seat.
+3. No room has more students than seats.
+4. Exams share a room only if they start together and are equally long. Nobody is sent into a room
+   where someone is still writing.
+5. No exam is put in a period that is too short for it.
+6. No exam goes missing. One that can't be placed is listed with what really blocks each period.
