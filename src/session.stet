@@ -1,0 +1,67 @@
+// An exam session as the registrar describes it: its periods, rooms, exams and students.
+import time
+
+pub const minutes_per_day = 24 * 60
+
+// This is far beyond any real length, room or grant. It keeps their products from overflowing.
+pub const max_number = 1_000_000_000
+
+pub type Positive = Int where 1 <= it <= max_number
+pub type Percent = Int where 0 <= it <= max_number
+
+pub type PeriodId = index of Session.periods
+pub type SiteId = index of Session.sites
+pub type RoomId = index of Session.rooms
+pub type ExamId = index of Session.exams
+pub type StudentId = index of Session.students
+
+// Times are wall-clock minutes since 1970, so that extra time can run past midnight.
+pub data Period { date: time.Date, start: Int, end: Int }
+
+pub data Room { name: Text, seats: Positive, site: SiteId }
+pub data Student { name: Text, extra_percent: Percent, exams: List<ExamId> }
+
+pub data Exam {
+  name: Text,
+  minutes: Positive,
+  students: List<StudentId>,  // Never empty. Those with the most extra time come first.
+}
+
+pub data Session {
+  periods: List<Period>,  // In order of time. No two overlap.
+  sites: List<Text>,      // Rooms at one site are near each other.
+  rooms: List<Room>,
+  exams: List<Exam>,
+  students: List<Student>,
+  empty_exams: List<Text>,  // Nobody is enrolled in these, so they need no place.
+}
+
+pub fn Session.period_ids(self) -> List<PeriodId> {
+  List.filled_by(@periods.size, at => PeriodId(at))
+}
+
+pub fn Session.exam_ids(self) -> List<ExamId> { List.filled_by(@exams.size, at => ExamId(at)) }
+
+pub fn midnight(date: time.Date) -> Int { date.day_number() * minutes_per_day }
+
+pub fn Period.minutes(self) -> Int { @end - @start }
+
+// Only an exam's ordinary length has to fit in the period. Extra time may run past its end.
+pub fn Session.is_long_enough(self, period: PeriodId, exam: ExamId) -> Bool {
+  exam.minutes <= @periods[period].minutes()
+}
+
+pub fn with_extra_time(minutes: Positive, percent: Percent) -> Int {
+  // A student gets all the time that they were granted, and less than a minute more.
+  claim 0 <= result * 100 - minutes * (100 + percent) < 100
+
+  minutes + (minutes * percent).ceil_div(100)
+}
+
+// How long this student may write this exam.
+pub fn Session.minutes_allowed(self, exam: ExamId, student: StudentId) -> Int {
+  with_extra_time(exam.minutes, student.extra_percent)
+}
+
+expect with_extra_time(120, 0) == 120
+expect with_extra_time(90, 25) == 113
