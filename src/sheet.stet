@@ -1,0 +1,66 @@
+// Reads the cells of a CSV file by their headings, and says where any mistake is.
+import csv
+import unicode
+import ./session { max_number }
+
+pub data Mistake { file: Text, line: Int, message: Text }
+
+// Two names stand for the same thing if they have the same key.
+pub data Name { text: Text, key: Text }
+
+pub type Sheet { file: Str, reader: csv.Reader }
+
+// `columns` are the headings that the file must have. It may have others.
+pub fn Sheet.open(file: Str, text: Str, columns: [Str]) -> Sheet {
+  var reader = csv.named_reader(text, ',') catch e { fail malformed(file, e) }
+  reader.rename_columns(name => name.trim().lower_ascii()) catch e { fail malformed(file, e) }
+  for column in columns {
+    if not reader.names.any(name => name == column) {
+      fail Mistake { file, line: reader.line, message: "there is no column headed \"{column}\"" }
+    }
+  }
+
+  Sheet { file, reader }
+}
+
+fn malformed(file: Str, error: csv.ParseError) -> Mistake {
+  Mistake { file, line: error.line, message: "{error.kind.message()}" }
+}
+
+// Moves to the next row that isn't blank, or returns false if there is none.
+pub fn Sheet.next_row(edit self) -> Bool {
+  loop {
+    has_row = @reader.next() catch e { fail malformed(@file, e) }
+    if not has_row { return false }
+    if @reader.row.any(cell => not cell.is_blank()) { return true }
+  }
+}
+
+pub fn Sheet.mistake(self, message: Str) -> Mistake {
+  Mistake { file: @file, line: @reader.line, message }
+}
+
+pub fn Sheet.bad_cell(self, column: Str, expected: Str) -> Mistake {
+  @mistake("{column} must be {expected}, not \"{@cell(column)}\"")
+}
+
+pub fn Sheet.cell(self, column: Str) -> Text {
+  unicode.trim(@reader.get(column) else panic("the column was listed when the sheet was opened"))
+}
+
+pub fn Sheet.name(self, column: Str) -> Name {
+  text = @cell(column)
+  if text.is_empty() { fail @mistake("{column} is blank") }
+  if text.chars.any(char => char.is_unsafe_to_print()) {
+    fail @mistake("{column} has a control character in it")
+  }
+
+  Name { key: unicode.name_key(text), text }
+}
+
+pub fn Sheet.number(self, column: Str, least: Int) -> Int {
+  claim if succeeds { least <= result <= max_number }
+
+  if @cell(column).to_int() is some(number) and least <= number <= max_number { return number }
+  fail @bad_cell(column, "a whole number from {least} to {max_number.with_commas()}")
+}
