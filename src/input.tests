@@ -1,0 +1,53 @@
+import ./samples { afternoon, files, morning, sample, tuesday }
+
+fn complaint(given: Files) -> Text {
+  _ = parse(given) catch e { return "{e.file}:{e.line}: {e.message}" }
+  "no complaint"
+}
+
+test "periods are put in order, and may touch or end at midnight" {
+  found = sample([tuesday, "2027-05-10,12:00:00,24:00", morning], "", "")
+  expect found.periods.map(period => "{period.date} {period.minutes()}")
+    == ["2027-05-10 180", "2027-05-10 720", "2027-05-11 180"]
+}
+
+test "a name is the same in any case, and a repeated enrollment counts once" {
+  var given = files([morning], "A,5,North;B,5,South;C,5,NORTH", "Math,60,ann;Art,60,ANN")
+  given.enrollments.add(" Ann ,math\n")
+  found = parse(given)
+  expect found.students.map(student => (student.name, student.exams.size)) == [("ann", 2)]
+  expect found.exams.map(exam => exam.students.size) == [1, 1]
+  expect found.rooms.map(room => found.sites[room.site]) == ["North", "South", "North"]
+}
+
+test "an exam lists its students by extra time, and then by name" {
+  found = sample([morning], "", "Math,60,di cy bo ann", "cy,25;di,50")
+  expect found.exams[0].students.map(id => found.students[id].name) == ["di", "cy", "ann", "bo"]
+}
+
+test "an exam with no students is set aside" {
+  found = sample([morning], "", "Latin,60,;Math,60,ann")
+  expect found.empty_exams == ["Latin"] and found.exams.map(exam => exam.name) == ["Math"]
+}
+
+test "mistakes in the periods" {
+  (row, message) = each(
+    ("2027-02-30,9:00,10:00", `date must be like 2027-05-10, not "2027-02-30"`),
+    ("2027-05-10,9am,10:00", `start must be like 9:00 or 14:30, not "9am"`),
+    ("2027-05-10,9:00,10:00:30", `end must be like 9:00 or 14:30, not "10:00:30"`),
+    ("2027-05-10,9:00,9:00", "the period must end after it starts"),
+    ("2027-05-10,9:00,13:01", "the period overlaps one that is listed above it"),
+  )
+  expect complaint(files([afternoon, row], "", "")) == "periods.csv:3: {message}"
+}
+
+test "names that are repeated or unknown" {
+  expect complaint(files([], "A,5,N;a,6,S", "")) == "rooms.csv:3: room a is listed twice"
+  expect complaint(files([], "", "Art,60,;Art,90,")) == "exams.csv:3: exam Art is listed twice"
+  expect complaint(Files { ..files([], "", ""), enrollments: "student,exam\nann,Art" })
+    == "enrollments.csv:2: exam Art isn't in exams.csv"
+  expect complaint(files([], "", "Art,60,ann", "anne,25"))
+    == "extra_time.csv:2: student anne isn't in enrollments.csv"
+  expect complaint(files([], "", "Art,60,ann", "ann,25;ann,50"))
+    == "extra_time.csv:3: student ann is listed twice"
+}

@@ -1,0 +1,35 @@
+// Small sessions for tests, written in a line or two.
+import ./input { Files }
+import ./session { ExamId, Session }
+
+// Monday has a morning, an afternoon that starts an hour later, and an evening.
+pub const morning = "2027-05-10,9:00,12:00"
+pub const afternoon = "2027-05-10,13:00,16:00"
+pub const evening = "2027-05-10,17:00,20:00"
+pub const tuesday = "2027-05-11,9:00,12:00"
+
+// Semicolons separate rows. An exam's row ends with its students, as in "Math,120,ann bo".
+pub fn files(periods: [Str], rooms: Str, exams: Str, extra_time: Str = "") -> Files {
+  var enrollments = "student,exam\n"
+  for row in exams.split(';') {
+    for student in (row.cut_last(',').1 else "").words() {
+      enrollments.add("{student},{row.cut(',').0}\n")
+    }
+  }
+
+  Files {
+    periods: "date,start,end\n{periods.join("\n")}",
+    rooms: "room,seats,site\n{rooms.replace(";", "\n")}",
+    exams: "exam,minutes,students\n{exams.replace(";", "\n")}",
+    enrollments,
+    extra_time: "student,percent\n{extra_time.replace(";", "\n")}",
+  }
+}
+
+pub fn sample(periods: [Str], rooms: Str, exams: Str, extra_time: Str = "") -> Session {
+  input.parse(files(periods, rooms, exams, extra_time))
+}
+
+pub fn exam_named(session: Session, name: Str) -> ExamId {
+  ExamId(session.exams.find_where(exam => exam.name == name) else panic("no such exam"))
+}
