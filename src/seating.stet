@@ -1,0 +1,136 @@
+// Finds seats for one exam in one period: in one room if it can, and else split among nearby ones.
+import ./session { ExamId, RoomId, Session, SiteId }
+
+// What one room still has to offer in a period.
+pub data Vacancy {
+  seats: Int,
+  exam_minutes: Int? = none,            // The length of the exams that are already there.
+  free_minutes: Int = Int.max_value(),  // How long it is until a later period needs the room.
+}
+
+pub type Vacancies = SideTable<RoomId, Vacancy>
+
+// The share of an exam that sits in one room. An exam's parts take its students in order.
+// `minutes` is how long the room is needed, with extra time.
+pub data Part { room: RoomId, seats: Int, minutes: Int }
+
+pub fn empty_rooms(session: Session) -> Vacancies {
+  Vacancies.filled_by(session.rooms, room => Vacancy { seats: room.seats })
+}
+
+// Only exams of equal length may share a room.
+pub fn Vacancy.seats_for(self, exam_minutes: Int) -> Int {
+  if @exam_minutes is none or @exam_minutes == exam_minutes { @seats } else { 0 }
+}
+
+pub fn Vacancy.fill(edit self, seats: Int, exam_minutes: Int) {
+  @seats -= seats
+  @exam_minutes = exam_minutes
+}
+
+// The seat counts add up to the enrollment, and the parts are in different rooms at one site.
+spec fn is_seating(session: Session, exam: ExamId, vacancies: Vacancies, parts: [Part]) -> Bool {
+  Int(exam) < session.exams.size
+    and parts.sum(part => part.seats) == session.exams[exam].students.size
+    and (every part in parts { fits(session, session.exams[exam].minutes, vacancies, part) })
+    and (every part in parts {
+      session.rooms[part.room].site == session.rooms[parts[0].room].site
+    })
+    and has_different_rooms(parts)
+}
+
+// The room has the seats free, and holds no exam of another length.
+spec fn fits(session: Session, exam_minutes: Int, vacancies: Vacancies, part: Part) -> Bool {
+  Int(part.room) < session.rooms.size
+    and vacancies.get(part.room) is some(vacancy)
+    and part.seats <= vacancy.seats
+    and (vacancy.exam_minutes else exam_minutes) == exam_minutes
+}
+
+spec fn has_different_rooms(parts: [Part]) -> Bool {
+  every i in 0..parts.size {
+    every j in 0..i { parts[j].room != parts[i].room }
+  }
+}
+
+// Chooses the site that needs the fewest rooms, and then the one that leaves the most seats in
+// empty rooms, which an exam of any length can still use.
+pub fn find_seats(session: Session, exam: ExamId, vacancies: Vacancies) -> List<Part>? {
+  claim if result is some(parts) { is_seating(session, exam, vacancies, parts) }
+
+  var best: List<Part>? = none
+  for site: SiteId, _ in session.sites {
+    invariant if best is some(found) { is_seating(session, exam, vacancies, found) }
+
+    parts = seats_at_site(session, exam, site, vacancies) else continue
+    if best is some(other) and footprint(other, vacancies) <= footprint(parts, vacancies) {
+      continue
+    }
+
+    best = parts
+  }
+
+  best
+}
+
+fn footprint(parts: [Part], vacancies: Vacancies) -> (Int, Int) {
+  seats_opened = parts.sum(part => {
+    vacancy = vacancies[part.room]
+    if vacancy.exam_minutes is none { vacancy.seats } else { 0 }
+  })
+
+  (parts.size, seats_opened)
+}
+
+// The students who write longest are seated first, so each room that suits one student suits all
+// the rest. That's why no choice here can spoil a seating that exists.
+fn seats_at_site(
+  session: Session,
+  exam: ExamId,
+  site: SiteId,
+  vacancies: Vacancies,
+) -> List<Part>? {
+  claim if result is some(parts) { is_seating(session, exam, vacancies, parts) }
+
+  students = exam.students
+  exam_minutes = exam.minutes
+  var parts = List<Part>(), seated = 0
+  while seated < students.size {
+    invariant seated == parts.sum(part => part.seats) and seated <= students.size
+    invariant every part in parts { fits(session, exam_minutes, vacancies, part) }
+    invariant every part in parts { session.rooms[part.room].site == site }
+    invariant has_different_rooms(parts)
+
+    waiting = students.size - seated
+    minutes = session.minutes_allowed(exam, students[seated])
+    var best: RoomId? = none
+    for id: RoomId, room in session.rooms {
+      invariant if best is some(chosen) {
+        Int(chosen) < session.rooms.size
+          and session.rooms[chosen].site == site
+          and vacancies.get(chosen) is some(offer)
+          and offer.seats_for(exam_minutes) != 0
+      }
+
+      vacancy = vacancies[id]
+      if room.site != site or vacancy.seats_for(exam_minutes) == 0 { continue }
+      if vacancy.free_minutes < minutes or parts.any(part => part.room == id) { continue }
+      if best is some(other) and not is_better(vacancy, vacancies[other], waiting) { continue }
+      best = id
+    }
+
+    room = try best
+    seats = min(waiting, vacancies[room].seats)
+    parts.push(Part { room, seats, minutes })
+    seated += seats
+  }
+
+  parts
+}
+
+// Of two rooms that both hold everyone, one that's in use is better, and then the tighter fit.
+// Otherwise the larger is.
+fn is_better(room: Vacancy, other: Vacancy, waiting: Int) -> Bool {
+  if min(room.seats, other.seats) < waiting { return room.seats > other.seats }
+  (room.exam_minutes is none, room.seats) < (other.exam_minutes is none, other.seats)
+}
