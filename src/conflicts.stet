@@ -1,0 +1,33 @@
+// Which exams have students in common.
+import ./session { ExamId, Session }
+
+// One exam's link to another that shares its students. Of those students, the one with the most
+// extra time writes this exam for `minutes` and the other for `other_minutes`.
+pub data Link { other: ExamId, students: Int, minutes: Int, other_minutes: Int }
+
+pub type Links = SideTable<ExamId, List<Link>>
+
+pub fn find_links(session: Session) -> Links {
+  Links.filled_by(session.exam_ids(), exam => links_of(session, exam))
+}
+
+fn links_of(session: Session, exam: ExamId) -> List<Link> {
+  var links = Map<ExamId, Link>()
+  for student in exam.students {
+    for other in student.exams {
+      if other == exam { continue }
+      edit link =
+        links.get_or_insert(other, Link { other, students: 0, minutes: 0, other_minutes: 0 })
+      link.students += 1
+      link.minutes = max(link.minutes, session.minutes_allowed(exam, student))
+      link.other_minutes = max(link.other_minutes, session.minutes_allowed(other, student))
+    }
+  }
+
+  links.values()
+}
+
+// Whether anyone would be in both exams at once, if they started at these times.
+pub fn Link.overlaps(self, start: Int, other_start: Int) -> Bool {
+  other_start < start + @minutes and start < other_start + @other_minutes
+}

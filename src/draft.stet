@@ -1,0 +1,107 @@
+// A timetable that's being worked on, and what it leaves free.
+import ./conflicts { Links }
+import ./seating { Part, Vacancies }
+import ./session { ExamId, PeriodId, Session }
+
+// An exam with its rooms. It belongs to one period, so all its parts start together.
+pub data Sitting { exam: ExamId, parts: List<Part> }
+
+pub type Sittings = SideTable<PeriodId, List<Sitting>>
+
+pub type Draft {
+  pub readonly session: read Session,
+  pub readonly links: Links,
+  pub readonly sittings: Sittings,
+  pub readonly period_of: SideTable<ExamId, PeriodId?>,
+  longest_minutes: Int,  // Nobody writes for longer than this.
+}
+
+pub fn Draft.new(session: Session) -> Draft {
+  lengths = session.exam_ids().map(exam => session.minutes_allowed(exam, exam.students[0]))
+  Draft {
+    session,
+    links: conflicts.find_links(session),
+    sittings: Sittings.filled(session.periods, []),
+    period_of: SideTable<ExamId, PeriodId?>.filled(session.exams, none),
+    longest_minutes: lengths.max() else 0,
+  }
+}
+
+pub fn Draft.exams_in(self, period: PeriodId) -> List<ExamId> {
+  @sittings[period].map(sitting => sitting.exam)
+}
+
+pub fn Draft.unplaced(self) -> List<ExamId> {
+  @session.exam_ids().filter(exam => @period_of[exam] is none)
+}
+
+// The placed exams that one of this exam's students would be writing at the same time.
+pub fn Draft.clashes(self, exam: ExamId, period: PeriodId) -> List<ExamId> {
+  @links[exam].filter_map(link => {
+    other_period = try @period_of[link.other]
+    if link.overlaps(period.start, other_period.start) { link.other } else { none }
+  })
+}
+
+// This period, and those that are close enough for extra time to run from one into the other.
+pub fn Draft.periods_in_reach(self, period: PeriodId) -> List<PeriodId> {
+  @session.period_ids().filter(other => (other.start - period.start).abs() < @longest_minutes)
+}
+
+pub fn Draft.vacancies(self, period: PeriodId) -> Vacancies {
+  var vacancies = seating.empty_rooms(@session)
+  for other in @periods_in_reach(period) {
+    for sitting in @sittings[other] {
+      for part in sitting.parts {
+        edit vacancy = vacancies[part.room]
+        if other == period {
+          vacancy.fill(part.seats, sitting.exam.minutes)
+        } else if other > period {
+          vacancy.free_minutes = min(vacancy.free_minutes, other.start - period.start)
+        } else if other.start + part.minutes > period.start {
+          vacancy.seats = 0
+        }
+      }
+    }
+  }
+
+  vacancies
+}
+
+// Seats these exams in turn, beside those that are already there. It leaves out any that finds no
+// seats, and returns whether all did. The caller sees to clashes and to the period's length.
+pub fn Draft.seat(edit self, period: PeriodId, exams: [ExamId]) -> Bool {
+  require exams.all(exam => @period_of[exam] is none)
+
+  var vacancies = @vacancies(period)
+  for exam in exams {
+    parts = seating.find_seats(@session, exam, vacancies) else continue
+    for part in parts { vacancies[part.room].fill(part.seats, exam.minutes) }
+    @sittings[period].push(Sitting { exam, parts })
+    @period_of[exam] = period
+  }
+
+  exams.all(exam => @period_of[exam] is not none)
+}
+
+// Empties a period, and returns what was in it.
+pub fn Draft.clear(edit self, period: PeriodId) -> List<Sitting> {
+  removed = replace(edit @sittings[period], [])
+  for sitting in removed { @period_of[sitting.exam] = none }
+  removed
+}
+
+// Undoes `clear`.
+pub fn Draft.put_back(edit self, period: PeriodId, take sittings: List<Sitting>) {
+  require @sittings[period].is_empty()
+
+  for sitting in sittings { @period_of[sitting.exam] = period }
+  @sittings[period] = sittings
+}
+
+// Goes back to an earlier copy of `sittings`.
+pub fn Draft.restore(edit self, saved: Sittings) {
+  periods = @session.period_ids()
+  for period in periods { _ = @clear(period) }
+  for period in periods { @put_back(period, saved[period]) }
+}

@@ -1,0 +1,46 @@
+import ./samples { afternoon, evening, exam_named, morning, sample }
+
+test "exams clash in one period, and in the next if extra time runs into it" {
+  // 33% of three hours ends at 13:00 exactly, and 34% at 13:02.
+  (grant, expected) = each(
+    ("ann,33", [true, false, false]),
+    ("ann,34", [true, true, false]),
+    ("ann,200", [true, true, true]),
+    ("bo,200", [true, false, false]),
+  )
+  given = sample([morning, afternoon, evening], "A,9,N", "Math,180,ann bo;Art,60,ann", grant)
+  var draft = Draft.new(given)
+  expect draft.seat(PeriodId(0), [exam_named(given, "Math")])
+  art = exam_named(given, "Art")
+  expect given.period_ids().map(period => not draft.clashes(art, period).is_empty()) == expected
+}
+
+test "an exam clashes with a later one that its extra time would run into" {
+  given = sample([morning, afternoon], "A,9,N", "Math,180,ann;Art,60,ann", "ann,50")
+  var draft = Draft.new(given)
+  art = exam_named(given, "Art")
+  expect draft.seat(PeriodId(1), [art])
+  expect draft.clashes(exam_named(given, "Math"), PeriodId(0)) == [art]
+}
+
+test "a room is busy until its last student finishes, whichever exam is seated first" {
+  given = sample([morning, afternoon], "A,9,N", "Math,180,ann;Art,180,bo", "ann,50")
+  (first, second) = each((0, 1), (1, 0))
+  var draft = Draft.new(given)
+  expect draft.seat(PeriodId(first), [ExamId(first)])
+  expect not draft.seat(PeriodId(second), [ExamId(second)])
+  _ = draft.clear(PeriodId(first))
+  expect draft.seat(PeriodId(second), [ExamId(second)])
+}
+
+test "a draft goes back to a saved state" {
+  given = sample([morning, afternoon], "A,9,N", "Math,60,ann;Art,60,bo")
+  var draft = Draft.new(given)
+  expect draft.seat(PeriodId(0), [ExamId(0)])
+  saved = copy draft.sittings
+  _ = draft.clear(PeriodId(0))
+  expect draft.seat(PeriodId(1), given.exam_ids())
+  draft.restore(saved)
+  expect draft.period_of[ExamId(0)] == PeriodId(0) and draft.unplaced() == [ExamId(1)]
+  expect draft.exams_in(PeriodId(1)).is_empty()
+}
