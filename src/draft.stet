@@ -105,3 +105,8 @@ pub fn Draft.restore(edit self, saved: Sittings) {
   for period in periods { _ = @clear(period) }
   for period in periods { @put_back(period, saved[period]) }
 }
+
+// Rooms fill best when the big exams choose first.
+pub fn largest_first(session: Session, exams: [ExamId]) -> List<ExamId> {
+  exams.sorted_by(exam => (-exam.students.size, Int(exam)))
+}
