@@ -63,5 +63,10 @@ pub fn Session.minutes_allowed(self, exam: ExamId, student: StudentId) -> Int {
   with_extra_time(exam.minutes, student.extra_percent)
 }
 
+// When this student has to stop writing, if the exam is in this period.
+pub fn Session.finish(self, exam: ExamId, period: PeriodId, student: StudentId) -> Int {
+  period.start + @minutes_allowed(exam, student)
+}
+
 expect with_extra_time(120, 0) == 120
 expect with_extra_time(90, 25) == 113

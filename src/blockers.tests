@@ -1,0 +1,33 @@
+import ./samples { afternoon, morning, sample }
+
+// Seats the first exam in `taken`, and asks what keeps the second out of `wanted`.
+fn blockers_of_second(session: Session, taken: Int = 0, wanted: Int = 0) -> List<Blocker> {
+  var draft = Draft.new(session)
+  expect draft.seat(PeriodId(taken), [ExamId(0)])
+  find_blockers(draft, ExamId(1), PeriodId(wanted))
+}
+
+test "every obstacle in a period is given" {
+  given = sample([morning], "A,2,N;B,1,S", "Art,60,ann;Math,181,ann bo cy")
+  expect blockers_of_second(given) == [:too_short, :clash(ExamId(0), [StudentId(0)]), :too_big(2)]
+}
+
+test "free seats are those at one site, beside no exam of another length" {
+  (minutes, free) = each((60, 4), (90, 3))
+  given = sample([morning], "A,2,N;B,3,N;C,3,S", "Art,{minutes},ann;Math,60,a b c d e")
+  expect blockers_of_second(given) == [:too_few_seats(free)]
+}
+
+test "an overrun names only the students whose extra time reaches the next period" {
+  exams = "Art,180,ann bo cy;Math,180,ann bo cy"
+  given = sample([morning, afternoon], "A,3,N;B,3,N", exams, "ann,25;bo,50")
+  (taken, wanted) = each((0, 1), (1, 0))
+  expect blockers_of_second(given, taken, wanted) == [:overrun(ExamId(0), [StudentId(1)])]
+}
+
+test "extra time blocks a room in both directions" {
+  given = sample([morning, afternoon], "A,9,N", "Art,180,ann;Math,180,bo", "ann,50;bo,50")
+  expect blockers_of_second(given, taken: 0, wanted: 1) == [:too_few_seats(0)]
+  expect blockers_of_second(given, taken: 1, wanted: 0) == [:rooms_needed_later]
+  expect blockers_of_second(given, taken: 0, wanted: 0).is_empty()
+}
