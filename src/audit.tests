@@ -1,0 +1,64 @@
+// The proof says that the audit matches rules.stet. These say that both match what was meant.
+import ./samples { afternoon, exam_named, morning, sample }
+import ./session { PeriodId, RoomId, StudentId }
+import ./timetable { Unplaced }
+
+fn college() -> Session {
+  sample(
+    [morning, afternoon, "2027-05-11,9:00,10:00"],
+    rooms: "A,3,N;B,3,N;C,3,S",
+    exams: "Math,180,ann bo;Art,60,ann cy;Law,60,di ed",
+    extra_time: "ann,34",
+  )
+}
+
+// Each list is written as its exam, its period's position, its room and its students.
+fn lists_of(session: Session, text: Str) -> List<RoomList> {
+  text.split(';').map(row => {
+    words = row.words().list()
+    RoomList {
+      exam: exam_named(session, words[0]),
+      period: PeriodId(words[1].to_int() else panic("not a period")),
+      room: RoomId(
+        session.rooms.find_where(room => room.name == words[2]) else panic("not a room")
+      ),
+      students: words[3..].map(name => {
+        StudentId(session.students.find_where(one => one.name == name) else panic("not a student"))
+      }),
+    }
+  })
+}
+
+test "sound timetables pass, and each kind of fault is caught" {
+  (expected, text) = each(
+    (true, "Math 1 A ann bo; Art 0 A ann cy; Law 2 A di ed"),
+    (true, "Math 0 A ann; Math 0 B bo; Art 2 A ann cy; Law 1 B di ed"),
+    (true, "Math 1 A ann bo; Art 0 A ann cy; Law 0 A di; Law 0 B ed"),
+    (false, "Math 1 A ann bo; Art 1 B ann cy; Law 2 A di ed"),  // a clash
+    (false, "Math 0 A ann bo; Art 1 B ann cy; Law 2 A di ed"),  // a clash in extra time
+    (false, "Math 0 A ann bo; Art 2 A ann cy; Law 1 A di ed"),  // a room that's still in use
+    (false, "Math 1 A ann; Math 0 B bo; Art 0 A ann cy; Law 2 A di ed"),  // two starts
+    (false, "Math 1 A ann; Math 1 C bo; Art 0 A ann cy; Law 2 A di ed"),  // two sites
+    (false, "Math 1 A ann; Art 0 A ann cy; Law 2 A di ed"),  // a missing student
+    (false, "Math 1 A ann cy; Art 0 A ann cy; Law 2 A di ed"),  // the wrong student
+    (false, "Math 1 A ann bo cy; Art 0 A ann cy; Law 2 A di ed"),  // one too many
+    (false, "Math 1 A ann bo; Art 0 A ann cy; Law 0 A di ed"),  // an overfull room
+    (false, "Math 1 A ann bo; Art 0 A ann cy; Law 1 A di; Law 1 B ed"),  // unequal lengths
+    (false, "Math 2 B ann bo; Art 0 A ann cy; Law 2 A di ed"),  // a short period
+    (false, "Math 1 A ann bo; Art 0 A ann cy"),  // a missing exam
+  )
+  given = college()
+  expect passes(given, Timetable { lists: lists_of(given, text), unplaced: [] }) == expected
+}
+
+test "an unplaced exam needs a blocker for every period" {
+  given = college()
+  (periods, blocked) = each((3, 3), (3, 2), (2, 2))
+  var law = Unplaced { exam: exam_named(given, "Law"), blockers: [] }
+  for at in 0..periods {
+    law.blockers.push(if at < blocked { [:too_short] } else { [] })
+  }
+
+  lists = lists_of(given, "Math 1 A ann bo; Art 0 A ann cy")
+  expect passes(given, Timetable { lists, unplaced: [law] }) == (blocked == 3)
+}
