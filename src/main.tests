@@ -1,0 +1,82 @@
+// These tests run the real main on a simulated machine.
+import server/scenarios { CommandResult, run_command }
+import ./samples { afternoon, files, morning }
+
+fn run(given: input.Files, arguments: Str = "in") -> CommandResult {
+  var result = CommandResult {}
+  scenarios.run(
+    main,
+    autostart: false,
+    files: [
+      ("in/periods.csv", given.periods.bytes),
+      ("in/rooms.csv", given.rooms.bytes),
+      ("in/exams.csv", given.exams.bytes),
+      ("in/enrollments.csv", given.enrollments.bytes),
+      ("in/extra_time.csv", given.extra_time.bytes),
+    ],
+    () => { result = run_command(arguments) },
+  )
+
+  result
+}
+
+fn split_and_shared() -> input.Files {
+  exams = "Math,180,di cy bo ann;Art,60,ed;Law,60,flo"
+  files([morning], "Hall,3,N;Annex,1,N;Gym,2,S", exams, "di,25")
+}
+
+test "the timetable shows splits, shared rooms and extra time" with scenarios {
+  expect run(split_and_shared()) == CommandResult {
+    stdout: """
+      TIMETABLE
+      Start                 End    Exam  Room   Seats   Notes
+      Mon 2027-05-10 09:00  10:00  Art   Gym    1       shared room
+      Mon 2027-05-10 09:00  10:00  Law   Gym    1       shared room
+      Mon 2027-05-10 09:00  12:00  Math  Hall   3 of 4  extra time until 12:45
+      Mon 2027-05-10 09:00  12:00  Math  Annex  1 of 4
+
+      """,
+  }
+}
+
+test "extra time can run past midnight" with scenarios {
+  given = files(["2027-05-10,21:00,23:00"], "Hall,3,N", "Stars,120,ann", "ann,75")
+  expect run(given).stdout.contains("extra time until 00:30+1d\n")
+}
+
+test "an exam that can't be placed is listed with what blocks each period" with scenarios {
+  exams = "Math,180,a b c d e f;Law,120,a b c d e"
+  result = run(files([morning, "2027-05-10,13:00,14:00"], "Hall,6,N;Den,1,S", exams, "b,50"))
+  expect result.exit_code == 1 and result.stderr == "timetable: 1 exam couldn't be placed\n"
+  expect result.stdout.contains("""
+    EXAMS THAT COULDN'T BE PLACED
+
+    Law (5 students, 120 minutes)
+      Mon 2027-05-10 09:00
+        clashes with Math for b, a, c and 2 more
+        needs 5 seats, and the most that it can get at one site is 1
+      Mon 2027-05-10 13:00
+        the period lasts only 60 minutes
+        overlaps Math through extra time for b
+        needs 5 seats, and the most that it can get at one site is 1
+
+
+    """)
+}
+
+test "an exam that's too big for any site" with scenarios {
+  result = run(files([afternoon], "Hall,2,N;Gym,1,S", "Math,60,a b c"))
+  expect result.stdout.contains("13:00\n    needs 3 seats, and the largest site has 2\n\n")
+}
+
+test "bad input prints no timetable" with scenarios {
+  expect run(files([morning], "A,1,N;A,2,N", "")) == CommandResult {
+    exit_code: 2,
+    stderr: "timetable: rooms.csv, line 3: room A is listed twice\n",
+  }
+
+  expect run(split_and_shared(), "nowhere") == CommandResult {
+    exit_code: 2,
+    stderr: "timetable: nowhere/periods.csv: no such file or folder\n",
+  }
+}

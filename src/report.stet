@@ -1,0 +1,98 @@
+// Puts a timetable into words and tables.
+import time
+import unicode { format_table }
+import ./blockers { Blocker }
+import ./session { ExamId, Period, Session, StudentId, midnight, minutes_per_day }
+import ./timetable { RoomList, Timetable }
+
+const weekdays: [Str; 7] = ["Mon", "Tue", "Wed", "Thu", "Fri", "Sat", "Sun"]
+
+// A clash names this many of its students, and counts the rest.
+const names_per_clash = 3
+
+fn day_text(date: time.Date) -> Text { "{weekdays[date.weekday() - 1]} {date}" }
+
+// A time on the period's day, such as 09:00, or after it, such as 00:30+1d.
+fn clock_text(period: Period, minute: Int) -> Text {
+  elapsed = minute - midnight(period.date)
+  clock = "{(elapsed / 60 % 24).zero_pad(2)}:{(elapsed % 60).zero_pad(2)}"
+  if elapsed < minutes_per_day { clock } else { "{clock}+{elapsed / minutes_per_day}d" }
+}
+
+fn period_text(period: Period) -> Text {
+  "{day_text(period.date)} {clock_text(period, period.start)}"
+}
+
+fn counted(count: Int, noun: Str) -> Text { count.with_noun(noun, "{noun}s") }
+
+// One row for each exam in each of its rooms.
+pub fn schedule(session: Session, timetable: Timetable) -> Text {
+  var rows: List<List<Text>> = [["Start", "End", "Exam", "Room", "Seats", "Notes"]]
+  for list in timetable.lists.sorted_by(list => (Int(list.period), list.exam.name[..])) {
+    period = session.periods[list.period]
+    seats = list.students.size
+    enrolled = list.exam.students.size
+    rows.push([
+      period_text(period),
+      clock_text(period, period.start + list.exam.minutes),
+      list.exam.name,
+      list.room.name,
+      if seats == enrolled { "{seats}" } else { "{seats} of {enrolled}" },
+      notes(session, timetable, list),
+    ])
+  }
+
+  "TIMETABLE\n" + format_table(rows, [])
+}
+
+fn notes(session: Session, timetable: Timetable, list: RoomList) -> Text {
+  var found = List<Text>()
+  if timetable.lists.count(other => other.period == list.period and other.room == list.room) > 1 {
+    found.push("shared room")
+  }
+
+  granted = list.students.filter(student => student.extra_percent > 0)
+  if granted.map(student => session.finish(list.exam, list.period, student)).max() is some(last) {
+    found.push("extra time until {clock_text(session.periods[list.period], last)}")
+  }
+
+  found.join(", ")
+}
+
+pub fn unplaced(session: Session, timetable: Timetable) -> Text {
+  var text = "EXAMS THAT COULDN'T BE PLACED\n"
+  for entry in timetable.unplaced.sorted_by(entry => entry.exam.name[..]) {
+    exam = entry.exam
+    size = counted(exam.students.size, "student")
+    text.add("\n{exam.name} ({size}, {counted(exam.minutes, "minute")})\n")
+    for at, period in session.periods {
+      text.add("  {period_text(period)}\n")
+      for blocker in entry.blockers[at] {
+        text.add("    {blocker_text(session, exam, period, blocker)}\n")
+      }
+    }
+  }
+
+  text
+}
+
+fn blocker_text(session: Session, exam: ExamId, period: Period, blocker: Blocker) -> Text {
+  needs = "needs {counted(exam.students.size, "seat")}"
+  match blocker {
+    :too_short => "the period lasts only {counted(period.minutes(), "minute")}"
+    :clash(other, students) => "clashes with {other.name} for {some_names(session, students)}"
+    :overrun(other, students) => {
+      "overlaps {other.name} through extra time for {some_names(session, students)}"
+    }
+    :too_big(seats) => "{needs}, and the largest site has {seats.with_commas()}"
+    :too_few_seats(seats) =>
+      "{needs}, and the most that it can get at one site is {seats.with_commas()}"
+    :rooms_needed_later => "its extra time would run into later exams in the free rooms"
+  }
+}
+
+fn some_names(session: Session, students: [StudentId]) -> Text {
+  named = students.first_items(names_per_clash).map(student => student.name).join(", ")
+  others = students.size - names_per_clash
+  if others > 0 { "{named} and {others.with_commas()} more" } else { named }
+}
