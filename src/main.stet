@@ -13,6 +13,8 @@ const exit_unplaced: u8 = 1
 const exit_bad_input: u8 = 2
 const exit_output_lost: u8 = 3
 
+type Section = unplaced | timetable | rooms
+
 // Places exams in periods and rooms. FOLDER holds these CSV files, with these headings:
 //
 //     periods.csv      date,start,end
@@ -22,10 +24,11 @@ const exit_output_lost: u8 = 3
 //     extra_time.csv   student,percent
 data Options {
   folder: cli.File,
-  seed: Int = 1,  // another seed gives another timetable
+  only: List<Section>,  // print just this section
+  seed: Int = 1,        // another seed gives another timetable
 }
 
-Options is cli.Cli { folder as "FOLDER" }
+Options is cli.Cli { folder as "FOLDER", only as "--only" }
 
 fn read_session(folder: Path) -> Session {
   input.parse(input.Files {
@@ -37,10 +40,14 @@ fn read_session(folder: Path) -> Session {
   })
 }
 
-fn full_report(session: Session, timetable: Timetable) -> Text {
-  var sections = List<Text>()
-  if not timetable.unplaced.is_empty() { sections.push(report.unplaced(session, timetable)) }
-  sections.push(report.schedule(session, timetable))
+fn full_report(session: Session, timetable: Timetable, options: Options) -> Text {
+  wanted = Section.all.filter(section => options.only.is_empty() or options.only.has(section))
+  sections = wanted.map(section => match section {
+    :unplaced => report.unplaced(session, timetable)
+    :timetable => report.schedule(session, timetable)
+    :rooms => report.room_lists(session, timetable)
+  })
+
   sections.join("\n")
 }
 
@@ -58,7 +65,7 @@ fn main() -> u8 {
   }
 
   planned = planner.plan(given, options.seed)
-  io.write_stdout(full_report(given, planned)) catch e {
+  io.write_stdout(full_report(given, planned, options)) catch e {
     return complain(exit_output_lost, "the output is incomplete: {e}")
   }
 

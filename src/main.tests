@@ -26,7 +26,7 @@ fn split_and_shared() -> input.Files {
 }
 
 test "the timetable shows splits, shared rooms and extra time" with scenarios {
-  expect run(split_and_shared()) == CommandResult {
+  expect run(split_and_shared(), "in --only timetable") == CommandResult {
     stdout: """
       TIMETABLE
       Start                 End    Exam  Room   Seats   Notes
@@ -37,6 +37,28 @@ test "the timetable shows splits, shared rooms and extra time" with scenarios {
 
       """,
   }
+}
+
+test "room lists give each student a seat and their own end" with scenarios {
+  expect run(split_and_shared(), "in --only rooms").stdout == """
+    ROOM LISTS
+
+    Mon 2027-05-10 09:00, Hall (N), 3 of 3 seats
+    Seat  Student  Exam  End
+       1  ann      Math  12:00
+       2  bo       Math  12:00
+       3  di       Math  12:45 (+25%)
+
+    Mon 2027-05-10 09:00, Annex (N), 1 of 1 seat
+    Seat  Student  Exam  End
+       1  cy       Math  12:00
+
+    Mon 2027-05-10 09:00, Gym (S), 2 of 2 seats
+    Seat  Student  Exam  End
+       1  ed       Art   10:00
+       2  flo      Law   10:00
+
+    """
 }
 
 test "extra time can run past midnight" with scenarios {

@@ -59,8 +59,41 @@ fn notes(session: Session, timetable: Timetable, list: RoomList) -> Text {
   found.join(", ")
 }
 
+// A list for each room in each period, for the door and the invigilator.
+pub fn room_lists(session: Session, timetable: Timetable) -> Text {
+  in_order =
+    timetable.lists.sorted_by(list => (Int(list.period), Int(list.room), list.exam.name[..]))
+  var text = "ROOM LISTS\n"
+  for together in in_order.chunks_by(list => (list.period, list.room)) {
+    room = session.rooms[together[0].room]
+    used = together.sum(list => list.students.size)
+    text.add("\n{period_text(session.periods[together[0].period])}, ")
+    text.add("{room.name} ({session.sites[room.site]}), {used} of {counted(room.seats, "seat")}\n")
+    text.add(seat_table(session, together))
+  }
+
+  text
+}
+
+fn seat_table(session: Session, lists: [RoomList]) -> Text {
+  var rows: List<List<Text>> = [["Seat", "Student", "Exam", "End"]]
+  for list in lists {
+    for student in list.students.sorted_by(student => student.name[..]) {
+      end = clock_text(
+        session.periods[list.period],
+        session.finish(list.exam, list.period, student),
+      )
+      grant = if student.extra_percent > 0 { " (+{student.extra_percent}%)" } else { "" }
+      rows.push(["{rows.size}", student.name, list.exam.name, end + grant])
+    }
+  }
+
+  format_table(rows, [:right])
+}
+
 pub fn unplaced(session: Session, timetable: Timetable) -> Text {
   var text = "EXAMS THAT COULDN'T BE PLACED\n"
+  if timetable.unplaced.is_empty() { text.add("None.\n") }
   for entry in timetable.unplaced.sorted_by(entry => entry.exam.name[..]) {
     exam = entry.exam
     size = counted(exam.students.size, "student")
