@@ -2,10 +2,11 @@
 import cli
 import io
 import system
+import ./days
 import ./input
 import ./planner
 import ./report
-import ./session { Session }
+import ./session { Positive, Session }
 import ./sheet { Mistake }
 import ./timetable { Timetable }
 
@@ -13,7 +14,7 @@ const exit_unplaced: u8 = 1
 const exit_bad_input: u8 = 2
 const exit_output_lost: u8 = 3
 
-type Section = unplaced | timetable | rooms
+type Section = summary | unplaced | timetable | hardest | rooms
 
 // Places exams in periods and rooms. FOLDER holds these CSV files, with these headings:
 //
@@ -24,8 +25,9 @@ type Section = unplaced | timetable | rooms
 //     extra_time.csv   student,percent
 data Options {
   folder: cli.File,
-  only: List<Section>,  // print just this section
-  seed: Int = 1,        // another seed gives another timetable
+  only: List<Section>,     // print just this section
+  hardest: Positive = 20,  // how many students with hard days to list
+  seed: Int = 1,           // another seed gives another timetable
 }
 
 Options is cli.Cli { folder as "FOLDER", only as "--only" }
@@ -41,10 +43,13 @@ fn read_session(folder: Path) -> Session {
 }
 
 fn full_report(session: Session, timetable: Timetable, options: Options) -> Text {
+  busy_days = days.busy_days(session, timetable)
   wanted = Section.all.filter(section => options.only.is_empty() or options.only.has(section))
   sections = wanted.map(section => match section {
+    :summary => report.summary(session, timetable, busy_days)
     :unplaced => report.unplaced(session, timetable)
     :timetable => report.schedule(session, timetable)
+    :hardest => report.hardest_days(session, busy_days, options.hardest)
     :rooms => report.room_lists(session, timetable)
   })
 

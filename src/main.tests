@@ -61,6 +61,31 @@ test "room lists give each student a seat and their own end" with scenarios {
     """
 }
 
+test "the summary and the hardest days" with scenarios {
+  periods = [morning, "2027-05-10,13:00,14:00"]
+  given = files(periods, "Hall,3,N", "Math,120,ann bo cy;Art,60,ann bo;Latin,60,", "bo,25")
+  expect run(given, "in --only hardest --only summary --hardest 1").stdout == """
+    SUMMARY
+    Students                              3
+    Exams placed                          2
+    Exams not placed                      0
+    Student days with two or more papers  2
+      with two or more back to back       2
+      with three or more back to back     0
+    Left out because nobody is enrolled: Latin
+
+    STUDENTS WITH THE HARDEST DAYS
+    Student  Day             Papers  In a row  Minutes  Exams
+    bo       Mon 2027-05-10       2         2      225  09:00 Math, 13:00 Art
+
+    """
+}
+
+test "an empty session has every section" with scenarios {
+  result = run(files([], "", ""))
+  expect result.exit_code == 0 and result.stdout.split_text("\n\n").size == 5
+}
+
 test "extra time can run past midnight" with scenarios {
   given = files(["2027-05-10,21:00,23:00"], "Hall,3,N", "Stars,120,ann", "ann,75")
   expect run(given).stdout.contains("extra time until 00:30+1d\n")

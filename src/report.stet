@@ -2,6 +2,7 @@
 import time
 import unicode { format_table }
 import ./blockers { Blocker }
+import ./days { BusyDay }
 import ./session { ExamId, Period, Session, StudentId, midnight, minutes_per_day }
 import ./timetable { RoomList, Timetable }
 
@@ -24,6 +25,26 @@ fn period_text(period: Period) -> Text {
 }
 
 fn counted(count: Int, noun: Str) -> Text { count.with_noun(noun, "{noun}s") }
+
+pub fn summary(session: Session, timetable: Timetable, busy_days: [BusyDay]) -> Text {
+  counts = [
+    ("Students", session.students.size),
+    ("Exams placed", session.exams.size - timetable.unplaced.size),
+    ("Exams not placed", timetable.unplaced.size),
+    ("Student days with two or more papers", busy_days.size),
+    ("  with two or more back to back", busy_days.count(day => day.longest_run >= 2)),
+    ("  with three or more back to back", busy_days.count(day => day.longest_run >= 3)),
+  ]
+
+  var rows = List<List<Text>>()
+  for (label, count) in counts { rows.push([label, count.with_commas()]) }
+  var text = "SUMMARY\n" + format_table(rows, [:left, :right])
+  if not session.empty_exams.is_empty() {
+    text.add("Left out because nobody is enrolled: {session.empty_exams.join(", ")}\n")
+  }
+
+  text
+}
 
 // One row for each exam in each of its rooms.
 pub fn schedule(session: Session, timetable: Timetable) -> Text {
@@ -89,6 +110,32 @@ fn seat_table(session: Session, lists: [RoomList]) -> Text {
   }
 
   format_table(rows, [:right])
+}
+
+// The `count` students with the hardest days, each with their hardest.
+pub fn hardest_days(session: Session, busy_days: [BusyDay], count: Size) -> Text {
+  heading = "STUDENTS WITH THE HARDEST DAYS\n"
+  if busy_days.is_empty() {
+    return heading + "Nobody has more than one paper in a day.\n"
+  }
+
+  var rows: List<List<Text>> = [["Student", "Day", "Papers", "In a row", "Minutes", "Exams"]]
+  for day in days.one_per_student(busy_days).first_items(count) {
+    exams = day.papers.map(paper => {
+      "{clock_text(session.periods[paper.period], paper.period.start)} {paper.exam.name}"
+    })
+
+    rows.push([
+      day.student.name,
+      day_text(day.papers[0].period.date),
+      "{day.papers.size}",
+      "{day.longest_run}",
+      "{day.minutes}",
+      exams.join(", "),
+    ])
+  }
+
+  heading + format_table(rows, [:left, :left, :right, :right, :right])
 }
 
 pub fn unplaced(session: Session, timetable: Timetable) -> Text {
