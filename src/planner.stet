@@ -5,14 +5,16 @@ import ./draft { Draft }
 import ./placing
 import ./rules
 import ./session { Session }
+import ./spreading
 import ./timetable { Timetable }
 
-pub fn plan(session: Session, seed: Int) -> Timetable {
+pub fn plan(session: Session, seed: Int, swaps: Size) -> Timetable {
   claim rules.keeps_the_rules(session, result)
 
   var draft = Draft.new(session), rng = random.new(seed)
   placing.fill_gaps(edit draft)
   placing.make_room(edit draft, edit rng)
+  spreading.spread(edit draft, swaps, edit rng)
 
   // This has to come last, so that whatever is still unplaced is blocked from every period.
   placing.fill_gaps(edit draft)

@@ -1,0 +1,52 @@
+import ./placing
+import ./samples { afternoon, evening, morning, sample, tuesday }
+import ./session { Session }
+
+const friday = "2027-05-14,9:00,12:00"
+
+// The penalty before and after spreading.
+fn penalties_for(session: Session) -> (Int, Int) {
+  var draft = Draft.new(session), rng = random.new(1)
+  placing.fill_gaps(edit draft)
+  penalties = Penalties.new(session)
+  before = penalties.total(draft)
+  spread(edit draft, 1000, edit rng)
+  expect draft.unplaced().is_empty()
+  (before, penalties.total(draft))
+}
+
+test "a run of three is spread over the week" {
+  periods = [morning, afternoon, evening, tuesday, friday]
+  expect penalties_for(sample(periods, "Hall,9,N", "A,60,x;B,60,x;C,60,x")) == (300, 3)
+}
+
+test "unlinked exams trade places when every period is full" {
+  given = sample([morning, afternoon, friday], "Hall,1,N", "A,60,x;B,60,x;C,60,y")
+  expect penalties_for(given) == (40, 0)
+}
+
+test "a swap takes along the whole linked group, and nothing else" {
+  given = sample([morning, friday], "Hall,9,N", "A,60,x;B,60,x y;C,60,y;D,60,z")
+  var draft = Draft.new(given)
+  placing.fill_gaps(edit draft)
+  swap = linked_swap(draft, Penalties.new(given), PeriodId(0), PeriodId(1), [ExamId(0)])
+  expect swap?.group == [ExamId(0), ExamId(1), ExamId(2)]
+}
+
+test "a swap changes the penalty by just what it reports" (seed: u8) {
+  given = sample(
+    [morning, afternoon, evening, tuesday],
+    rooms: "Hall,3,N;Annex,2,N;Gym,2,S",
+    exams: "A,180,a b c d;B,60,a b e;C,60,a f;D,90,e f;E,60,g h;F,60,g c",
+    extra_time: "c,50",
+  )
+  var draft = Draft.new(given), rng = random.new(seed)
+  placing.fill_gaps(edit draft)
+  penalties = Penalties.new(given)
+  var scores = period_scores(draft, penalties), total = penalties.total(draft)
+  for _ in 0..50 {
+    swap = random_swap(draft, penalties, given.exam_ids(), edit rng) else continue
+    total += try_swap(edit draft, edit scores, penalties, swap, tolerance: 300.0)
+    expect total == penalties.total(draft) and draft.unplaced().is_empty()
+  }
+}
