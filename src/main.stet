@@ -25,10 +25,10 @@ type Section = summary | unplaced | timetable | hardest | rooms
 //     extra_time.csv   student,percent
 data Options {
   folder: cli.File,
-  only: List<Section>,      // print just this section
-  hardest: Positive = 20,   // how many students with hard days to list
-  swaps: Size = 1_000_000,  // how many swaps to try when spreading out the papers
-  seed: Int = 1,            // another seed gives another timetable
+  only: List<Section>,     // print just this section
+  hardest: Positive = 20,  // how many students with hard days to list
+  effort: u32 = 2000,      // how long to search, in swaps tried for each exam
+  seed: Int = 1,           // another seed gives another timetable
 }
 
 Options is cli.Cli { folder as "FOLDER", only as "--only" }
@@ -70,7 +70,7 @@ fn main() -> u8 {
     })
   }
 
-  planned = planner.plan(given, options.seed, options.swaps)
+  planned = planner.plan(given, options.seed, options.effort)
   io.write_stdout(full_report(given, planned, options)) catch e {
     return complain(exit_output_lost, "the output is incomplete: {e}")
   }

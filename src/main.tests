@@ -14,7 +14,7 @@ fn run(given: input.Files, arguments: Str = "in") -> CommandResult {
       ("in/enrollments.csv", given.enrollments.bytes),
       ("in/extra_time.csv", given.extra_time.bytes),
     ],
-    () => { result = run_command("{arguments} --swaps 100") },
+    () => { result = run_command("{arguments} --effort 50") },
   )
 
   result

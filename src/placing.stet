@@ -1,14 +1,14 @@
 // Gets as many exams as it can into the timetable, with no thought for how tiring it is.
 import random { Rng }
+import ./annealing
 import ./draft { Draft, largest_first }
 import ./seating
 import ./session { ExamId, PeriodId, Session }
 
-// The search gives up after this many moves in a row that bring no new best.
-const patience = 5_000
-
-// How reluctant the search is to displace each exam.
-type Weights = SideTable<ExamId, Int>
+// The size of setback that's often accepted, as a share of the average exam's enrollment. These
+// were tuned on made-up sessions that were too crowded to place in full.
+const first_temperature = 0.6
+const last_temperature = 0.06
 
 // Puts each unplaced exam in the first period that will take it, and moves nothing else.
 pub fn fill_gaps(edit draft: Draft) {
@@ -20,23 +20,25 @@ pub fn fill_gaps(edit draft: Draft) {
   }
 }
 
-// Forces unplaced exams in, and then those that they displace, and keeps the best state seen. An
-// exam weighs more each time that it has to be placed, which stops the search going in circles.
-pub fn make_room(edit draft: Draft, edit rng: Rng) {
-  hopeless = Set.of(draft.unplaced().filter(exam => not fits_alone(draft.session, exam)))
-  var weights = Weights.filled_by(draft.session.exams, exam => exam.students.size)
-  var best = draft.sittings, fewest_left_out = papers_left_out(draft), moves_left = patience
-  while moves_left > 0 {
-    exam = rng.choice(draft.unplaced().filter(id => not hopeless.has(id))) else break
-    period = cheapest_period(edit draft, exam, weights, edit rng)
-    _ = force(edit draft, exam, period)
-    weights[exam] += draft.session.exams[exam].students.size
-    moves_left -= 1
-    left_out = papers_left_out(draft)
-    if left_out < fewest_left_out {
+// Forces unplaced exams into random periods, and then those that they displace, and keeps the state
+// that leaves out the fewest papers. It accepts setbacks, but smaller ones as it goes on.
+pub fn make_room(edit draft: Draft, tries: Size, edit rng: Rng) {
+  var waiting = draft.unplaced().filter(exam => fits_alone(draft.session, exam))
+  var best = draft.sittings, fewest_papers = papers(draft.session, waiting)
+  average_size =
+    F64(papers(draft.session, draft.session.exam_ids())) / F64(draft.session.exams.size)
+  for done in 0..tries {
+    exam = rng.choice(waiting) else break
+    period = PeriodId(rng.below(draft.session.periods.size))
+    temperature = annealing.temperature(first_temperature, last_temperature, done, tries)
+    budget =
+      F64(papers(draft.session, [exam])) + annealing.tolerance(temperature * average_size, edit rng)
+    displaced = try_to_force(edit draft, exam, period, budget) else continue
+    waiting.retain(other => other != exam)
+    waiting.append(displaced)
+    if papers(draft.session, waiting) < fewest_papers {
       best = draft.sittings
-      fewest_left_out = left_out
-      moves_left = patience
+      fewest_papers = papers(draft.session, waiting)
     }
   }
 
@@ -48,31 +50,21 @@ fn fits_alone(session: Session, exam: ExamId) -> Bool {
     and seating.find_seats(session, exam, seating.empty_rooms(session)) is not none
 }
 
-fn papers_left_out(draft: Draft) -> Int {
-  draft.unplaced().sum(exam => draft.session.exams[exam].students.size)
-}
+fn papers(session: Session, exams: [ExamId]) -> Int { exams.sum(exam => exam.students.size) }
 
-// The period where this exam would displace the least weight. The draft ends as it began.
-fn cheapest_period(edit draft: Draft, exam: ExamId, weights: Weights, edit rng: Rng) -> PeriodId {
-  var periods = draft.session.period_ids().filter(id => draft.session.is_long_enough(id, exam))
-  rng.shuffle(edit periods)
-  var cheapest = periods[0], least_weight = Int.max_value()
-  for period in periods {
-    if draft.clashes(exam, period).sum(other => weights[other]) >= least_weight { continue }
-    saved = draft.periods_in_reach(period).map(id => (id, draft.sittings[id]))
-    weight = force(edit draft, exam, period).sum(other => weights[other])
-    for (id, sittings) in take saved {
-      _ = draft.clear(id)
-      draft.put_back(id, sittings)
-    }
-
-    if weight < least_weight {
-      cheapest = period
-      least_weight = weight
-    }
+// Like `force`, but changes nothing if that would displace more than `budget` papers.
+fn try_to_force(edit draft: Draft, exam: ExamId, period: PeriodId, budget: F64) -> List<ExamId>? {
+  if not draft.session.is_long_enough(period, exam) { return none }
+  if F64(papers(draft.session, draft.clashes(exam, period))) > budget { return none }
+  saved = draft.periods_in_reach(period).map(id => (id, draft.sittings[id]))
+  displaced = force(edit draft, exam, period)
+  if F64(papers(draft.session, displaced)) <= budget { return displaced }
+  for (id, sittings) in take saved {
+    _ = draft.clear(id)
+    draft.put_back(id, sittings)
   }
 
-  cheapest
+  none
 }
 
 // Gives this exam first choice of the rooms, and seats the others again around it. Returns the

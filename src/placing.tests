@@ -5,7 +5,7 @@ fn left_out(session: Session) -> (Text, Text) {
   var draft = Draft.new(session), rng = random.new(1)
   fill_gaps(edit draft)
   at_first = draft.unplaced()
-  make_room(edit draft, edit rng)
+  make_room(edit draft, 1000, edit rng)
   (names(session, at_first), names(session, draft.unplaced()))
 }
 

@@ -8,12 +8,17 @@ import ./session { Session }
 import ./spreading
 import ./timetable { Timetable }
 
-pub fn plan(session: Session, seed: Int, swaps: Size) -> Timetable {
+// Trying to place an exam is quicker than trying a swap, so it gets more tries.
+const placings_per_swap = 4
+
+// `effort` is how many swaps to try for each exam.
+pub fn plan(session: Session, seed: Int, effort: u32) -> Timetable {
   claim rules.keeps_the_rules(session, result)
 
   var draft = Draft.new(session), rng = random.new(seed)
+  swaps = session.exams.size * effort
   placing.fill_gaps(edit draft)
-  placing.make_room(edit draft, edit rng)
+  placing.make_room(edit draft, swaps * placings_per_swap, edit rng)
   spreading.spread(edit draft, swaps, edit rng)
 
   // This has to come last, so that whatever is still unplaced is blocked from every period.

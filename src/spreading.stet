@@ -1,6 +1,7 @@
 // Spreads out each student's papers by swapping linked groups of exams between two periods. In the
 // literature, this is simulated annealing over Kempe chains.
 import random { Rng }
+import ./annealing
 import ./draft { Draft, largest_first }
 import ./penalty { Penalties, periods_affected }
 import ./session { ExamId, PeriodId }
@@ -22,13 +23,14 @@ pub fn spread(edit draft: Draft, swaps: Size, edit rng: Rng) {
   var total = penalties.total(draft), best = draft.sittings, lowest = total
   if total == 0 { return }
   var scores = period_scores(draft, penalties)
-  first_temperature = last_temperature + F64(total) / F64(placed.size)
+
+  // At a few times the average exam's penalty, even the big exams can move.
+  first_temperature = last_temperature + 3.0 * F64(total) / F64(placed.size)
   for stage in 0..stages {
-    progress = F64(stage) / F64(stages - 1)
-    temperature = first_temperature * (last_temperature / first_temperature).pow(progress)
+    temperature = annealing.temperature(first_temperature, last_temperature, stage, stages)
     for _ in stage..swaps by stages {
       swap = random_swap(draft, penalties, placed, edit rng) else continue
-      tolerance = -temperature * (1.0 - rng.float()).ln()
+      tolerance = annealing.tolerance(temperature, edit rng)
       total += try_swap(edit draft, edit scores, penalties, swap, tolerance)
       if total == 0 { return }
     }
