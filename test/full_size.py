@@ -1,0 +1,87 @@
+#!/usr/bin/env python3
+"""Runs the built program on full-size sessions, and checks what it prints against the CSV files."""
+import csv
+import os
+import re
+import subprocess
+from collections import Counter, defaultdict
+
+from university import write_session
+
+
+def rows(folder, name):
+    with open(f"{folder}/{name}.csv", newline="") as file:
+        return [tuple(row) for row in csv.reader(file)][1:]
+
+
+def minute(clock):
+    return int(clock[:2]) * 60 + int(clock[3:])
+
+
+def run(folder, *options):
+    done = subprocess.run([os.environ["PROGRAM"], folder, *options], capture_output=True, text=True)
+    return done.returncode, done.stdout
+
+
+def figure(report, label):
+    return int(re.search(label + r" +([\d,]+)", report)[1].replace(",", ""))
+
+
+def room_lists(report):
+    """Yields each list's date, start and room, and its (student, exam, end) rows."""
+    for block in report.split("ROOM LISTS\n\n")[1].split("\n\n"):
+        heading, _, *lines = block.splitlines()
+        date, start, room = re.match(r"\w+ (\S+) (\S+), (\S+)", heading).groups()
+        yield date, start, room, [tuple(line.split()[1:4]) for line in lines]
+
+
+def check_report(folder, report):
+    rooms = {room: (int(seats), site) for room, seats, site in rows(folder, "rooms")}
+    lengths = {exam: int(minutes) for exam, minutes in rows(folder, "exams")}
+    grants = {student: int(percent) for student, percent in rows(folder, "extra_time")}
+    period_ends = {(date, start): minute(end) for date, start, end in rows(folder, "periods")}
+
+    busy, places, parts, seated = defaultdict(list), defaultdict(set), Counter(), []
+    for date, start, room, seats in room_lists(report):
+        assert len(seats) <= rooms[room][0], f"{room} is overfull"
+        assert len({lengths[exam] for _, exam, _ in seats}) == 1, f"{room} mixes lengths"
+        busy[room, date].append((start, max(end for _, _, end in seats)))
+        for student, exam, end in seats:
+            allowed = -(-lengths[exam] * (100 + grants.get(student, 0)) // 100)
+            assert minute(end) - minute(start) == allowed, f"{student} has the wrong time"
+            assert minute(start) + lengths[exam] <= period_ends[date, start], f"{exam} is too long"
+            busy[student, date].append((start, end))
+            places[exam].add((date, start, rooms[room][1]))
+            parts[date, start, exam, room] += 1
+            seated.append((student, exam))
+
+    for who, spans in busy.items():
+        spans.sort()
+        assert all(a[1] <= b[0] for a, b in zip(spans, spans[1:])), f"{who} is double-booked"
+    assert all(len(found) == 1 for found in places.values()), "a split exam is scattered"
+
+    printed = re.findall(r"^\w{3} (\S+) (\S+)  \S+ +(\S+) +(\S+) +(\d+)", report, re.M)
+    assert {row[:4]: int(row[4]) for row in printed} == parts, "the timetable and lists differ"
+
+    unplaced = dict(re.findall(r"^(\S+) \(.*minutes\)\n((?:  .*\n)+)", report, re.M))
+    assert sorted(seated) == sorted(r for r in rows(folder, "enrollments") if r[1] not in unplaced)
+    assert len(unplaced) == figure(report, "Exams not placed")
+    for exam, reasons in unplaced.items():
+        blocked = re.findall(r"^  \w{3} (\S+) (\S+)\n    \w", reasons, re.M)
+        assert blocked == list(period_ends), f"{exam} lacks a blocker"
+
+
+write_session("roomy", students=6000, subjects=25)
+code, spread = run("roomy")
+assert code == 0
+check_report("roomy", spread)
+_, unspread = run("roomy", "--effort", "0")
+assert figure(spread, "two or more back to back") * 2 < figure(unspread, "two or more back to back")
+assert figure(spread, "three or more back to back") <= 10
+
+write_session("crowded", students=8000, subjects=25, days=5)
+code, report = run("crowded", "--effort", "100")
+assert code == 1
+check_report("crowded", report)
+assert run("crowded", "--effort", "100") == (code, report), "the same seed gave another timetable"
+assert run("crowded", "--effort", "100", "--seed", "2")[1] != report

@@ -1,0 +1,38 @@
+"""Makes up a university's exam session, for the scripts beside this file."""
+import csv
+import os
+import random
+
+HALLS = [420, 260, 180, 120, 300, 200, 90, 60, 240, 150, 80, 40]
+DATES = [f"2027-05-{day}" for day in [10, 11, 12, 13, 14, 17, 18, 19, 20, 21]]
+TIMES = [("09:00", "12:00"), ("13:00", "16:00"), ("16:30", "18:30")]
+
+
+def write_session(folder, students, subjects, days=10, hall_scale=1.0):
+    """Each subject has 20 exams. A student takes four from their year's ten, and one elective."""
+    rng = random.Random(1)
+    exams = [f"S{subject:02}-{course:02}" for subject in range(subjects) for course in range(20)]
+    years = [exams[at:at + 10] for at in range(0, len(exams), 10)]
+    popularity = [1 / (8 + at) for at in range(len(years))]
+    enrollments, grants = [], []
+    for number in range(students):
+        student = f"u{number:06}"
+        core, *options = rng.choices(years, popularity)[0]
+        taken = {core, *rng.sample(options, 3), rng.choice(exams)}
+        enrollments += [(student, exam) for exam in sorted(taken)]
+        if rng.random() < 0.06:
+            grants.append((student, rng.choice([25, 25, 25, 50, 100])))
+
+    files = {
+        "periods": ("date,start,end", [(date, *time) for date in DATES[:days] for time in TIMES]),
+        "rooms": ("room,seats,site", [
+            (f"Hall{at}", int(seats * hall_scale), f"Site{at // 4}") for at, seats in enumerate(HALLS)
+        ]),
+        "exams": ("exam,minutes", [(exam, rng.choice([90, 120, 120, 180])) for exam in exams]),
+        "enrollments": ("student,exam", enrollments),
+        "extra_time": ("student,percent", grants),
+    }
+    os.makedirs(folder)
+    for name, (headings, rows) in files.items():
+        with open(f"{folder}/{name}.csv", "w", newline="") as file:
+            csv.writer(file).writerows([headings.split(","), *rows])
