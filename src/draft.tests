@@ -33,6 +33,15 @@ test "a room is busy until its last student finishes, whichever exam is seated f
   expect draft.seat(PeriodId(second), [ExamId(second)])
 }
 
+test "a student and a room are free from the minute that extra time ends" {
+  given = sample([morning, afternoon], "A,9,N", "Math,160,ann;Art,60,ann", "ann,50")
+  (first, second) = each((0, 1), (1, 0))
+  var draft = Draft.new(given)
+  expect draft.seat(PeriodId(first), [ExamId(first)])
+  expect draft.clashes(ExamId(second), PeriodId(second)).is_empty()
+  expect draft.seat(PeriodId(second), [ExamId(second)])
+}
+
 test "a draft goes back to a saved state" {
   given = sample([morning, afternoon], "A,9,N", "Math,60,ann;Art,60,bo")
   var draft = Draft.new(given)

@@ -89,6 +89,7 @@ fn as_obstacles(session: Session, blocker: Blocker) -> List<Text> {
     :too_short => ["length"]
     :too_big(_) | :too_few_seats(_) | :rooms_needed_later => ["rooms"]
     :clash(other, students) | :overrun(other, students) => {
+      expect not students.is_empty()
       students.map(student => "{student.name} in {other.name}")
     }
   }
