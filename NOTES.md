@@ -21,3 +21,18 @@ SPEC.md leaves these open. Each has the answer that the program gives today.
    where someone is still writing.
 5. No exam is put in a period that is too short for it.
 6. No exam goes missing. One that can't be placed is listed with what really blocks each period.
+
+## Other rules
+- Names match whatever their case and the spaces around them. A repeated enrollment counts once.
+- A room, an exam or a grant of extra time that's listed twice is refused. So is an enrollment in an
+  unlisted exam, and a grant for a student with no enrollments, which may be a typing slip.
+- extra_time.csv is required, so that a misnamed file can't silently drop everyone's extra time.
+- Periods may be listed in any order, and may touch but not overlap. Times are read off the wall
+  clock, with no allowance for clock changes. Extra time that passes midnight prints as `00:30+1d`.
+- Seats, minutes and percents are whole numbers up to a billion. Only a percent may be 0.
+- An exam with no students gets no place. The summary names it, and it doesn't count as a failure.
+- A student's hardest day is the one with the most papers, then the longest run, then the most
+  minutes. Students who never have two papers in a day aren't listed.
+- Spreading never costs an exam its place. It avoids three papers in a row most, then two in a row,
+  two in a day, and papers on nearby days. It also avoids needless splits. src/penalty.stet has the
+  weights.

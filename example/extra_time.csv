@@ -1,0 +1,3 @@
+student,percent
+Bea,25
+Ivan,50
