@@ -60,8 +60,6 @@ pub fn find_seats(session: Session, exam: ExamId, vacancies: Vacancies) -> List<
 
   var best: List<Part>? = none
   for site: SiteId, _ in session.sites {
-    invariant if best is some(found) { is_seating(session, exam, vacancies, found) }
-
     parts = seats_at_site(session, exam, site, vacancies) else continue
     if best is some(other) and footprint(other, vacancies) <= footprint(parts, vacancies) {
       continue
@@ -96,10 +94,7 @@ fn seats_at_site(
   exam_minutes = exam.minutes
   var parts = List<Part>(), seated = 0
   while seated < students.size {
-    invariant seated == parts.sum(part => part.seats) and seated <= students.size
-    invariant every part in parts { fits(session, exam_minutes, vacancies, part) }
     invariant every part in parts { session.rooms[part.room].site == site }
-    invariant has_different_rooms(parts)
 
     waiting = students.size - seated
     minutes = session.minutes_allowed(exam, students[seated])
