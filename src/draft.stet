@@ -1,7 +1,11 @@
 // A timetable that's being worked on, and what it leaves free.
+import random { Rng }
 import ./conflicts { Links }
 import ./seating { Part, Vacancies }
 import ./session { ExamId, PeriodId, Session }
+
+// Seating every exam of a busy period at random would almost never pack it well.
+const exams_to_disturb = 3.0
 
 // An exam with its rooms. It belongs to one period, so all its parts start together.
 pub data Sitting { exam: ExamId, parts: List<Part> }
@@ -76,12 +80,37 @@ pub fn Draft.seat(edit self, period: PeriodId, exams: [ExamId]) -> Bool {
   var vacancies = @vacancies(period)
   for exam in exams {
     parts = seating.find_seats(@session, exam, vacancies) else continue
-    for part in parts { vacancies[part.room].fill(part.seats, exam.minutes) }
-    @sittings[period].push(Sitting { exam, parts })
-    @period_of[exam] = period
+    @add(period, Sitting { exam, parts }, edit vacancies)
   }
 
   exams.all(exam => @period_of[exam] is not none)
+}
+
+// Like `seat`, but a few of the exams go out of turn, and a few pass over their best rooms.
+pub fn Draft.seat_at_random(edit self, period: PeriodId, take exams: List<ExamId>, edit rng: Rng) {
+  require exams.all(exam => @period_of[exam] is none)
+
+  odds = exams_to_disturb / F64(exams.size)
+  for at in 0..exams.size {
+    if rng.chance(odds) { exams.swap(at, rng.below(exams.size)) }
+  }
+
+  var vacancies = @vacancies(period)
+  for exam in exams {
+    var found: List<Part>? = none
+    if rng.chance(odds) {
+      found = seating.find_seats(@session, exam, seating.hide_some_seats(vacancies, edit rng))
+    }
+
+    parts = found else seating.find_seats(@session, exam, vacancies) else continue
+    @add(period, Sitting { exam, parts }, edit vacancies)
+  }
+}
+
+fn Draft.add(edit self, period: PeriodId, take sitting: Sitting, edit vacancies: Vacancies) {
+  for part in sitting.parts { vacancies[part.room].fill(part.seats, sitting.exam.minutes) }
+  @period_of[sitting.exam] = period
+  @sittings[period].push(sitting)
 }
 
 // Empties a period, and returns what was in it.

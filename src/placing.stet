@@ -10,6 +10,10 @@ import ./session { ExamId, PeriodId, Session }
 const first_temperature = 0.6
 const last_temperature = 0.06
 
+// Giving the largest exams the best rooms usually packs a period well, but some packings can't be
+// reached that way. So this share of the tries seats the exams at random.
+const random_seating_share = 0.3
+
 // Puts each unplaced exam in the first period that will take it, and moves nothing else.
 pub fn fill_gaps(edit draft: Draft) {
   for exam in largest_first(draft.session, draft.unplaced()) {
@@ -33,7 +37,7 @@ pub fn make_room(edit draft: Draft, tries: Size, edit rng: Rng) {
     temperature = annealing.temperature(first_temperature, last_temperature, done, tries)
     budget =
       F64(papers(draft.session, [exam])) + annealing.tolerance(temperature * average_size, edit rng)
-    displaced = try_to_force(edit draft, exam, period, budget) else continue
+    displaced = try_to_force(edit draft, exam, period, budget, edit rng) else continue
     waiting.retain(other => other != exam)
     waiting.append(displaced)
     if papers(draft.session, waiting) < fewest_papers {
@@ -53,11 +57,17 @@ fn fits_alone(session: Session, exam: ExamId) -> Bool {
 fn papers(session: Session, exams: [ExamId]) -> Int { exams.sum(exam => exam.students.size) }
 
 // Like `force`, but changes nothing if that would displace more than `budget` papers.
-fn try_to_force(edit draft: Draft, exam: ExamId, period: PeriodId, budget: F64) -> List<ExamId>? {
+fn try_to_force(
+  edit draft: Draft,
+  exam: ExamId,
+  period: PeriodId,
+  budget: F64,
+  edit rng: Rng,
+) -> List<ExamId>? {
   if not draft.session.is_long_enough(period, exam) { return none }
   if F64(papers(draft.session, draft.clashes(exam, period))) > budget { return none }
   saved = draft.periods_in_reach(period).map(id => (id, draft.sittings[id]))
-  displaced = force(edit draft, exam, period)
+  displaced = force(edit draft, exam, period, edit rng)
   if F64(papers(draft.session, displaced)) <= budget { return displaced }
   for (id, sittings) in take saved {
     _ = draft.clear(id)
@@ -69,14 +79,25 @@ fn try_to_force(edit draft: Draft, exam: ExamId, period: PeriodId, budget: F64) 
 
 // Gives this exam first choice of the rooms, and seats the others again around it. Returns the
 // exams that lost their place, to a clash or for lack of seats.
-fn force(edit draft: Draft, exam: ExamId, period: PeriodId) -> List<ExamId> {
+fn force(edit draft: Draft, exam: ExamId, period: PeriodId, edit rng: Rng) -> List<ExamId> {
   clashing = draft.clashes(exam, period)
   before = draft.periods_in_reach(period).map(id => (id, draft.exams_in(id)))
   for (id, _) in before { _ = draft.clear(id) }
-  if not draft.seat(period, [exam]) { panic("an exam that fits alone has seats in empty rooms") }
+  is_random = rng.chance(random_seating_share)
+  seat(edit draft, period, [exam], is_random, edit rng)
+  if draft.period_of[exam] is none { panic("an exam that fits alone has seats in empty rooms") }
   for (id, exams) in before {
-    _ = draft.seat(id, largest_first(draft.session, exams.filter(other => not clashing.has(other))))
+    seat(edit draft, id, exams.filter(other => not clashing.has(other)), is_random, edit rng)
   }
 
   before.flat_map(((_, exams)) => exams.filter(other => draft.period_of[other] is none))
+}
+
+fn seat(edit draft: Draft, period: PeriodId, exams: [ExamId], is_random: Bool, edit rng: Rng) {
+  in_turn = largest_first(draft.session, exams)
+  if is_random {
+    draft.seat_at_random(period, in_turn, edit rng)
+  } else {
+    _ = draft.seat(period, in_turn)
+  }
 }

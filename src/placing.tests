@@ -1,3 +1,4 @@
+import ./planner
 import ./samples { afternoon, morning, sample }
 
 // The exams that are left out after `fill_gaps`, and after `make_room`.
@@ -35,4 +36,83 @@ test "an exam that can never fit displaces nothing" {
   exams = "Huge,60,a b c;Endless,181,a;Art,60,a"
   expect left_out(sample([morning], "Hall,2,N", exams)) == ("Huge Endless", "Huge Endless")
   expect left_out(sample([], "", "Art,60,a")) == ("Art", "Art")
+}
+
+// An exam's row for `sample`, with students who take nothing else.
+fn exam_row(name: Str, minutes: Int, students: Size) -> Text {
+  "{name},{minutes},{List.filled_by(students, at => "{name}.{at}").join(" ")}"
+}
+
+test "exams that fit only if the largest don't choose first are all placed, with no split" {
+  exams = [("A", 90, 40), ("B", 90, 60), ("C", 90, 20), ("D", 120, 60)]
+  rows = exams.map(((name, minutes, students)) => exam_row(name, minutes, students))
+  given = sample([morning], "Hall,80,N;Annex,60,N;Gym,40,S", rows.join(";"))
+  planned = planner.plan(given, seed: each(1..=10), effort: 2000)
+  expect planned.lists
+      .map(list => "{given.exams[list.exam].name} {given.rooms[list.room].name}")
+      .sorted()
+    == ["A Gym", "B Hall", "C Hall", "D Annex"]
+}
+
+test "an exam passes over the largest rooms if another needs one of them" {
+  exams = "{exam_row("A", 60, 10)};{exam_row("B", 90, 10)}"
+  expect left_out(sample([morning], "P,6,N;Q,5,N;R,5,N;S,2,N;T,2,N", exams)) == ("B", "")
+}
+
+// Exams with no student in common compete for the rooms of one period.
+type Seats = Int where 1 <= it <= 9
+
+table Length | minutes: Int {
+  short      | 60
+  medium     | 90
+  long       | 120
+}
+
+data Hall { seats: Seats, is_north: Bool }
+data Course { students: Seats, length: Length }
+
+// The most students that two sites with this many seats can take, if no course is cut in two.
+fn most_seated(courses: [Course], north: Int, south: Int) -> Int {
+  size = Int(courses.first()?.students else return 0)
+  var most = most_seated(courses[1..], north, south)
+  if size <= north {
+    most = max(most, size + most_seated(courses[1..], north - size, south))
+  }
+
+  if size <= south {
+    most = max(most, size + most_seated(courses[1..], north, south - size))
+  }
+
+  most
+}
+
+// Tries every way to give each hall to one length of exam.
+fn most_papers(halls: [Hall], courses: [Course], given: [(Hall, Length)] = []) -> Int {
+  if halls.first() is some(hall) {
+    return Length.all
+        .map(length => most_papers(halls[1..], courses, given + [(hall, length)]))
+        .max()
+      else 0
+  }
+
+  Length.all.sum(length => {
+    usable = given.filter(((_, its_length)) => its_length == length).map(((hall, _)) => hall)
+    north = usable.filter(hall => hall.is_north).sum(hall => Int(hall.seats))
+    south = usable.filter(hall => not hall.is_north).sum(hall => Int(hall.seats))
+    most_seated(courses.filter(course => course.length == length), north, south)
+  })
+}
+
+test "a period takes as many papers as any packing of its rooms could" (
+  halls: [Hall; 4],
+  courses: [Course; 5],
+  seed: u8,
+) {
+  rooms = List.filled_by(halls.size, at => "{at},{halls[at].seats},{halls[at].is_north}")
+  exams = List.filled_by(
+    courses.size,
+    at => exam_row("{at}", courses[at].length.minutes, courses[at].students),
+  )
+  planned = planner.plan(sample([morning], rooms.join(";"), exams.join(";")), seed, effort: 2000)
+  expect planned.lists.sum(list => list.students.size) == most_papers(halls, courses)
 }

@@ -1,4 +1,5 @@
 // Finds seats for one exam in one period: in one room if it can, and else split among nearby ones.
+import random { Rng }
 import ./session { ExamId, RoomId, Session, SiteId }
 
 // What one room still has to offer in a period.
@@ -26,6 +27,19 @@ pub fn Vacancy.seats_for(self, exam_minutes: Int) -> Int {
 pub fn Vacancy.fill(edit self, seats: Int, exam_minutes: Int) {
   @seats -= seats
   @exam_minutes = exam_minutes
+}
+
+// Closes some rooms and shrinks others, so that `find_seats` can come up with any seating at all.
+pub fn hide_some_seats(take vacancies: Vacancies, edit rng: Rng) -> Vacancies {
+  for edit vacancy in vacancies.items {
+    match rng.below(8) {
+      0 | 1 => vacancy.seats = 0
+      2 => vacancy.seats = rng.below(vacancy.seats + 1)
+      else => {}
+    }
+  }
+
+  vacancies
 }
 
 // The seat counts add up to the enrollment, and the parts are in different rooms at one site.
