@@ -61,12 +61,17 @@ fn World.has_room_for(self, stays: [Stay], added: Stay) -> Bool {
     and classmates.all(stay => @halls[stay.hall].is_north == @halls[added.hall].is_north)
 }
 
-// Tries every hall for every person.
-fn World.can_seat(self, stays: [Stay], people: [Int], course: Int, slot: Slot) -> Bool {
-  person = people.first() else return true
+// What this course would ask for in this slot, before any halls are chosen.
+fn World.wanted(self, course: Int, slot: Slot) -> List<Stay> {
+  @courses[course].people().map(person => @stay(person, course, 0, slot))
+}
+
+// Tries every hall for everyone who's waiting.
+fn World.can_seat(self, stays: [Stay], waiting: [Stay]) -> Bool {
+  next = waiting.first() else return true
   [0, 1, 2].any(hall => {
-    added = @stay(person, course, hall, slot)
-    @has_room_for(stays, added) and @can_seat(stays + [added], people[1..], course, slot)
+    added = Stay { ..next, hall }
+    @has_room_for(stays, added) and @can_seat(stays + [added], waiting[1..])
   })
 }
 
@@ -74,7 +79,7 @@ fn World.obstacles(self, stays: [Stay], course: Int, slot: Slot) -> List<Text> {
   people = @courses[course].people()
   var found = List<Text>()
   if slot.minutes < @courses[course].length.minutes { found.push("length") }
-  if not @can_seat(stays, people, course, slot) { found.push("rooms") }
+  if not @can_seat(stays, @wanted(course, slot)) { found.push("rooms") }
   for stay in stays {
     if people.has(stay.person) and stay.overlaps(@stay(stay.person, course, 0, slot)) {
       found.push("{stay.person} in {stay.course}")
@@ -126,4 +131,38 @@ test "a plan keeps the rules, and its blockers are exactly the real ones" (world
       expect not found.is_empty() and found.sorted() == world.obstacles(stays, at, slot)
     }
   }
+}
+
+// Grows `group` by each course in `stays` that overlaps it, directly or through others.
+fn with_linked(group: [Stay], stays: [Stay]) -> List<Stay> {
+  linked =
+    Set.of(stays.filter(stay => group.any(other => other.overlaps(stay))).map(stay => stay.course))
+  if linked.is_empty() { return copy group }
+  with_linked(
+    group + stays.filter(stay => linked.has(stay.course)),
+    stays.filter(stay => not linked.has(stay.course)),
+  )
+}
+
+// Whether the courses from `course` on can join `chosen` with fewer than `limit` papers left out.
+// It tries every slot for each, and seats again all that it could compete with for a hall.
+fn World.can_beat(self, limit: Int, chosen: [Stay] = [], course: Size = 0) -> Bool {
+  if limit <= 0 { return false }
+  if course == @courses.size { return true }
+  can_place = @slots().any(slot => {
+    added = @wanted(course, slot)
+    @courses[course].length.minutes <= slot.minutes
+      and not added.any(one => chosen.any(stay => stay.person == one.person and stay.overlaps(one)))
+      and @can_seat([], with_linked(added, chosen))
+      and @can_beat(limit, chosen + added, course + 1)
+  })
+
+  can_place or @can_beat(limit - @courses[course].people().size, chosen, course + 1)
+}
+
+test "no other plan leaves out fewer papers" (world: World, seed: u8) {
+  given = world.to_session()
+  planned = plan(given, seed, effort: 2000)
+  left_out = planned.unplaced.sum(entry => given.exams[entry.exam].students.size)
+  expect world.can_beat(left_out + 1) and not world.can_beat(left_out)
 }
