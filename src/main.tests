@@ -111,6 +111,24 @@ test "an exam that can't be placed is listed with what blocks each period" with 
     """)
 }
 
+test "extra time isn't blamed when an exam is just too long" with scenarios {
+  periods = ["2027-05-10,9:00,10:00", "2027-05-10,10:00,13:00"]
+  expect run(files(periods, "Hall,2,N", "Math,180,a b;Law,120,a")).stdout.contains("""
+      Mon 2027-05-10 09:00
+        the period lasts only 60 minutes
+        would run into Math for a
+        it would run into later exams in the free rooms
+      Mon 2027-05-10 10:00
+
+    """)
+}
+
+test "extra time that would keep a room too long is blamed" with scenarios {
+  periods = ["2027-05-10,9:00,10:00", "2027-05-10,10:00,13:00"]
+  expect run(files(periods, "Hall,2,N", "Math,180,a b;Law,60,c", "c,1")).stdout
+    .contains("09:00\n    its extra time would run into later exams in the free rooms\n  Mon")
+}
+
 test "an exam that's too big for any site" with scenarios {
   result = run(files([afternoon], "Hall,2,N;Gym,1,S", "Math,60,a b c"))
   expect result.stdout.contains("13:00\n    needs 3 seats, and the largest site has 2\n\n")

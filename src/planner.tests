@@ -1,6 +1,7 @@
 // Plans small, crowded sessions, and judges each result by brute force from the generated values.
 import ./blockers { Blocker }
 import ./samples { sample }
+import ./session { ExamId, StudentId }
 
 type Few = Int where 1 <= it <= 4
 
@@ -10,11 +11,16 @@ table Length | minutes: Int {
   long       | 180
 }
 
-table Grant | percent: Int {
-  no_grant  | 0
-  half      | 50
-  double    | 100
-  huge      | 900
+// Between these slots, 50% ends just as the next one starts, and 83% does once it's rounded up.
+// 151% and 201% run into the next one by less than a minute.
+table Grant             | percent: Int {
+  no_grant              | 0
+  half                  | 50
+  rounds_up_to_touch    | 83
+  double                | 100
+  barely_into_afternoon | 151
+  barely_into_noon      | 201
+  huge                  | 900
 }
 
 table Slot  | row: Str                 | start: Int | minutes: Int {
@@ -28,7 +34,8 @@ data Hall { seats: Few, is_north: Bool }
 data Course { length: Length, takers: [Bool; 6] }
 data World { is_closed: [Bool; 4], halls: [Hall; 3], courses: [Course; 5], grants: [Grant; 6] }
 
-// One student in one seat, from `start` until `end`.
+// One student in one seat, from `start` until `end`. Those are in hundredths of a minute, so that
+// nothing is rounded here.
 data Stay { person: Int, course: Int, hall: Int, start: Int, end: Int }
 
 fn World.slots(self) -> List<Slot> { Slot.all.filter(slot => not @is_closed[Int(slot)]) }
@@ -46,8 +53,8 @@ fn World.to_session(self) -> Session {
 }
 
 fn World.stay(self, person: Int, course: Int, hall: Int, slot: Slot) -> Stay {
-  minutes = @courses[course].length.minutes * (100 + @grants[person].percent) / 100
-  Stay { person, course, hall, start: slot.start, end: slot.start + minutes }
+  length = @courses[course].length.minutes * (100 + @grants[person].percent)
+  Stay { person, course, hall, start: slot.start * 100, end: slot.start * 100 + length }
 }
 
 fn Stay.overlaps(self, other: Stay) -> Bool { @start < other.end and other.start < @end }
@@ -75,14 +82,54 @@ fn World.can_seat(self, stays: [Stay], waiting: [Stay]) -> Bool {
   })
 }
 
+// The most that can sit at one site, if they stay from `first.start` until `end`.
+fn World.most_seats(self, stays: [Stay], first: Stay, end: Int) -> Int {
+  var north = 0, south = 0
+  for hall in 0..@halls.size {
+    // Each hall is filled by itself, so that none is ruled out by the site of the one before.
+    var seated = copy stays
+    added = Stay { ..first, hall, end }
+    while @has_room_for(seated, added) {
+      seated.push(added)
+      if @halls[hall].is_north { north += 1 } else { south += 1 }
+    }
+  }
+
+  max(north, south)
+}
+
+fn World.room_obstacle(self, stays: [Stay], wanted: [Stay]) -> Text? {
+  if @can_seat(stays, wanted) { return none }
+  first = wanted[0]
+  when_empty = @most_seats([], first, end: first.start + 1)
+  if when_empty < wanted.size { return "too big for {when_empty}" }
+  free = @most_seats(stays, first, end: first.start + 1)
+  if free < wanted.size { return "only {free} free" }
+  is_enough = @most_seats(stays, first, @ordinary_end(first)) >= wanted.size
+  if is_enough { "extra time outlasts the rooms" } else { "outlasts the rooms" }
+}
+
+fn World.ordinary_end(self, stay: Stay) -> Int {
+  stay.start + @courses[stay.course].length.minutes * 100
+}
+
 fn World.obstacles(self, stays: [Stay], course: Int, slot: Slot) -> List<Text> {
-  people = @courses[course].people()
+  wanted = @wanted(course, slot)
   var found = List<Text>()
   if slot.minutes < @courses[course].length.minutes { found.push("length") }
-  if not @can_seat(stays, @wanted(course, slot)) { found.push("rooms") }
-  for stay in stays {
-    if people.has(stay.person) and stay.overlaps(@stay(stay.person, course, 0, slot)) {
-      found.push("{stay.person} in {stay.course}")
+  if @room_obstacle(stays, wanted) is some(obstacle) { found.push(obstacle) }
+  for one in wanted {
+    for stay in stays.filter(stay => stay.person == one.person and stay.overlaps(one)) {
+      needs_extra_time = @ordinary_end(one) <= stay.start or @ordinary_end(stay) <= one.start
+      kind = if stay.start == one.start {
+        "clash"
+      } else if needs_extra_time {
+        "overrun"
+      } else {
+        "runs into"
+      }
+
+      found.push("{kind}: {stay.person} in {stay.course}")
     }
   }
 
@@ -92,12 +139,24 @@ fn World.obstacles(self, stays: [Stay], course: Int, slot: Slot) -> List<Text> {
 fn as_obstacles(session: Session, blocker: Blocker) -> List<Text> {
   match blocker {
     :too_short => ["length"]
-    :too_big(_) | :too_few_seats(_) | :rooms_needed_later => ["rooms"]
-    :clash(other, students) | :overrun(other, students) => {
-      expect not students.is_empty()
-      students.map(student => "{student.name} in {other.name}")
-    }
+    :clash(other, students) => for_each_student(session, "clash", other, students)
+    :runs_into(other, students) => for_each_student(session, "runs into", other, students)
+    :overrun(other, students) => for_each_student(session, "overrun", other, students)
+    :too_big(seats) => ["too big for {seats}"]
+    :too_few_seats(seats) => ["only {seats} free"]
+    :outlasts_rooms => ["outlasts the rooms"]
+    :rooms_needed_later => ["extra time outlasts the rooms"]
   }
+}
+
+fn for_each_student(
+  session: Session,
+  kind: Str,
+  other: ExamId,
+  students: [StudentId],
+) -> List<Text> {
+  expect not students.is_empty()
+  students.map(student => "{kind}: {student.name} in {other.name}")
 }
 
 fn number(name: Str) -> Int { name.to_int() else panic("every name here is a number") }

@@ -161,12 +161,14 @@ fn blocker_text(session: Session, exam: ExamId, period: Period, blocker: Blocker
   match blocker {
     :too_short => "the period lasts only {counted(period.minutes(), "minute")}"
     :clash(other, students) => "clashes with {other.name} for {some_names(session, students)}"
+    :runs_into(other, students) => "would run into {other.name} for {some_names(session, students)}"
     :overrun(other, students) => {
       "overlaps {other.name} through extra time for {some_names(session, students)}"
     }
     :too_big(seats) => "{needs}, and the largest site has {seats.with_commas()}"
     :too_few_seats(seats) =>
       "{needs}, and the most that it can get at one site is {seats.with_commas()}"
+    :outlasts_rooms => "it would run into later exams in the free rooms"
     :rooms_needed_later => "its extra time would run into later exams in the free rooms"
   }
 }
