@@ -1,33 +1,26 @@
 // Turns the registrar's five CSV files into a Session, or fails with the first mistake in them.
 import time
-import ./session {
-  Exam, ExamId, Period, Room, Session, SiteId, Student, StudentId, midnight, minutes_per_day,
-}
-import ./sheet { Name, Sheet }
+import ./roster { Enrollment, ListedExam, Records, Roster }
+import ./session { Percent, Period, Room, Session, SiteId, midnight, minutes_per_day }
+import ./sheet { Sheet }
 
 // The text of each file.
 pub data Files { periods: Text, rooms: Text, exams: Text, enrollments: Text, extra_time: Text }
 
-// The session so far, and the ids of the names in it, by their keys.
-type Builder {
-  session: Session,
-  exam_ids: Map<Text, ExamId> = Map(),
-  student_ids: Map<Text, StudentId> = Map(),
-}
-
-data ListedExam { name: Name, minutes: session.Positive }
-
 pub fn parse(files: Files) -> Session {
-  periods = read_periods(files.periods)
-  var builder = Builder {
-    session: Session { periods, sites: [], rooms: [], exams: [], students: [], empty_exams: [] },
+  claim if succeeds {
+    read_records(files) returns records
+      and roster.is_faithful(result.exams, result.students, records)
   }
 
-  builder.read_rooms(files.rooms)
-  builder.read_enrollments(files.enrollments, read_exams(files.exams))
-  builder.read_extra_time(files.extra_time)
-  builder.put_extra_time_first()
-  builder.session
+  periods = read_periods(files.periods)
+  (sites, rooms) = read_rooms(files.rooms)
+  records = read_records(files)
+  Roster { exams, students } = Roster.new(records)
+  taken = Set.of(exams.map(exam => exam.key))
+  empty_exams =
+    records.listed.filter_map((key, exam) => if taken.has(key) { none } else { copy exam.name })
+  Session { periods, sites, rooms, exams, students, empty_exams }
 }
 
 fn read_periods(text: Str) -> List<Period> {
@@ -58,83 +51,90 @@ fn minutes_since_midnight(text: Str) -> Int? {
   if clock.second == 0 and clock.ms == 0 { Int(clock.hour) * 60 + clock.minute } else { none }
 }
 
-fn read_exams(text: Str) -> Map<Text, ListedExam> {
-  var sheet = Sheet.open("exams.csv", text, ["exam", "minutes"]), listed = Map<Text, ListedExam>()
-  while sheet.next_row() {
-    name = sheet.name("exam")
-    if listed.has(name.key) { fail sheet.mistake("exam {name.text} is listed twice") }
-    listed[name.key] = ListedExam { name, minutes: sheet.number("minutes", least: 1) }
-  }
-
-  listed
-}
-
-fn Builder.read_rooms(edit self, text: Str) {
+// Returns the sites, and the rooms.
+fn read_rooms(text: Str) -> (List<Text>, List<Room>) {
   var sheet = Sheet.open("rooms.csv", text, ["room", "seats", "site"])
+  var sites = List<Text>(), rooms = List<Room>()
   var seen = Set<Text>(), site_ids = Map<Text, SiteId>()
   while sheet.next_row() {
     name = sheet.name("room")
     if not seen.add(name.key) { fail sheet.mistake("room {name.text} is listed twice") }
     site = sheet.name("site")
-    if not site_ids.has(site.key) { @session.sites.push(site.text) }
-    @session.rooms.push(Room {
+    if not site_ids.has(site.key) { sites.push(site.text) }
+    rooms.push(Room {
       name: name.text,
       seats: sheet.number("seats", least: 1),
       site: site_ids.get_or_insert(site.key, SiteId(site_ids.size)),
     })
   }
+
+  (sites, rooms)
 }
 
-// An exam or a student joins the session at its first enrollment.
-fn Builder.read_enrollments(edit self, text: Str, listed: Map<Text, ListedExam>) {
-  var sheet = Sheet.open("enrollments.csv", text, ["student", "exam"])
+fn read_records(files: Files) -> Records {
+  // No grant goes unused.
+  claim if succeeds {
+    every key, _ in result.grants {
+      any row in result.enrollments { row.student.key == key }
+    }
+  }
+
+  listed = read_exams(files.exams)
+  enrollments = read_enrollments(files.enrollments, listed)
+  grants = read_grants(files.extra_time, enrollments)
+  Records { listed, enrollments, grants }
+}
+
+fn read_exams(text: Str) -> Map<Text, ListedExam> {
+  // Each row is kept. The last call finds no row.
+  claim if succeeds { result.size == Sheet.next_row.calls.size - 1 }
+
+  var sheet = Sheet.open("exams.csv", text, ["exam", "minutes"]), listed = Map<Text, ListedExam>()
   while sheet.next_row() {
-    student = @student_id(sheet.name("student"))
     name = sheet.name("exam")
-    entry = listed.get(name.key) else fail sheet.mistake("exam {name.text} isn't in exams.csv")
-    exam = @exam_id(entry)
-    if @session.students[student].exams.has(exam) { continue }
-    @session.students[student].exams.push(exam)
-    @session.exams[exam].students.push(student)
+    if listed.has(name.key) { fail sheet.mistake("exam {name.text} is listed twice") }
+    listed[name.key] = ListedExam { name: name.text, minutes: sheet.number("minutes", least: 1) }
   }
 
-  for key, entry in listed {
-    if not @exam_ids.has(key) { @session.empty_exams.push(entry.name.text) }
-  }
+  listed
 }
 
-fn Builder.student_id(edit self, name: Name) -> StudentId {
-  if not @student_ids.has(name.key) {
-    @session.students.push(Student { name: name.text, extra_percent: 0, exams: [] })
+fn read_enrollments(text: Str, listed: Map<Text, ListedExam>) -> List<Enrollment> {
+  claim if succeeds { result.size == Sheet.next_row.calls.size - 1 }
+
+  var sheet = Sheet.open("enrollments.csv", text, ["student", "exam"]), rows = List<Enrollment>()
+  while sheet.next_row() {
+    student = sheet.name("student")
+    exam = sheet.name("exam")
+    if not listed.has(exam.key) { fail sheet.mistake("exam {exam.text} isn't in exams.csv") }
+    rows.push(Enrollment { student, exam_key: exam.key })
   }
 
-  @student_ids.get_or_insert(name.key, StudentId(@student_ids.size))
+  rows
 }
 
-fn Builder.exam_id(edit self, entry: ListedExam) -> ExamId {
-  if not @exam_ids.has(entry.name.key) {
-    @session.exams.push(Exam { name: entry.name.text, minutes: entry.minutes, students: [] })
+fn read_grants(text: Str, enrollments: [Enrollment]) -> Map<Text, Percent> {
+  claim if succeeds { result.size == Sheet.next_row.calls.size - 1 }
+  claim if succeeds {
+    every key, _ in result {
+      any row in enrollments { row.student.key == key }
+    }
   }
 
-  @exam_ids.get_or_insert(entry.name.key, ExamId(@exam_ids.size))
-}
-
-fn Builder.read_extra_time(edit self, text: Str) {
-  var sheet = Sheet.open("extra_time.csv", text, ["student", "percent"]), seen = Set<StudentId>()
+  enrolled = Set.of(enrollments.map(row => row.student.key))
+  var sheet = Sheet.open("extra_time.csv", text, ["student", "percent"])
+  var grants = Map<Text, Percent>()
   while sheet.next_row() {
     name = sheet.name("student")
 
     // Passing over an unknown name would let a typing slip cost a student their extra time.
-    student = @student_ids.get(name.key)
-      else fail sheet.mistake("student {name.text} isn't in enrollments.csv")
-    if not seen.add(student) { fail sheet.mistake("student {name.text} is listed twice") }
-    @session.students[student].extra_percent = sheet.number("percent", least: 0)
-  }
-}
+    if not enrolled.has(name.key) {
+      fail sheet.mistake("student {name.text} isn't in enrollments.csv")
+    }
 
-fn Builder.put_extra_time_first(edit self) {
-  students = @session.students
-  for edit exam in @session.exams {
-    exam.students.sort_by(id => (-students[Int(id)].extra_percent, students[Int(id)].name[..]))
+    if grants.has(name.key) { fail sheet.mistake("student {name.text} is listed twice") }
+    grants[name.key] = sheet.number("percent", least: 0)
   }
+
+  grants
 }

@@ -51,3 +51,60 @@ test "names that are repeated or unknown" {
   expect complaint(files([], "", "Art,60,ann", "ann,25;ann,50"))
     == "extra_time.csv:3: student ann is listed twice"
 }
+
+// The claims start from the rows that were read. This covers the way there from the files' text.
+type Person = ann | bo | cy | math  // A student may have the same name as an exam.
+
+table Course | minutes: Int {
+  math       | 60
+  art        | 90
+  law        | 120
+}
+
+type Spelling = plain | capitals | padded | quoted
+data Row { person: Person, course: Course, spelling: Spelling }
+
+fn Spelling.apply(self, name: Str) -> Text {
+  match self {
+    :plain => name
+    :capitals => name.upper_ascii()
+    :padded => " {name} "
+    :quoted => "\"{name}\""
+  }
+}
+
+test "every enrollment and grant reaches the right student and exam" (
+  rows: List<Row>,
+  percents: [u8?; 4],
+  spelling: Spelling,
+) {
+  people = Person.all.filter(person => rows.any(row => row.person == person))
+  var given = files([], "", Course.all.map(course => "{course.name},{course.minutes},").join(";"))
+  given.enrollments = "Exam,Year,Student\n"
+  for row in rows {
+    given.enrollments.add(
+      "{row.spelling.apply(row.course.name)},2,{row.spelling.apply(row.person.name)}\n"
+    )
+  }
+
+  given.extra_time = "Percent,Student\n"
+  for person in people {
+    if percents[Int(person)] is some(percent) {
+      given.extra_time.add("{percent},{spelling.apply(person.name)}\n,\n")
+    }
+  }
+
+  found = parse(given)
+  papers = found.exams.flat_map(exam => exam.students.map(id => {
+    student = found.students[id]
+    "{student.name.lower_ascii()} +{student.extra_percent} {exam.name} {exam.minutes}"
+  }))
+
+  expected = Set.of(rows.map(row => {
+    "{row.person.name} +{percents[Int(row.person)] else 0} {row.course.name} {row.course.minutes}"
+  }))
+
+  expect papers.sorted() == expected.keys().sorted() and found.students.size == people.size
+  untaken = Course.all.filter(course => not rows.any(row => row.course == course))
+  expect found.empty_exams.join(" ") == untaken.map(course => course.name).join(" ")
+}

@@ -19,13 +19,10 @@ pub type StudentId = index of Session.students
 pub data Period { date: time.Date, start: Int, end: Int }
 
 pub data Room { name: Text, seats: Positive, site: SiteId }
-pub data Student { name: Text, extra_percent: Percent, exams: List<ExamId> }
 
-pub data Exam {
-  name: Text,
-  minutes: Positive,
-  students: List<StudentId>,  // Never empty. Those with the most extra time come first.
-}
+// Two names stand for the same student, or the same exam, if they have the same key.
+pub data Student { name: Text, key: Text, extra_percent: Percent, exams: List<ExamId> }
+pub data Exam { name: Text, key: Text, minutes: Positive, students: List<StudentId> }
 
 pub data Session {
   periods: List<Period>,  // In order of time. No two overlap.
@@ -34,6 +31,33 @@ pub data Session {
   exams: List<Exam>,
   students: List<Student>,
   empty_exams: List<Text>,  // Nobody is enrolled in these, so they need no place.
+}
+
+pub spec fn sits(exams: [Exam], exam: ExamId, student: StudentId) -> Bool {
+  Int(exam) < exams.size and exams[Int(exam)].students.has(student)
+}
+
+pub spec fn takes(students: [Student], student: StudentId, exam: ExamId) -> Bool {
+  Int(student) < students.size and students[Int(student)].exams.has(exam)
+}
+
+// Each enrollment is there once on the exam's side, and once on the student's. No exam is empty.
+pub spec fn is_mirrored(exams: [Exam], students: [Student]) -> Bool {
+  (every exam: ExamId {
+    every student: StudentId { sits(exams, exam, student) == takes(students, student, exam) }
+  })
+    and (every exam in exams {
+      exam.students.size > 0 and exam.students.all_distinct(id => id)
+    })
+    and every student in students { student.exams.all_distinct(id => id) }
+}
+
+pub spec fn has_extra_time_first(exam: Exam, students: [Student]) -> Bool {
+  (every id in exam.students { Int(id) < students.size }) and every i, later in exam.students {
+    every earlier in exam.students[..i] {
+      students[Int(earlier)].extra_percent >= students[Int(later)].extra_percent
+    }
+  }
 }
 
 pub fn Session.period_ids(self) -> List<PeriodId> {
