@@ -1,4 +1,5 @@
 // Turns the registrar's five CSV files into a Session, or fails with the first mistake in them.
+// The readers claim to drop no row: each keeps one item for every `next_row` but the last.
 import time
 import ./roster { Enrollment, ListedExam, Records, Roster }
 import ./session { Percent, Period, Room, Session, SiteId, midnight, minutes_per_day }
@@ -20,12 +21,22 @@ pub fn parse(files: Files) -> Session {
   taken = Set.of(exams.map(exam => exam.key))
   empty_exams =
     records.listed.filter_map((key, exam) => if taken.has(key) { none } else { copy exam.name })
-  Session { periods, sites, rooms, exams, students, empty_exams }
+  Session(periods, sites, rooms, exams, students, empty_exams)
 }
 
 fn read_periods(text: Str) -> List<Period> {
+  claim if succeeds { result.size == Sheet.next_row.calls.size - 1 }
+  claim if succeeds { session.are_in_order(result) }
+
   var sheet = Sheet.open("periods.csv", text, ["date", "start", "end"]), periods = List<Period>()
   while sheet.next_row() {
+    invariant every period in periods { session.is_within_its_date(period) }
+    invariant every i in 0..periods.size {
+      every j in 0..i {
+        periods[j].end <= periods[i].start or periods[i].end <= periods[j].start
+      }
+    }
+
     date = time.Date.parse(sheet.cell("date")) else fail sheet.bad_cell("date", "like 2027-05-10")
     start = midnight(date) + read_time(sheet, "start")
     end = midnight(date) + read_time(sheet, "end")
@@ -45,6 +56,8 @@ fn read_time(sheet: Sheet, column: Str) -> Int {
 }
 
 fn minutes_since_midnight(text: Str) -> Int? {
+  claim if result is some(minutes) { 0 <= minutes <= minutes_per_day }
+
   if text == "24:00" { return minutes_per_day }
   padded = if text.find(':') == 1 { "0{text}" } else { "{text}" }
   clock = try time.TimeOfDay.parse(padded)
@@ -53,10 +66,18 @@ fn minutes_since_midnight(text: Str) -> Int? {
 
 // Returns the sites, and the rooms.
 fn read_rooms(text: Str) -> (List<Text>, List<Room>) {
+  claim if succeeds { result.1.size == Sheet.next_row.calls.size - 1 }
+  claim if succeeds {
+    every room in result.1 { Int(room.site) < result.0.size }
+  }
+
   var sheet = Sheet.open("rooms.csv", text, ["room", "seats", "site"])
   var sites = List<Text>(), rooms = List<Room>()
   var seen = Set<Text>(), site_ids = Map<Text, SiteId>()
   while sheet.next_row() {
+    invariant sites.size == site_ids.size and every _, id in site_ids { Int(id) < sites.size }
+    invariant every room in rooms { Int(room.site) < sites.size }
+
     name = sheet.name("room")
     if not seen.add(name.key) { fail sheet.mistake("room {name.text} is listed twice") }
     site = sheet.name("site")
@@ -86,7 +107,6 @@ fn read_records(files: Files) -> Records {
 }
 
 fn read_exams(text: Str) -> Map<Text, ListedExam> {
-  // Each row is kept. The last call finds no row.
   claim if succeeds { result.size == Sheet.next_row.calls.size - 1 }
 
   var sheet = Sheet.open("exams.csv", text, ["exam", "minutes"]), listed = Map<Text, ListedExam>()

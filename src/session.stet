@@ -24,13 +24,46 @@ pub data Room { name: Text, seats: Positive, site: SiteId }
 pub data Student { name: Text, key: Text, extra_percent: Percent, exams: List<ExamId> }
 pub data Exam { name: Text, key: Text, minutes: Positive, students: List<StudentId> }
 
-pub data Session {
-  periods: List<Period>,  // In order of time. No two overlap.
-  sites: List<Text>,      // Rooms at one site are near each other.
-  rooms: List<Room>,
-  exams: List<Exam>,
-  students: List<Student>,
-  empty_exams: List<Text>,  // Nobody is enrolled in these, so they need no place.
+// The search, the audit and the report all rely on these claims.
+pub type Session {
+  pub readonly periods: List<Period>,
+  pub readonly sites: List<Text>,  // Rooms at one site are near each other.
+  pub readonly rooms: List<Room>,
+  pub readonly exams: List<Exam>,
+  pub readonly students: List<Student>,
+  pub readonly empty_exams: List<Text>,  // Nobody is enrolled in these, so they need no place.
+}
+  claim are_in_order(@periods)
+  claim every room in @rooms { Int(room.site) < @sites.size }
+  claim is_mirrored(@exams, @students)
+  claim every exam in @exams { has_extra_time_first(exam, @students) }
+
+pub fn Session.new(
+  take periods: List<Period>,
+  take sites: List<Text>,
+  take rooms: List<Room>,
+  take exams: List<Exam>,
+  take students: List<Student>,
+  take empty_exams: List<Text>,
+) -> Session {
+  proved require are_in_order(periods)
+  proved require every room in rooms { Int(room.site) < sites.size }
+  proved require is_mirrored(exams, students)
+  proved require every exam in exams { has_extra_time_first(exam, students) }
+
+  Session { periods, sites, rooms, exams, students, empty_exams }
+}
+
+// Each period lies within its date, and ends before any later one starts.
+pub spec fn are_in_order(periods: [Period]) -> Bool {
+  (every period in periods { is_within_its_date(period) }) and every i in 0..periods.size {
+    every j in 0..i { periods[j].end <= periods[i].start }
+  }
+}
+
+pub spec fn is_within_its_date(period: Period) -> Bool {
+  day = period.date.day_number()
+  day * 24 * 60 <= period.start < period.end <= (day + 1) * 24 * 60
 }
 
 pub spec fn sits(exams: [Exam], exam: ExamId, student: StudentId) -> Bool {
