@@ -1,7 +1,9 @@
-// Says why an exam can't be added to a period, with the other exams where they are.
-import ./draft { Draft }
-import ./seating { Vacancies }
-import ./session { ExamId, PeriodId, RoomId, Session, SiteId, StudentId }
+// Says why an exam can't be added to a period, with the other exams where they are. It goes by the
+// finished room lists, and trusts nothing else that the search worked out.
+import ./openings { Openings }
+import ./reasons { blocks, blocks_rooms, blocks_students, in_both, start_of, students_of }
+import ./session { ExamId, Session, StudentId }
+import ./timetable { RoomList }
 
 pub type Blocker =
   | too_short
@@ -13,63 +15,208 @@ pub type Blocker =
   | outlasts_rooms  // Its ordinary length would run into their next use.
   | rooms_needed_later  // Extra time would run into their next use.
 
-pub fn find_blockers(draft: Draft, exam: ExamId, period: PeriodId) -> List<Blocker> {
-  var found = List<Blocker>()
-  if not draft.session.is_long_enough(period, exam) { found.push(:too_short) }
-  for other in draft.clashes(exam, period) {
-    other_period = draft.period_of[other] else panic("only placed exams clash")
-    students = students_in_both(draft.session, exam, period, other, other_period)
-    gap = draft.session.periods[other_period].start - draft.session.periods[period].start
-    found.push(
-      if gap == 0 {
-        :clash(other, students)
-      } else if 0 < gap < draft.session.exams[exam].minutes {
-        :runs_into(other, students)
-      } else {
-        :overrun(other, students)
-      }
-    )
+// A placed exam that has these students in common with the unplaced one.
+data Neighbor { exam: ExamId, start: Int, students: List<StudentId> }
+
+// What blocks each period, in order.
+pub fn find_blockers(
+  session: Session,
+  lists: [RoomList],
+  by_period: [Openings],
+  exam: ExamId,
+) -> List<List<Blocker>> {
+  proved require by_period.size == session.periods.size and every at, openings in by_period {
+    openings.is_for(session, lists, session.periods[at].start)
   }
 
-  if room_blocker(draft.session, exam, draft.vacancies(period)) is some(blocker) {
-    found.push(blocker)
+  claim reasons.explains(session, lists, exam, result)
+
+  neighbors = neighbors_of(session, lists, exam)
+  List.filled_by(
+    session.periods.size,
+    at => blockers_in(session, lists, by_period[at], neighbors, exam, at),
+  )
+}
+
+fn blockers_in(
+  session: Session,
+  lists: [RoomList],
+  openings: Openings,
+  neighbors: [Neighbor],
+  exam: ExamId,
+  at: Size,
+) -> List<Blocker> {
+  proved require openings.is_for(session, lists, start_of(session, at))
+  proved require are_neighbors(session, lists, exam, neighbors)
+  claim every blocker: Blocker {
+    result.has(blocker) == blocks(session, lists, exam, at, blocker)
+  }
+
+  period = session.periods[at]
+  var found = List<Blocker>()
+  if period.minutes() < session.exams[exam].minutes { found.push(:too_short) }
+  found.append(student_blockers(session, lists, neighbors, exam, period.start))
+  if room_blocker(openings, exam) is some(blocker) { found.push(blocker) }
+  found
+}
+
+spec fn is_neighbor(session: Session, lists: [RoomList], exam: ExamId, neighbor: Neighbor) -> Bool {
+  lists.first_where(list => list.exam == neighbor.exam) is some(list)
+    and neighbor.start == start_of(session, Int(list.period))
+    and neighbor.students == in_both(session, exam, neighbor.exam)
+}
+
+spec fn are_neighbors(
+  session: Session,
+  lists: [RoomList],
+  exam: ExamId,
+  neighbors: [Neighbor],
+) -> Bool {
+  (every neighbor in neighbors { is_neighbor(session, lists, exam, neighbor) })
+    and every list in lists {
+      if any student in students_of(session, exam) {
+        students_of(session, list.exam).has(student)
+      } {
+        any neighbor in neighbors { neighbor.exam == list.exam }
+      }
+    }
+}
+
+fn neighbors_of(session: Session, lists: [RoomList], exam: ExamId) -> List<Neighbor> {
+  claim are_neighbors(session, lists, exam, result)
+
+  linked = linked_exams(session, exam)
+  found = linked.filter_map(other => neighbor(session, lists, exam, other))
+  prove every list in lists {
+    if linked.has(list.exam) {
+      any one in found { one.exam == list.exam }
+    }
   }
 
   found
 }
 
-// Those who would be writing both exams at once.
-fn students_in_both(
+fn linked_exams(session: Session, exam: ExamId) -> List<ExamId> {
+  claim every other: ExamId {
+    every student in students_of(session, exam) {
+      if students_of(session, other).has(student) { result.has(other) }
+    }
+  }
+
+  var linked = Set<ExamId>()
+  for student in exam.students { linked.extend(student.exams) }
+  linked.keys()
+}
+
+fn neighbor(session: Session, lists: [RoomList], exam: ExamId, other: ExamId) -> Neighbor? {
+  claim (result is none) == every list in lists { list.exam != other }
+  claim if result is some(found) {
+    found.exam == other and is_neighbor(session, lists, exam, found)
+  }
+
+  list = try lists.first_where(list => list.exam == other)
+  students = exam.students.filter(student => student.exams.has(other))
+  Neighbor { exam: other, start: list.period.start, students }
+}
+
+fn student_blockers(
+  session: Session,
+  lists: [RoomList],
+  neighbors: [Neighbor],
+  exam: ExamId,
+  start: Int,
+) -> List<Blocker> {
+  proved require are_neighbors(session, lists, exam, neighbors)
+  claim every blocker: Blocker {
+    result.has(blocker) == blocks_students(session, lists, exam, start, blocker)
+  }
+
+  var found = List<Blocker>()
+  for at, neighbor in neighbors {
+    invariant every blocker: Blocker {
+      found.has(blocker)
+        == (blocks_students(session, lists, exam, start, blocker)
+          and any done in neighbors[..at] { is_about(blocker, done.exam) })
+    }
+
+    if student_blocker(session, lists, neighbor, exam, start) is some(blocker) {
+      found.push(blocker)
+    }
+  }
+
+  found
+}
+
+fn student_blocker(
+  session: Session,
+  lists: [RoomList],
+  neighbor: Neighbor,
+  exam: ExamId,
+  start: Int,
+) -> Blocker? {
+  proved require is_neighbor(session, lists, exam, neighbor)
+  claim every blocker: Blocker {
+    (result == blocker)
+      == (is_about(blocker, neighbor.exam)
+        and blocks_students(session, lists, exam, start, blocker))
+  }
+
+  other = neighbor.exam
+  gap = neighbor.start - start
+  students = writing_both(session, exam, other, neighbor.students, gap)
+  if students.is_empty() { return none }
+  if gap == 0 { return :clash(other, students) }
+  if 0 < gap < exam.minutes { :runs_into(other, students) } else { :overrun(other, students) }
+}
+
+fn writing_both(
   session: Session,
   exam: ExamId,
-  period: PeriodId,
   other: ExamId,
-  other_period: PeriodId,
+  shared: [StudentId],
+  gap: Int,
 ) -> List<StudentId> {
-  exam.students.filter(student => {
-    student.exams.has(other)
-      and other_period.start < session.finish(exam, period, student)
-      and period.start < session.finish(other, other_period, student)
+  claim result == reasons.overlapping(session, exam, other, shared, gap)
+
+  shared.filter(student => {
+    gap < session.minutes_allowed(exam, student) and -gap < session.minutes_allowed(other, student)
   })
 }
 
-fn room_blocker(session: Session, exam: ExamId, vacancies: Vacancies) -> Blocker? {
-  if seating.find_seats(session, exam, vacancies) is not none { return none }
-  when_empty = most_seats_at_a_site(session, exam, seating.empty_rooms(session), 0)
-  if when_empty < exam.students.size { return :too_big(when_empty) }
-  free = most_seats_at_a_site(session, exam, vacancies, 0)
-  if free < exam.students.size { return :too_few_seats(free) }
-  free_to_the_end = most_seats_at_a_site(session, exam, vacancies, exam.minutes)
-  if free_to_the_end < exam.students.size { :outlasts_rooms } else { :rooms_needed_later }
+spec fn is_about(blocker: Blocker, exam: ExamId) -> Bool {
+  blocker is :clash(other, _) | :runs_into(other, _) | :overrun(other, _) and other == exam
 }
 
-// Counts just the rooms that stay free for `minutes`.
-fn most_seats_at_a_site(session: Session, exam: ExamId, vacancies: Vacancies, minutes: Int) -> Int {
-  var seats = SideTable<SiteId, Int>.filled(session.sites, 0)
-  for id: RoomId, room in session.rooms {
-    if vacancies[id].free_minutes < minutes { continue }
-    seats[room.site] += vacancies[id].seats_for(exam.minutes)
+fn room_blocker(openings: Openings, exam: ExamId) -> Blocker? {
+  claim every blocker: Blocker {
+    (result == blocker)
+      == blocks_rooms(openings.session, openings.lists, exam, openings.start, blocker)
   }
 
-  seats.items.max() else 0
+  session = openings.session
+  needed = session.exams[exam].students.size
+  when_empty = Openings.new(session, [], openings.start).most_at_a_site(exam, stay: 0)
+  if when_empty < needed { return :too_big(when_empty) }
+  at_the_start = openings.most_at_a_site(exam, stay: 0)
+  if at_the_start < needed { return :too_few_seats(at_the_start) }
+  if openings.most_at_a_site(exam, stay: session.exams[exam].minutes) < needed {
+    return :outlasts_rooms
+  }
+
+  for site in 0..session.sites.size {
+    if not lacks_time(openings, exam, site) { return none }
+  }
+
+  :rooms_needed_later
+}
+
+fn lacks_time(openings: Openings, exam: ExamId, site: Size) -> Bool {
+  claim result == reasons.lacks_time(openings.session, openings.lists, exam, openings.start, site)
+
+  for at, student in openings.session.exams[exam].students {
+    stay = openings.session.minutes_allowed(exam, student)
+    if openings.seats_at(site, exam, stay) <= at { return true }
+  }
+
+  false
 }

@@ -1,10 +1,13 @@
+import ./draft { Draft }
 import ./samples { afternoon, morning, sample }
+import ./session { PeriodId }
+import ./timetable { Timetable }
 
 // Seats the first exam in `taken`, and asks what keeps the second out of `wanted`.
 fn blockers_of_second(session: Session, taken: Int = 0, wanted: Int = 0) -> List<Blocker> {
   var draft = Draft.new(session)
   expect draft.seat(PeriodId(taken), [ExamId(0)])
-  find_blockers(draft, ExamId(1), PeriodId(wanted))
+  Timetable.new(session, timetable.room_lists(draft)).unplaced[0].blockers[wanted]
 }
 
 test "every obstacle in a period is given" {

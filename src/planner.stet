@@ -3,6 +3,7 @@ import random
 import ./audit
 import ./draft { Draft }
 import ./placing
+import ./reasons
 import ./rules
 import ./session { Session }
 import ./spreading
@@ -14,6 +15,7 @@ const placings_per_swap = 4
 // `effort` is how many swaps to try for each exam.
 pub fn plan(session: Session, seed: Int, effort: u32) -> Timetable {
   claim rules.keeps_the_rules(session, result)
+  claim reasons.explains_the_unplaced(session, result)
 
   var draft = Draft.new(session), rng = random.new(seed)
   swaps = session.exams.size * effort
@@ -24,7 +26,7 @@ pub fn plan(session: Session, seed: Int, effort: u32) -> Timetable {
   // This has to come last, so that whatever is still unplaced is blocked from every period.
   placing.fill_gaps(edit draft)
 
-  finished = Timetable.from_draft(draft)
+  finished = Timetable.new(session, timetable.room_lists(draft))
   if not audit.passes(session, finished) { panic("the search broke one of the timetable's rules") }
   finished
 }

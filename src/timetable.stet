@@ -1,6 +1,8 @@
 // A finished timetable, in the form that's audited and printed.
 import ./blockers { Blocker, find_blockers }
 import ./draft { Draft, Sitting }
+import ./openings { Openings }
+import ./reasons
 import ./session { ExamId, PeriodId, RoomId, Session, StudentId }
 
 // The students who sit one exam in one room.
@@ -11,19 +13,26 @@ pub data Unplaced { exam: ExamId, blockers: List<List<Blocker>> }
 
 pub data Timetable { lists: List<RoomList>, unplaced: List<Unplaced> }
 
-pub fn Timetable.from_draft(draft: Draft) -> Timetable {
-  periods = draft.session.period_ids()
-  Timetable {
-    lists: periods.flat_map(period => {
-      draft.sittings[period].flat_map(sitting => room_lists(draft.session, period, sitting))
-    }),
-    unplaced: draft.unplaced().map(exam => {
-      Unplaced { exam, blockers: periods.map(period => find_blockers(draft, exam, period)) }
-    }),
-  }
+// Every exam that's on none of the lists is unplaced.
+pub fn Timetable.new(session: Session, take lists: List<RoomList>) -> Timetable {
+  claim reasons.explains_the_unplaced(session, result)
+
+  placed = Set.of(lists.map(list => list.exam))
+  by_period = session.periods.map(period => Openings.new(session, lists, period.start))
+  unplaced = session.exam_ids().filter(exam => not placed.has(exam)).map(exam => {
+    Unplaced { exam, blockers: find_blockers(session, lists, by_period, exam) }
+  })
+
+  Timetable { lists, unplaced }
 }
 
-fn room_lists(session: Session, period: PeriodId, sitting: Sitting) -> List<RoomList> {
+pub fn room_lists(draft: Draft) -> List<RoomList> {
+  draft.session.period_ids().flat_map(period => {
+    draft.sittings[period].flat_map(sitting => lists_for(draft.session, period, sitting))
+  })
+}
+
+fn lists_for(session: Session, period: PeriodId, sitting: Sitting) -> List<RoomList> {
   var lists = List<RoomList>(), seated = 0
   for part in sitting.parts {
     students = sitting.exam.students[seated..seated + part.seats]

@@ -1,0 +1,118 @@
+// What the finished room lists leave free for one more exam.
+import ./reasons { keeps_out, length_of, room_seats, start_of }
+import ./session { ExamId, Session }
+import ./timetable { RoomList }
+
+// What one room has to offer at the start of a period.
+data Opening {
+  seats: Int,
+  lengths: List<Int>,  // Of the exams that start there then.
+  free_minutes: Int?,  // How long it is until a later period needs the room.
+}
+
+pub type Openings {
+  pub readonly session: read Session,
+  pub readonly lists: [RoomList],
+  pub readonly start: Int,
+  rooms: List<Opening>,
+}
+  claim @rooms.size == @session.rooms.size
+  claim every room, opening in @rooms { is_opening(@session, @lists, @start, room, opening) }
+
+pub fn Openings.new(session: Session, lists: [RoomList], start: Int) -> Openings {
+  rooms = List.filled_by(session.rooms.size, room => opening_of(session, lists, start, room))
+  Openings { session, lists, start, rooms }
+}
+
+pub spec fn Openings.is_for(self, session: Session, lists: [RoomList], start: Int) -> Bool {
+  identical(@session, session) and identical(@lists, lists) and @start == start
+}
+
+// The seats at this site that the exam could have for `stay` minutes.
+pub fn Openings.seats_at(self, site: Size, exam: ExamId, stay: Int) -> Int {
+  claim result == reasons.site_seats(@session, @lists, exam, @start, stay, site)
+
+  length = @session.exams[exam].minutes
+  var seats = 0
+  for at, room in @session.rooms {
+    if Int(room.site) == site { seats += @rooms[at].seats_for(length, stay) }
+  }
+
+  seats
+}
+
+pub fn Openings.most_at_a_site(self, exam: ExamId, stay: Int) -> Int {
+  claim result == reasons.most_seats(@session, @lists, exam, @start, stay)
+
+  spec counts = range_list(0, @session.sites.size)
+    .map(site => reasons.site_seats(@session, @lists, exam, @start, stay, site))
+  var most = 0
+  for site in 0..@session.sites.size {
+    invariant most == reasons.largest(counts[..site])
+
+    most = max(most, @seats_at(site, exam, stay))
+  }
+
+  most
+}
+
+fn Opening.seats_for(self, length: Int, stay: Int) -> Int {
+  is_needed = @free_minutes is some(free) and free < stay
+  if is_needed or @lengths.any(other => other != length) { 0 } else { @seats }
+}
+
+spec fn is_opening(
+  session: Session,
+  lists: [RoomList],
+  start: Int,
+  room: Int,
+  opening: Opening,
+) -> Bool {
+  every exam: ExamId {
+    every stay: Int {
+      if Int(exam) < session.exams.size {
+        opening.seats_for(session.exams[exam].minutes, stay)
+          == room_seats(session, lists, exam, start, stay, room)
+      }
+    }
+  }
+}
+
+fn opening_of(session: Session, lists: [RoomList], start: Int, room: Size) -> Opening {
+  claim is_opening(session, lists, start, room, result)
+
+  var lengths = List<Int>(), free_minutes: Int? = none, taken = 0, is_busy = false
+  for at, list in lists {
+    invariant taken
+      == lists[..at]
+        .filter(list => Int(list.room) == room and start_of(session, Int(list.period)) == start)
+        .sum(list => list.students.size)
+    invariant every exam: ExamId {
+      every stay: Int {
+        (is_busy
+            or (free_minutes is some(free) and free < stay)
+            or any other in lengths { other != length_of(session, exam) })
+          == any done in lists[..at] {
+            Int(done.room) == room and keeps_out(session, done, exam, start, stay)
+          }
+      }
+    }
+
+    if Int(list.room) != room { continue }
+    gap = list.period.start - start
+    if gap > 0 {
+      free_minutes = min(free_minutes else gap, gap)
+    } else if gap == 0 {
+      lengths.push(list.exam.minutes)
+      taken += list.students.size
+    } else if list.students.any(student => -gap < session.minutes_allowed(list.exam, student)) {
+      is_busy = true
+    }
+  }
+
+  Opening {
+    seats: if is_busy { 0 } else { session.rooms[room].seats - taken },
+    lengths,
+    free_minutes,
+  }
+}
