@@ -5,7 +5,9 @@ import system
 import ./days
 import ./input
 import ./planner
+import ./reasons
 import ./report
+import ./rules
 import ./session { Positive, Session }
 import ./sheet { Mistake }
 import ./timetable { Timetable }
@@ -44,6 +46,9 @@ fn read_session(folder: Path) -> Session {
 }
 
 fn full_report(session: Session, timetable: Timetable, options: Options) -> Text {
+  proved require rules.keeps_the_rules(session, timetable)
+  proved require reasons.explains_the_unplaced(session, timetable)
+
   busy_days = days.busy_days(session, timetable)
   wanted = Section.all.filter(section => options.only.is_empty() or options.only.has(section))
   sections = wanted.map(section => match section {

@@ -1,0 +1,89 @@
+// What must never happen to a student, proved from the rules. A rule that's too weak fails here.
+import ./blockers { Blocker }
+import ./reasons { blocks }
+import ./rules { keeps_the_rules }
+import ./session { ExamId, Session, StudentId, sits }
+import ./timetable { RoomList, Timetable }
+
+// Nobody is kept from one of their exams by another. This goes by the enrollments, and holds
+// whichever rooms the student was given.
+pub proof fn exams_never_overlap(
+  session: Session,
+  timetable: Timetable,
+  student: StudentId,
+  first: RoomList,
+  second: RoomList,
+) {
+  require keeps_the_rules(session, timetable)
+  require timetable.lists.has(first), timetable.lists.has(second), first.exam != second.exam
+  require sits(session.exams, first.exam, student), sits(session.exams, second.exam, student)
+  require first.period <= second.period
+  claim (session.periods[second.period].start - session.periods[first.period].start) * 100
+    >= session.exams[first.exam].minutes * (100 + session.students[student].extra_percent)
+
+  has_a_seat(session, timetable, student, first)
+  has_a_seat(session, timetable, student, second)
+  lists = timetable.lists
+  prove every a in lists {
+    every b in lists {
+      if a.exam == first.exam
+          and b.exam == second.exam
+          and a.students.has(student)
+          and b.students.has(student) {
+        a.period == first.period
+          and b.period == second.period
+          and not rules.writes_into(session, a, student, b)
+      }
+    }
+  }
+}
+
+proof fn has_a_seat(session: Session, timetable: Timetable, student: StudentId, list: RoomList) {
+  require keeps_the_rules(session, timetable),
+    timetable.lists.has(list),
+    sits(session.exams, list.exam, student)
+  claim any part in timetable.lists { part.exam == list.exam and part.students.has(student) }
+
+  prove rules.is_accounted_for(session, timetable, Int(list.exam))
+}
+
+// Nobody is called to an exam that they don't take, or given two seats in one that they do.
+pub proof fn just_the_enrolled_are_seated(session: Session, timetable: Timetable, exam: ExamId) {
+  require keeps_the_rules(session, timetable), any list in timetable.lists { list.exam == exam }
+
+  spec parts = timetable.lists.filter(list => Int(list.exam) == Int(exam))
+  spec seated = parts.flat_map(part => part.students)
+  claim seated.all_distinct(student => student)
+  claim every student: StudentId { seated.has(student) == sits(session.exams, exam, student) }
+
+  prove rules.is_accounted_for(session, timetable, Int(exam))
+  prove parts.size > 0
+  sizes_add_up(parts)
+  prove seated.size == session.exams[exam].students.size
+  pigeonhole(session.exams[exam].students, student => student, seated)
+}
+
+proof fn sizes_add_up(parts: [RoomList]) {
+  claim parts.flat_map(part => part.students).size == parts.sum(part => part.students.size)
+}
+
+// Extra time is never blamed where there is none.
+pub proof fn only_real_extra_time_is_blamed(
+  session: Session,
+  timetable: Timetable,
+  exam: ExamId,
+  period: Int,
+  blocker: Blocker,
+) {
+  require keeps_the_rules(session, timetable),
+    Int(exam) < session.exams.size,
+    0 <= period < session.periods.size
+  require blocks(session, timetable.lists, exam, period, blocker)
+  claim if blocker is :overrun(_, students) {
+    every student in students { session.students[student].extra_percent > 0 }
+  }
+
+  claim if blocker is :rooms_needed_later {
+    any student in session.exams[exam].students { session.students[student].extra_percent > 0 }
+  }
+}
