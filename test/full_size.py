@@ -5,6 +5,8 @@ import os
 import re
 import subprocess
 from collections import Counter, defaultdict
+from datetime import date as Date
+from itertools import groupby
 
 from university import write_session
 
@@ -27,6 +29,12 @@ def figure(report, label):
     return int(re.search(label + r" +([\d,]+)", report)[1].replace(",", ""))
 
 
+def section(report, heading):
+    """The words of each row of a table, without its headings."""
+    table = report.split(heading + "\n")[1].split("\n\n")[0]
+    return [line.split() for line in table.splitlines()[1:]]
+
+
 def room_lists(report):
     """Yields each list's date, start and room, and its (student, exam, end) rows."""
     for block in report.split("ROOM LISTS\n\n")[1].split("\n\n"):
@@ -35,7 +43,49 @@ def room_lists(report):
         yield date, start, room, [tuple(line.split()[1:4]) for line in lines]
 
 
-def check_report(folder, report):
+def busy_days(folder, report):
+    """Each day with two papers or more, as its row of the table, from the hardest down."""
+    starts, papers = defaultdict(list), defaultdict(dict)
+    for date, start, _ in sorted(rows(folder, "periods")):
+        starts[date].append(start)
+    for date, start, _, seats in room_lists(report):
+        for student, exam, end in seats:
+            papers[student, date][start] = exam, minute(end) - minute(start)
+
+    days = []
+    for (student, date), day in sorted(papers.items()):
+        runs = groupby(start in day for start in starts[date])
+        in_a_row = max(len(list(group)) for is_writing, group in runs if is_writing)
+        minutes = sum(minutes for _, minutes in day.values())
+        exams = ", ".join(f"{start} {day[start][0]}" for start in sorted(day))
+        weekday = f"{Date.fromisoformat(date):%a}"
+        if len(day) >= 2:
+            days.append((student, f"{weekday} {date}", len(day), in_a_row, minutes, exams))
+    return sorted(days, key=lambda day: day[2:5], reverse=True)
+
+
+def check_figures(folder, report, listed):
+    """Works out the summary and the hardest days again, from the room lists."""
+    enrollments = rows(folder, "enrollments")
+    placed = {exam for *_, seats in room_lists(report) for _, exam, _ in seats}
+    days = busy_days(folder, report)
+    expected = {
+        "Students": len({student for student, _ in enrollments}),
+        "Exams placed": len(placed),
+        "Exams not placed": len({exam for _, exam in enrollments} - placed),
+        "two or more papers": len(days),
+        "two or more back to back": sum(day[3] >= 2 for day in days),
+        "three or more back to back": sum(day[3] >= 3 for day in days),
+    }
+    assert {label: figure(report, label) for label in expected} == expected
+
+    hardest = {}
+    for day in days:
+        hardest.setdefault(day[0], " ".join(map(str, day)).split())
+    assert section(report, "STUDENTS WITH THE HARDEST DAYS") == list(hardest.values())[:listed]
+
+
+def check_report(folder, report, listed=20):
     rooms = {room: (int(seats), site) for room, seats, site in rows(folder, "rooms")}
     lengths = {exam: int(minutes) for exam, minutes in rows(folder, "exams")}
     grants = {student: int(percent) for student, percent in rows(folder, "extra_time")}
@@ -69,13 +119,15 @@ def check_report(folder, report):
     for exam, reasons in unplaced.items():
         blocked = re.findall(r"^  \w{3} (\S+) (\S+)\n    \w", reasons, re.M)
         assert blocked == list(period_ends), f"{exam} lacks a blocker"
+    check_figures(folder, report, listed)
 
 
 write_session("roomy", students=6000, subjects=25)
 code, spread = run("roomy")
 assert code == 0
 check_report("roomy", spread)
-_, unspread = run("roomy", "--effort", "0")
+_, unspread = run("roomy", "--effort", "0", "--hardest", "6000")
+check_report("roomy", unspread, listed=6000)
 assert figure(spread, "two or more back to back") * 2 < figure(unspread, "two or more back to back")
 assert figure(spread, "three or more back to back") <= 10
 
