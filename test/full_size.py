@@ -8,16 +8,12 @@ from collections import Counter, defaultdict
 from datetime import date as Date
 from itertools import groupby
 
-from university import write_session
+from university import minute, write_packed_session, write_session
 
 
 def rows(folder, name):
     with open(f"{folder}/{name}.csv", newline="") as file:
         return [tuple(row) for row in csv.reader(file)][1:]
-
-
-def minute(clock):
-    return int(clock[:2]) * 60 + int(clock[3:])
 
 
 def run(folder, *options):
@@ -137,3 +133,8 @@ assert code == 1
 check_report("crowded", report)
 assert run("crowded", "--effort", "100") == (code, report), "the same seed gave another timetable"
 assert run("crowded", "--effort", "100", "--seed", "2")[1] != report
+
+write_packed_session("packed", share=0.95)
+code, report = run("packed", "--effort", "500")
+assert code == 0, "an exam was left out, though all of them fit"
+check_report("packed", report)

@@ -2,10 +2,16 @@
 import csv
 import os
 import random
+from collections import Counter
+from itertools import product
 
 HALLS = [420, 260, 180, 120, 300, 200, 90, 60, 240, 150, 80, 40]
 DATES = [f"2027-05-{day}" for day in [10, 11, 12, 13, 14, 17, 18, 19, 20, 21]]
 TIMES = [("09:00", "12:00"), ("13:00", "16:00"), ("16:30", "18:30")]
+
+
+def minute(clock):
+    return int(clock[:2]) * 60 + int(clock[3:])
 
 
 def write_session(folder, students, subjects, days=10, hall_scale=1.0):
@@ -23,12 +29,37 @@ def write_session(folder, students, subjects, days=10, hall_scale=1.0):
         if rng.random() < 0.06:
             grants.append((student, rng.choice([25, 25, 25, 50, 100])))
 
+    lengths = [(exam, rng.choice([90, 120, 120, 180])) for exam in exams]
+    write_files(folder, lengths, enrollments, grants, days, hall_scale)
+
+
+def write_packed_session(folder, share):
+    """Cuts the exams out of a timetable that fills this share of every hall, so they all fit."""
+    rng = random.Random(1)
+    exams = []
+    for _, (start, end) in product(DATES, TIMES):
+        fitting = [length for length in [90, 120, 180] if length <= minute(end) - minute(start)]
+        seats = Counter()
+        for at, size in enumerate(HALLS):
+            seats[at // 4, rng.choice(fitting)] += int(size * share)
+        for (_, length), left in seats.items():
+            while left:
+                size = min(left, rng.randint(10, 300))
+                exams.append((f"E{len(exams)}", length, size))
+                left -= size
+
+    rng.shuffle(exams)
+    enrollments = [(f"{exam}.{at}", exam) for exam, _, size in exams for at in range(size)]
+    write_files(folder, [exam[:2] for exam in exams], enrollments)
+
+
+def write_files(folder, lengths, enrollments, grants=(), days=10, hall_scale=1.0):
     files = {
         "periods": ("date,start,end", [(date, *time) for date in DATES[:days] for time in TIMES]),
         "rooms": ("room,seats,site", [
             (f"Hall{at}", int(seats * hall_scale), f"Site{at // 4}") for at, seats in enumerate(HALLS)
         ]),
-        "exams": ("exam,minutes", [(exam, rng.choice([90, 120, 120, 180])) for exam in exams]),
+        "exams": ("exam,minutes", lengths),
         "enrollments": ("student,exam", enrollments),
         "extra_time": ("student,percent", grants),
     }
