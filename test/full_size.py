@@ -8,6 +8,7 @@ from collections import Counter, defaultdict
 from datetime import date as Date
 from itertools import groupby
 
+from reasons import Judge
 from university import minute, write_packed_session, write_session
 
 
@@ -112,9 +113,15 @@ def check_report(folder, report, listed=20):
     unplaced = dict(re.findall(r"^(\S+) \(.*minutes\)\n((?:  .*\n)+)", report, re.M))
     assert sorted(seated) == sorted(r for r in rows(folder, "enrollments") if r[1] not in unplaced)
     assert len(unplaced) == figure(report, "Exams not placed")
+    judge = Judge(rooms, lengths, grants, rows(folder, "enrollments"), room_lists(report))
     for exam, reasons in unplaced.items():
         blocked = re.findall(r"^  \w{3} (\S+) (\S+)\n    \w", reasons, re.M)
         assert blocked == list(period_ends), f"{exam} lacks a blocker"
+        by_period = re.findall(r"^  \w{3} (\S+) (\S+)\n((?:    .*\n)+)", reasons, re.M)
+        for date, start, lines in by_period:
+            expected = judge.reasons(exam, date, minute(start), period_ends[date, start])
+            printed = sorted(line.strip() for line in lines.splitlines())
+            assert printed == expected, f"{exam} at {date} {start}: {printed}, not {expected}"
     check_figures(folder, report, listed)
 
 
