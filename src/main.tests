@@ -145,3 +145,25 @@ test "bad input prints no timetable" with scenarios {
     stderr: "timetable: nowhere/periods.csv: no such file or folder\n",
   }
 }
+
+test "a misnamed extra_time.csv is refused, and not taken to mean that nobody has any"
+    with scenarios {
+  given = split_and_shared()
+  scenarios.run(
+    main,
+    autostart: false,
+    files: [
+      ("in/periods.csv", given.periods.bytes),
+      ("in/rooms.csv", given.rooms.bytes),
+      ("in/exams.csv", given.exams.bytes),
+      ("in/enrollments.csv", given.enrollments.bytes),
+      ("in/extra-time.csv", given.extra_time.bytes),
+    ],
+    () => {
+      expect run_command("in") == CommandResult {
+        exit_code: 2,
+        stderr: "timetable: in/extra_time.csv: no such file or folder\n",
+      }
+    },
+  )
+}

@@ -20,6 +20,7 @@ test "reads a file as a spreadsheet saves it" {
 test "a mistake names its line" {
   expect complaint("") == `1: there is no column headed "room"`
   expect complaint("room,size\n") == `1: there is no column headed "seats"`
+  expect complaint("room,seats,Seats\nA,1,2") == "1: two columns have the same name"
   expect complaint("room,seats\nA,1\n\n ,2") == "4: room is blank"
   expect complaint("room,seats\n\"A,1") == "2: a quote isn't closed"
 }
