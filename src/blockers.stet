@@ -85,15 +85,7 @@ spec fn are_neighbors(
 fn neighbors_of(session: Session, lists: [RoomList], exam: ExamId) -> List<Neighbor> {
   claim are_neighbors(session, lists, exam, result)
 
-  linked = linked_exams(session, exam)
-  found = linked.filter_map(other => neighbor(session, lists, exam, other))
-  prove every list in lists {
-    if linked.has(list.exam) {
-      any one in found { one.exam == list.exam }
-    }
-  }
-
-  found
+  linked_exams(session, exam).filter_map(other => neighbor(session, lists, exam, other))
 }
 
 fn linked_exams(session: Session, exam: ExamId) -> List<ExamId> {

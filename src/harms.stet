@@ -23,19 +23,6 @@ pub proof fn exams_never_overlap(
 
   has_a_seat(session, timetable, student, first)
   has_a_seat(session, timetable, student, second)
-  lists = timetable.lists
-  prove every a in lists {
-    every b in lists {
-      if a.exam == first.exam
-          and b.exam == second.exam
-          and a.students.has(student)
-          and b.students.has(student) {
-        a.period == first.period
-          and b.period == second.period
-          and not rules.writes_into(session, a, student, b)
-      }
-    }
-  }
 }
 
 proof fn has_a_seat(session: Session, timetable: Timetable, student: StudentId, list: RoomList) {

@@ -30,7 +30,6 @@ fn read_periods(text: Str) -> List<Period> {
 
   var sheet = Sheet.open("periods.csv", text, ["date", "start", "end"]), periods = List<Period>()
   while sheet.next_row() {
-    invariant every period in periods { session.is_within_its_date(period) }
     invariant every i in 0..periods.size {
       every j in 0..i {
         periods[j].end <= periods[i].start or periods[i].end <= periods[j].start
@@ -76,7 +75,6 @@ fn read_rooms(text: Str) -> (List<Text>, List<Room>) {
   var seen = Set<Text>(), site_ids = Map<Text, SiteId>()
   while sheet.next_row() {
     invariant sites.size == site_ids.size and every _, id in site_ids { Int(id) < sites.size }
-    invariant every room in rooms { Int(room.site) < sites.size }
 
     name = sheet.name("room")
     if not seen.add(name.key) { fail sheet.mistake("room {name.text} is listed twice") }

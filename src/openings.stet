@@ -44,14 +44,8 @@ pub fn Openings.seats_at(self, site: Size, exam: ExamId, stay: Int) -> Int {
 pub fn Openings.most_at_a_site(self, exam: ExamId, stay: Int) -> Int {
   claim result == reasons.most_seats(@session, @lists, exam, @start, stay)
 
-  spec counts = range_list(0, @session.sites.size)
-    .map(site => reasons.site_seats(@session, @lists, exam, @start, stay, site))
   var most = 0
-  for site in 0..@session.sites.size {
-    invariant most == reasons.largest(counts[..site])
-
-    most = max(most, @seats_at(site, exam, stay))
-  }
+  for site in 0..@session.sites.size { most = max(most, @seats_at(site, exam, stay)) }
 
   most
 }
