@@ -30,6 +30,8 @@ SPEC.md leaves these open. Each has the answer that the program gives today.
 - Periods may be listed in any order, and may touch but not overlap. Times are read off the wall
   clock, with no allowance for clock changes. Extra time that passes midnight prints as `00:30+1d`.
 - Seats, minutes and percents are whole numbers up to a billion. Only a percent may be 0.
+- An exam that's too long for a period is also told which later exams and rooms it would run into.
+  Extra time is named as the cause only if the ordinary length wouldn't have been in the way.
 - An exam with no students gets no place. The summary names it, and it doesn't count as a failure.
 - A student's hardest day is the one with the most papers, then the longest run, then the most
   minutes. Students who never have two papers in a day aren't listed.

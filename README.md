@@ -45,7 +45,9 @@ the output couldn't be written. With 6,000 students, 500 exams, 12 halls and 30 
 about 10 seconds. An overcrowded session of 50,000 students and 2,000 exams takes over two minutes.
 
 The search isn't exhaustive. What blocks an exam is true of the timetable as printed, but more
-effort or another seed may find one with room for it.
+effort or another seed may find one with room for it. In tests it matches the best possible plan for
+five exams, and places over 500 that fill 95% of the seats. Where they would fit only by filling
+every seat, it left out about 1% of the papers.
 
 ## How far to trust it
 
@@ -59,12 +61,41 @@ which [src/rules.stet](src/rules.stet) states:
 - No room is overfull. Only exams of equal length and start share one, and no later exam starts in a
   room while someone is still writing there.
 - Each exam fits its period.
-- Each exam that has students is either seated, or listed with a reason for every period.
+- Each exam that has students is either seated, or listed with at least one reason for every period.
+  So no exam is left out while a period has room for it as things stand.
 
-**Proved for every input.** Extra time is never rounded down, and is rounded up by less than a minute.
-Whenever seats are found for an exam, they add up to its enrollment, in different rooms at one site.
+It's proved to follow from those rules that no two exams that a student is enrolled in overlap, and
+that a placed exam has one seat for each of its students and none for anyone else
+([src/harms.stet](src/harms.stet)).
 
-**Only tested.** Reading the files, printing the report, ranking the hardest days, how well the search
-places and spreads exams, and that it passes the audit. So is that the blockers are the real ones,
-against a brute-force model on small sessions. A script checks the printed report against the input
-files at full size.
+**Proved for every input.**
+
+- Every enrollment that was read puts that student on that exam, and nobody else is on it. Each exam
+  has its listed length, and each student has just the extra time that they were granted. No grant
+  goes unused ([src/roster.stet](src/roster.stet)), and no row that's read is dropped. The proof
+  starts from the rows' values: taking the right cells, skipping blank rows and matching names
+  whatever their case are only tested.
+- In every session, the periods are in order and don't overlap, a student's exams mirror an exam's
+  students with no repeats, and those with the most extra time come first
+  ([src/session.stet](src/session.stet)).
+- Just the exams with no seats are listed as unplaced, once each. Each reason against a period is
+  true of the room lists, with the right kind, students and seat figure. Every exam that would
+  overlap is named, and so is the first thing that's wrong with the rooms
+  ([src/reasons.stet](src/reasons.stet)). Extra time is never blamed where there is none. The rooms
+  are judged by counting seats, and it's only tested that this agrees with trying every seating.
+- Extra time is never rounded down, and is rounded up by less than a minute.
+- Whenever seats are found for an exam, they add up to its enrollment, in different rooms at one
+  site.
+
+The proofs end at the timetable that's handed to the report, and say nothing of a run that panics.
+
+**Only tested.**
+
+- That the search passes the audit, and how few papers it leaves out. Generated sessions of five
+  exams are compared with the best plan that brute force can find. At full size there's no such
+  comparison, apart from one session that's built to fit.
+- How well it spreads exams, and that spreading costs none its place.
+- The summary's counts and the hardest days, against a model on generated timetables.
+- Reading dates, times, numbers and sites, refusing bad input, and naming exams with no students.
+- The printed text. At full size, a script checks the room lists against the input files, and works
+  out the timetable's seat counts, every reason, the summary and the hardest days again from them.
