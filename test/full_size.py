@@ -9,7 +9,7 @@ from datetime import date as Date
 from itertools import groupby
 
 from reasons import Judge
-from university import minute, write_packed_session, write_session
+from university import add_exam, minute, write_packed_session, write_session
 
 
 def rows(folder, name):
@@ -133,6 +133,11 @@ _, unspread = run("roomy", "--effort", "0", "--hardest", "6000")
 check_report("roomy", unspread, listed=6000)
 assert figure(spread, "two or more back to back") * 2 < figure(unspread, "two or more back to back")
 assert figure(spread, "three or more back to back") <= 10
+
+add_exam("roomy", "Thesis", minutes=14 * 24 * 60, student="u000000")
+_, report = run("roomy", "--effort", "200")
+assert figure(report, "Exams not placed") == 1, "an exam that fits no period cost others their place"
+check_report("roomy", report)
 
 write_session("crowded", students=8000, subjects=25, days=5)
 code, report = run("crowded", "--effort", "100")

@@ -33,6 +33,12 @@ def write_session(folder, students, subjects, days=10, hall_scale=1.0):
     write_files(folder, lengths, enrollments, grants, days, hall_scale)
 
 
+def add_exam(folder, exam, minutes, student):
+    for name, row in [("exams", (exam, minutes)), ("enrollments", (student, exam))]:
+        with open(f"{folder}/{name}.csv", "a", newline="") as file:
+            csv.writer(file).writerow(row)
+
+
 def write_packed_session(folder, share):
     """Cuts the exams out of a timetable that fills this share of every hall, so they all fit."""
     rng = random.Random(1)
