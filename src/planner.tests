@@ -41,7 +41,7 @@ data Stay { person: Int, course: Int, hall: Int, start: Int, end: Int }
 fn World.slots(self) -> List<Slot> { Slot.all.filter(slot => not @is_closed[Int(slot)]) }
 fn Course.people(self) -> List<Int> { [0, 1, 2, 3, 4, 5].filter(person => @takers[person]) }
 
-fn World.to_session(self) -> Session {
+fn World.to_session(self, more_exams: Str = "") -> Session {
   rooms = List.filled_by(@halls.size, at => "{at},{@halls[at].seats},{@halls[at].is_north}")
   exams = List.filled_by(@courses.size, at => {
     "{at},{@courses[at].length.minutes},{@courses[at].people().map(one => "{one}").join(" ")}"
@@ -49,7 +49,12 @@ fn World.to_session(self) -> Session {
 
   enrolled = Set.of(@courses.flat_map(course => course.people()))
   grants = enrolled.map(person => "{person},{@grants[person].percent}")
-  sample(@slots().map(slot => slot.row), rooms.join(";"), exams.join(";"), grants.join(";"))
+  sample(
+    @slots().map(slot => slot.row),
+    rooms.join(";"),
+    "{exams.join(";")};{more_exams}",
+    grants.join(";"),
+  )
 }
 
 fn World.stay(self, person: Int, course: Int, hall: Int, slot: Slot) -> Stay {
@@ -224,4 +229,19 @@ test "no other plan leaves out fewer papers" (world: World, seed: u8) {
   planned = plan(given, seed, effort: 2000)
   left_out = planned.unplaced.sum(entry => given.exams[entry.exam].students.size)
   expect world.can_beat(left_out + 1) and not world.can_beat(left_out)
+}
+
+table Misfit | row: Str {
+  too_long   | "misfit,181,a"
+  lasts_days | "misfit,20160,a"
+  too_big    | "misfit,60,a b c d e f g h i j k l m"
+}
+
+test "an exam that could never be placed changes nobody's seat" (
+  world: World,
+  misfit: Misfit,
+  seed: u8,
+) {
+  expect plan(world.to_session(misfit.row), seed, effort: 20).lists
+    == plan(world.to_session(), seed, effort: 20).lists
 }
