@@ -17,17 +17,16 @@ pub type Draft {
   pub readonly links: Links,
   pub readonly sittings: Sittings,
   pub readonly period_of: SideTable<ExamId, PeriodId?>,
-  longest_minutes: Int,  // Nobody writes for longer than this.
+  longest_stay: SideTable<PeriodId, Int>,  // The most minutes that anyone there writes for.
 }
 
 pub fn Draft.new(session: Session) -> Draft {
-  lengths = session.exam_ids().map(exam => session.minutes_allowed(exam, exam.students[0]))
   Draft {
     session,
     links: conflicts.find_links(session),
     sittings: Sittings.filled(session.periods, []),
     period_of: SideTable<ExamId, PeriodId?>.filled(session.exams, none),
-    longest_minutes: lengths.max() else 0,
+    longest_stay: SideTable<PeriodId, Int>.filled(session.periods, 0),
   }
 }
 
@@ -47,14 +46,19 @@ pub fn Draft.clashes(self, exam: ExamId, period: PeriodId) -> List<ExamId> {
   })
 }
 
-// This period, and those that are close enough for extra time to run from one into the other.
-pub fn Draft.periods_in_reach(self, period: PeriodId) -> List<PeriodId> {
-  @session.period_ids().filter(other => (other.start - period.start).abs() < @longest_minutes)
+// This period, the earlier ones that run into it, and the later ones that these exams would run
+// into from it.
+pub fn Draft.periods_in_reach(self, period: PeriodId, exams: [ExamId]) -> List<PeriodId> {
+  stay = exams.map(exam => @session.minutes_allowed(exam, exam.students[0])).max() else 0
+  @session.period_ids().filter(other => {
+    other == period or -@longest_stay[other] < other.start - period.start < stay
+  })
 }
 
-pub fn Draft.vacancies(self, period: PeriodId) -> Vacancies {
+// What the rooms can offer these exams.
+fn Draft.vacancies(self, period: PeriodId, exams: [ExamId]) -> Vacancies {
   var vacancies = seating.empty_rooms(@session)
-  for other in @periods_in_reach(period) {
+  for other in @periods_in_reach(period, exams) {
     for sitting in @sittings[other] {
       for part in sitting.parts {
         edit vacancy = vacancies[part.room]
@@ -77,7 +81,7 @@ pub fn Draft.vacancies(self, period: PeriodId) -> Vacancies {
 pub fn Draft.seat(edit self, period: PeriodId, exams: [ExamId]) -> Bool {
   require exams.all(exam => @period_of[exam] is none)
 
-  var vacancies = @vacancies(period)
+  var vacancies = @vacancies(period, exams)
   for exam in exams {
     parts = seating.find_seats(@session, exam, vacancies) else continue
     @add(period, Sitting { exam, parts }, edit vacancies)
@@ -95,7 +99,7 @@ pub fn Draft.seat_at_random(edit self, period: PeriodId, take exams: List<ExamId
     if rng.chance(odds) { exams.swap(at, rng.below(exams.size)) }
   }
 
-  var vacancies = @vacancies(period)
+  var vacancies = @vacancies(period, exams)
   for exam in exams {
     var found: List<Part>? = none
     if rng.chance(odds) {
@@ -109,14 +113,22 @@ pub fn Draft.seat_at_random(edit self, period: PeriodId, take exams: List<ExamId
 
 fn Draft.add(edit self, period: PeriodId, take sitting: Sitting, edit vacancies: Vacancies) {
   for part in sitting.parts { vacancies[part.room].fill(part.seats, sitting.exam.minutes) }
-  @period_of[sitting.exam] = period
+  @record(period, sitting)
   @sittings[period].push(sitting)
+}
+
+fn Draft.record(edit self, period: PeriodId, sitting: Sitting) {
+  @period_of[sitting.exam] = period
+  for part in sitting.parts {
+    @longest_stay[period] = max(@longest_stay[period], part.minutes)
+  }
 }
 
 // Empties a period, and returns what was in it.
 pub fn Draft.clear(edit self, period: PeriodId) -> List<Sitting> {
   removed = replace(edit @sittings[period], [])
   for sitting in removed { @period_of[sitting.exam] = none }
+  @longest_stay[period] = 0
   removed
 }
 
@@ -124,7 +136,7 @@ pub fn Draft.clear(edit self, period: PeriodId) -> List<Sitting> {
 pub fn Draft.put_back(edit self, period: PeriodId, take sittings: List<Sitting>) {
   require @sittings[period].is_empty()
 
-  for sitting in sittings { @period_of[sitting.exam] = period }
+  for sitting in sittings { @record(period, sitting) }
   @sittings[period] = sittings
 }
 

@@ -42,6 +42,20 @@ test "a student and a room are free from the minute that extra time ends" {
   expect draft.seat(PeriodId(second), [ExamId(second)])
 }
 
+test "a long stay only links the periods that it runs through" {
+  given = sample([morning, afternoon, evening], "A,9,N", "Math,180,ann;Art,60,bo", "ann,900")
+  (math, art, first, last) = (ExamId(0), ExamId(1), PeriodId(0), PeriodId(2))
+  var draft = Draft.new(given)
+  expect draft.periods_in_reach(first, [math, art]) == given.period_ids()
+  expect draft.periods_in_reach(first, [art]) == [first]
+  expect draft.seat(first, [math])
+  expect draft.periods_in_reach(last, [art]) == [first, last]
+  cleared = draft.clear(first)
+  expect draft.periods_in_reach(last, [art]) == [last]
+  draft.put_back(first, cleared)
+  expect draft.periods_in_reach(last, [art]) == [first, last]
+}
+
 test "a draft goes back to a saved state" {
   given = sample([morning, afternoon], "A,9,N", "Math,60,ann;Art,60,bo")
   var draft = Draft.new(given)

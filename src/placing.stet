@@ -27,10 +27,10 @@ pub fn fill_gaps(edit draft: Draft) {
 // Forces unplaced exams into random periods, and then those that they displace, and keeps the state
 // that leaves out the fewest papers. It accepts setbacks, but smaller ones as it goes on.
 pub fn make_room(edit draft: Draft, tries: Size, edit rng: Rng) {
-  var waiting = draft.unplaced().filter(exam => fits_alone(draft.session, exam))
+  exams = placeable(draft.session)
+  var waiting = exams.filter(exam => draft.period_of[exam] is none)
   var best = draft.sittings, fewest_papers = papers(draft.session, waiting)
-  average_size =
-    F64(papers(draft.session, draft.session.exam_ids())) / F64(draft.session.exams.size)
+  average_size = F64(papers(draft.session, exams)) / F64(exams.size)
   for done in 0..tries {
     exam = rng.choice(waiting) else break
     period = PeriodId(rng.below(draft.session.periods.size))
@@ -47,6 +47,11 @@ pub fn make_room(edit draft: Draft, tries: Size, edit rng: Rng) {
   }
 
   draft.restore(best)
+}
+
+// The exams that would fit an empty timetable. The others have no bearing on the search.
+pub fn placeable(session: Session) -> List<ExamId> {
+  session.exam_ids().filter(exam => fits_alone(session, exam))
 }
 
 fn fits_alone(session: Session, exam: ExamId) -> Bool {
@@ -66,7 +71,7 @@ fn try_to_force(
 ) -> List<ExamId>? {
   if not draft.session.is_long_enough(period, exam) { return none }
   if F64(papers(draft.session, draft.clashes(exam, period))) > budget { return none }
-  saved = draft.periods_in_reach(period).map(id => (id, draft.sittings[id]))
+  saved = draft.periods_in_reach(period, [exam]).map(id => (id, draft.sittings[id]))
   displaced = force(edit draft, exam, period, edit rng)
   if F64(papers(draft.session, displaced)) <= budget { return displaced }
   for (id, sittings) in take saved {
@@ -81,7 +86,7 @@ fn try_to_force(
 // exams that lost their place, to a clash or for lack of seats.
 fn force(edit draft: Draft, exam: ExamId, period: PeriodId, edit rng: Rng) -> List<ExamId> {
   clashing = draft.clashes(exam, period)
-  before = draft.periods_in_reach(period).map(id => (id, draft.exams_in(id)))
+  before = draft.periods_in_reach(period, [exam]).map(id => (id, draft.exams_in(id)))
   for (id, _) in before { _ = draft.clear(id) }
   is_random = rng.chance(random_seating_share)
   seat(edit draft, period, [exam], is_random, edit rng)

@@ -18,7 +18,7 @@ pub fn plan(session: Session, seed: Int, effort: u32) -> Timetable {
   claim reasons.explains_the_unplaced(session, result)
 
   var draft = Draft.new(session), rng = random.new(seed)
-  swaps = session.exams.size * effort
+  swaps = placing.placeable(session).size * effort
   placing.fill_gaps(edit draft)
   placing.make_room(edit draft, swaps * placings_per_swap, edit rng)
   spreading.spread(edit draft, swaps, edit rng)

@@ -8,7 +8,7 @@ from collections import Counter, defaultdict
 from datetime import date as Date
 from itertools import groupby
 
-from reasons import Judge
+from reasons import Judge, moment
 from university import add_exam, minute, write_packed_session, write_session
 
 
@@ -86,7 +86,8 @@ def check_report(folder, report, listed=20):
     rooms = {room: (int(seats), site) for room, seats, site in rows(folder, "rooms")}
     lengths = {exam: int(minutes) for exam, minutes in rows(folder, "exams")}
     grants = {student: int(percent) for student, percent in rows(folder, "extra_time")}
-    period_ends = {(date, start): minute(end) for date, start, end in rows(folder, "periods")}
+    periods = rows(folder, "periods")
+    period_ends = {(date, start): moment(date, end) for date, start, end in periods}
 
     busy, places, parts, seated = defaultdict(list), defaultdict(set), Counter(), []
     for date, start, room, seats in room_lists(report):
@@ -96,7 +97,8 @@ def check_report(folder, report, listed=20):
         for student, exam, end in seats:
             allowed = -(-lengths[exam] * (100 + grants.get(student, 0)) // 100)
             assert minute(end) - minute(start) == allowed, f"{student} has the wrong time"
-            assert minute(start) + lengths[exam] <= period_ends[date, start], f"{exam} is too long"
+            ordinary_end = moment(date, start) + lengths[exam]
+            assert ordinary_end <= period_ends[date, start], f"{exam} is too long"
             busy[student, date].append((start, end))
             places[exam].add((date, start, rooms[room][1]))
             parts[date, start, exam, room] += 1
@@ -119,7 +121,7 @@ def check_report(folder, report, listed=20):
         assert blocked == list(period_ends), f"{exam} lacks a blocker"
         by_period = re.findall(r"^  \w{3} (\S+) (\S+)\n((?:    .*\n)+)", reasons, re.M)
         for date, start, lines in by_period:
-            expected = judge.reasons(exam, date, minute(start), period_ends[date, start])
+            expected = judge.reasons(exam, moment(date, start), period_ends[date, start])
             printed = sorted(line.strip() for line in lines.splitlines())
             assert printed == expected, f"{exam} at {date} {start}: {printed}, not {expected}"
     check_figures(folder, report, listed)
@@ -136,7 +138,7 @@ assert figure(spread, "three or more back to back") <= 10
 
 add_exam("roomy", "Thesis", minutes=14 * 24 * 60, student="u000000")
 _, report = run("roomy", "--effort", "200")
-assert figure(report, "Exams not placed") == 1, "an exam that fits no period cost others their place"
+assert figure(report, "Exams not placed") == 1, "an impossible exam cost others their place"
 check_report("roomy", report)
 
 write_session("crowded", students=8000, subjects=25, days=5)

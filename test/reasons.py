@@ -1,13 +1,18 @@
 """Works out what the report should say against each period, for full_size.py."""
 from collections import Counter, defaultdict, namedtuple
+from datetime import date as Date
 
 from university import minute
 
 Use = namedtuple("Use", "start end length seats")
 
 
+def moment(date, clock):
+    return Date.fromisoformat(date).toordinal() * 24 * 60 + minute(clock)
+
+
 class Judge:
-    """Knows the files and the printed room lists. In these sessions, nothing passes midnight."""
+    """Knows the files and the printed room lists. Nothing on those lists passes midnight."""
 
     def __init__(self, rooms, lengths, grants, enrollments, room_lists):
         self.rooms, self.lengths, self.grants = rooms, lengths, grants
@@ -15,25 +20,25 @@ class Judge:
         for student, exam in sorted(enrollments, key=lambda row: (-grants.get(row[0], 0), row[0])):
             self.students[exam].append(student)
         for date, start, room, seats in room_lists:
-            last_end = max(minute(end) for *_, end in seats)
-            use = Use(minute(start), last_end, lengths[seats[0][1]], len(seats))
-            self.uses[room, date].append(use)
+            last_end = max(moment(date, end) for *_, end in seats)
+            use = Use(moment(date, start), last_end, lengths[seats[0][1]], len(seats))
+            self.uses[room].append(use)
             for student, exam, end in seats:
-                self.papers[student, date].append((exam, minute(start), minute(end)))
+                self.papers[student].append((exam, moment(date, start), moment(date, end)))
 
     def allowed(self, exam, student):
         return -(-self.lengths[exam] * (100 + self.grants.get(student, 0)) // 100)
 
-    def reasons(self, exam, date, start, end):
-        found = [*self.student_reasons(exam, date, start), *self.room_reasons(exam, date, start)]
+    def reasons(self, exam, start, end):
+        found = [*self.student_reasons(exam, start), *self.room_reasons(exam, start)]
         if start + self.lengths[exam] > end:
             found.append(f"the period lasts only {end - start} minutes")
         return sorted(found)
 
-    def student_reasons(self, exam, date, start):
+    def student_reasons(self, exam, start):
         caught = defaultdict(list)
         for student in self.students[exam]:
-            for other, other_start, other_end in self.papers[student, date]:
+            for other, other_start, other_end in self.papers[student]:
                 if start < other_end and other_start < start + self.allowed(exam, student):
                     caught[other, other_start - start].append(student)
         for (other, gap), students in caught.items():
@@ -46,32 +51,33 @@ class Judge:
             else:
                 yield f"overlaps {other} through extra time for {names}"
 
-    def free_seats(self, exam, date, start, stay):
+    def free_seats(self, exam, start, stay):
         """The seats at each site that the exam could have for this many minutes."""
         free = Counter()
         for room, (seats, site) in self.rooms.items():
-            uses = [u for u in self.uses[room, date] if u.start < start + stay and start < u.end]
+            uses = [u for u in self.uses[room] if u.start < start + stay and start < u.end]
             if all(use.start == start and use.length == self.lengths[exam] for use in uses):
                 free[site] += seats - sum(use.seats for use in uses)
         return free
 
-    def room_reasons(self, exam, date, start):
-        def most(day, stay):
-            return max(self.free_seats(exam, day, start, stay).values(), default=0)
+    def room_reasons(self, exam, start):
+        def most(at, stay):
+            return max(self.free_seats(exam, at, stay).values(), default=0)
 
         size = len(self.students[exam])
         needs = f"needs {size:,} seat{'s' * (size > 1)}"
         stays = [self.allowed(exam, student) for student in self.students[exam]]
         sites = {site for _, site in self.rooms.values()}
         for stay in set(stays):
-            free, staying = self.free_seats(exam, date, start, stay), sum(s >= stay for s in stays)
+            free, staying = self.free_seats(exam, start, stay), sum(s >= stay for s in stays)
             sites = {site for site in sites if free[site] >= staying}
 
-        if most(None, 1) < size:
-            yield f"{needs}, and the largest site has {most(None, 1):,}"
-        elif most(date, 1) < size:
-            yield f"{needs}, and the most that it can get at one site is {most(date, 1):,}"
-        elif most(date, self.lengths[exam]) < size:
+        when_empty = most(0, 1)  # Long before any exam.
+        if when_empty < size:
+            yield f"{needs}, and the largest site has {when_empty:,}"
+        elif most(start, 1) < size:
+            yield f"{needs}, and the most that it can get at one site is {most(start, 1):,}"
+        elif most(start, self.lengths[exam]) < size:
             yield "it would run into later exams in the free rooms"
         elif not sites:
             yield "its extra time would run into later exams in the free rooms"
