@@ -1,4 +1,6 @@
+import ./days
 import ./placing
+import ./planner
 import ./samples { afternoon, evening, morning, sample, tuesday }
 import ./session { Session }
 
@@ -49,4 +51,25 @@ test "a swap changes the penalty by just what it reports" (seed: u8) {
     total += try_swap(edit draft, edit scores, penalties, swap, tolerance: 300.0)
     expect total == penalties.total(draft) and draft.unplaced().is_empty()
   }
+}
+
+// Exams of these lengths and sizes have to be sat three times over: twice by the same students, and
+// once by others. Nobody needs two papers in a day, since one of the three periods is on Friday.
+fn three_rounds(rooms: Str, exams: [(Int, Size)]) -> Session {
+  var rows = List<Text>()
+  for round, cohort in ["x", "x", "y"] {
+    for at, (minutes, size) in exams {
+      students = List.filled_by(size, one => "{cohort}{at}.{one}")
+      rows.push("{round}.{at},{minutes},{students.join(" ")}")
+    }
+  }
+
+  sample([morning, afternoon, friday], rooms, rows.join(";"))
+}
+
+test "papers are spread even if their periods only fit when the largest exams don't choose first" {
+  given = three_rounds("Hall,80,N;Annex,60,N;Gym,40,S", [(90, 40), (90, 60), (90, 20), (120, 60)])
+  planned = planner.plan(given, seed: each(1..=6), effort: 2000)
+  expect planned.unplaced.is_empty()
+  expect days.busy_days(given, planned).size == 0
 }
