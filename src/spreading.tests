@@ -1,8 +1,10 @@
+import ./audit
 import ./days
 import ./placing
 import ./planner
 import ./samples { afternoon, evening, morning, sample, tuesday }
 import ./session { Session }
+import ./timetable { Timetable }
 
 const friday = "2027-05-14,9:00,12:00"
 
@@ -72,4 +74,48 @@ test "papers are spread even if their periods only fit when the largest exams do
   planned = planner.plan(given, seed: each(1..=6), effort: 2000)
   expect planned.unplaced.is_empty()
   expect days.busy_days(given, planned).size == 0
+}
+
+type Few = Int where 1 <= it <= 4
+
+// A hall that one or two exams of these sizes fill exactly.
+data FullHall { first: Few, second: Few?, is_long: Bool, is_north: Bool }
+
+fn FullHall.exams(self) -> List<(Int, Size)> {
+  minutes = if @is_long { 120 } else { 90 }
+  [(minutes, @first), (minutes, @second else 0)]
+}
+
+// Gives each of two exams of the same size the period and the seats of the other.
+fn traded(session: Session, take timetable: Timetable, a: ExamId, b: ExamId) -> Timetable {
+  for edit list in timetable.lists {
+    if list.exam != a and list.exam != b { continue }
+    (leaving, arriving) = if list.exam == a { (a, b) } else { (b, a) }
+    list.exam = arriving
+    for edit student in list.students {
+      student = arriving.students[leaving.students.find(student) else panic("not enrolled")]
+    }
+  }
+
+  timetable
+}
+
+test "however full the halls are, no two exams could trade seats and spare someone a hard day" (
+  halls: [FullHall; 3],
+  seed: u8,
+) {
+  rooms = List.filled_by(halls.size, at => {
+    "{at},{halls[at].exams().sum(((_, size)) => Int(size))},{halls[at].is_north}"
+  })
+
+  given = three_rounds(rooms.join(";"), halls.flat_map(hall => hall.exams()))
+  planned = planner.plan(given, seed, effort: 2000)
+  hard_days = days.busy_days(given, planned).size
+  for a in given.exam_ids() {
+    for b in given.exam_ids() {
+      if a >= b or given.exams[a].students.size != given.exams[b].students.size { continue }
+      other = traded(given, planned, a, b)
+      if audit.passes(given, other) { expect days.busy_days(given, other).size >= hard_days }
+    }
+  }
 }
