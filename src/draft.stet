@@ -34,6 +34,10 @@ pub fn Draft.exams_in(self, period: PeriodId) -> List<ExamId> {
   @sittings[period].map(sitting => sitting.exam)
 }
 
+pub fn Draft.placed(self) -> List<ExamId> {
+  @session.exam_ids().filter(exam => @period_of[exam] is not none)
+}
+
 pub fn Draft.unplaced(self) -> List<ExamId> {
   @session.exam_ids().filter(exam => @period_of[exam] is none)
 }
@@ -91,7 +95,12 @@ pub fn Draft.seat(edit self, period: PeriodId, exams: [ExamId]) -> Bool {
 }
 
 // Like `seat`, but a few of the exams go out of turn, and a few pass over their best rooms.
-pub fn Draft.seat_at_random(edit self, period: PeriodId, take exams: List<ExamId>, edit rng: Rng) {
+pub fn Draft.seat_at_random(
+  edit self,
+  period: PeriodId,
+  take exams: List<ExamId>,
+  edit rng: Rng,
+) -> Bool {
   require exams.all(exam => @period_of[exam] is none)
 
   odds = exams_to_disturb / F64(exams.size)
@@ -109,6 +118,8 @@ pub fn Draft.seat_at_random(edit self, period: PeriodId, take exams: List<ExamId
     parts = found else seating.find_seats(@session, exam, vacancies) else continue
     @add(period, Sitting { exam, parts }, edit vacancies)
   }
+
+  exams.all(exam => @period_of[exam] is not none)
 }
 
 fn Draft.add(edit self, period: PeriodId, take sitting: Sitting, edit vacancies: Vacancies) {
@@ -132,7 +143,7 @@ pub fn Draft.clear(edit self, period: PeriodId) -> List<Sitting> {
   removed
 }
 
-// Undoes `clear`.
+// Undoes `clear`, for all or some of what it returned.
 pub fn Draft.put_back(edit self, period: PeriodId, take sittings: List<Sitting>) {
   require @sittings[period].is_empty()
 

@@ -101,7 +101,7 @@ fn force(edit draft: Draft, exam: ExamId, period: PeriodId, edit rng: Rng) -> Li
 fn seat(edit draft: Draft, period: PeriodId, exams: [ExamId], is_random: Bool, edit rng: Rng) {
   in_turn = largest_first(draft.session, exams)
   if is_random {
-    draft.seat_at_random(period, in_turn, edit rng)
+    _ = draft.seat_at_random(period, in_turn, edit rng)
   } else {
     _ = draft.seat(period, in_turn)
   }

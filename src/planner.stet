@@ -22,6 +22,7 @@ pub fn plan(session: Session, seed: Int, effort: u32) -> Timetable {
   placing.fill_gaps(edit draft)
   placing.make_room(edit draft, swaps * placings_per_swap, edit rng)
   spreading.spread(edit draft, swaps, edit rng)
+  if effort > 0 { spreading.settle(edit draft, edit rng) }
 
   // This has to come last, so that whatever is still unplaced is blocked from every period.
   placing.fill_gaps(edit draft)

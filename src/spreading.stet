@@ -10,15 +10,27 @@ import ./session { ExamId, PeriodId }
 const stages = 100
 const last_temperature = 1.0
 
-// Each exam of `group` leaves one of the two periods for the other.
-data Swap { first: PeriodId, second: PeriodId, group: List<ExamId>, pair_change: Int }
+// How a swap gives out the rooms. Starting afresh usually packs them best, but a tightly packed
+// period can seldom be packed again that way, and no exam could then leave it.
+type Reseating = just_the_group | afresh | at_random
+const reseatings: [Reseating; 5] = [:just_the_group, :just_the_group, :afresh, :afresh, :at_random]
+
+// Each exam of `group` leaves one of the two periods for the other. If the two are the same, the
+// group is empty, and the swap can only change rooms.
+data Swap {
+  first: PeriodId,
+  second: PeriodId,
+  group: List<ExamId>,
+  pair_change: Int,
+  reseating: Reseating = :just_the_group,
+}
 
 // `Penalties.of_period` for each period, kept up to date because it's slow to work out.
 type PeriodScores = SideTable<PeriodId, Int>
 
 // Tries this many swaps. Every placed exam stays placed, and the penalty never ends higher.
 pub fn spread(edit draft: Draft, swaps: Size, edit rng: Rng) {
-  placed = draft.session.exam_ids().filter(exam => draft.period_of[exam] is not none)
+  placed = draft.placed()
   penalties = Penalties.new(draft.session)
   var total = penalties.total(draft), best = draft.sittings, lowest = total
   if total == 0 { return }
@@ -31,7 +43,7 @@ pub fn spread(edit draft: Draft, swaps: Size, edit rng: Rng) {
     for _ in stage..swaps by stages {
       swap = random_swap(draft, penalties, placed, edit rng) else continue
       tolerance = annealing.tolerance(temperature, edit rng)
-      total += try_swap(edit draft, edit scores, penalties, swap, tolerance)
+      total += try_swap(edit draft, edit scores, penalties, swap, tolerance, edit rng)
       if total == 0 { return }
     }
 
@@ -44,6 +56,39 @@ pub fn spread(edit draft: Draft, swaps: Size, edit rng: Rng) {
   draft.restore(best)
 }
 
+// Random swaps can miss a plain improvement. So this tries each exam in each period, alone and in
+// exchange for each exam of its size, until none of that helps.
+pub fn settle(edit draft: Draft, edit rng: Rng) {
+  penalties = Penalties.new(draft.session)
+  var scores = period_scores(draft, penalties)
+  loop {
+    var change = 0
+    for exam in draft.placed() {
+      for target in draft.session.period_ids() {
+        for seeds in plain_exchanges(draft, exam, target) {
+          source = draft.period_of[exam] else panic("a swap never leaves an exam out")
+          if source == target { break }
+          swap = linked_swap(draft, penalties, source, target, seeds) else continue
+          change += try_swap(edit draft, edit scores, penalties, swap, -1.0, edit rng)
+        }
+      }
+    }
+
+    if change == 0 { return }
+  }
+}
+
+fn plain_exchanges(draft: Draft, exam: ExamId, target: PeriodId) -> List<List<ExamId>> {
+  var found: List<List<ExamId>> = [[exam]]
+  for other in draft.exams_in(target) {
+    if draft.session.exams[other].students.size == draft.session.exams[exam].students.size {
+      found.push([exam, other])
+    }
+  }
+
+  found
+}
+
 fn period_scores(draft: Draft, penalties: Penalties) -> PeriodScores {
   PeriodScores.filled_by(draft.session.period_ids(), period => penalties.of_period(draft, period))
 }
@@ -52,12 +97,20 @@ fn random_swap(draft: Draft, penalties: Penalties, placed: [ExamId], edit rng: R
   exam = try rng.choice(placed)
   source = draft.period_of[exam] else panic("a swap never leaves an exam out")
   target = PeriodId(rng.below(draft.session.periods.size))
-  if target == source { return none }
+  reseating = reseatings[rng.below(reseatings.size)]
+  if target == source {
+    return Swap { first: source, second: source, group: [], pair_change: 0, reseating }
+  }
 
-  // A full period can only take an exam in exchange for another, even if the two aren't linked.
+  // A full period can only take an exam in exchange for others, even if they aren't linked.
   var seeds: List<ExamId> = [exam]
-  if rng.chance(0.25) and rng.choice(draft.exams_in(target)) is some(other) { seeds.push(other) }
-  linked_swap(draft, penalties, min(source, target), max(source, target), seeds)
+  while rng.chance(0.3) {
+    period = if seeds.size > 1 and rng.chance(0.5) { source } else { target }
+    seeds.push_unique(rng.choice(draft.exams_in(period)) else break)
+  }
+
+  swap = try linked_swap(draft, penalties, min(source, target), max(source, target), seeds)
+  Swap { ..swap, reseating }
 }
 
 // Grows the group to take in every exam of the two periods that shares a student with it. Returns
@@ -106,6 +159,7 @@ fn try_swap(
   penalties: Penalties,
   swap: Swap,
   tolerance: F64,
+  edit rng: Rng,
 ) -> Int {
   affected = periods_affected(draft.session, swap.first, swap.second)
 
@@ -113,11 +167,10 @@ fn try_swap(
   least_change = swap.pair_change - affected.sum(period => scores[period])
   if F64(least_change) > tolerance { return 0 }
 
-  first_exams = exams_after(draft, swap, swap.first)
-  second_exams = exams_after(draft, swap, swap.second)
-  first_before = draft.clear(swap.first)
-  second_before = draft.clear(swap.second)
-  if draft.seat(swap.first, first_exams) and draft.seat(swap.second, second_exams) {
+  var periods: List<PeriodId> = [swap.first]
+  periods.push_unique(swap.second)
+  saved = periods.map(period => draft.sittings[period])
+  if reseat(edit draft, periods, swap, edit rng) {
     new_scores = affected.map(period => penalties.of_period(draft, period))
     change = least_change + new_scores.sum()
     if F64(change) <= tolerance {
@@ -126,15 +179,35 @@ fn try_swap(
     }
   }
 
-  _ = draft.clear(swap.first)
-  _ = draft.clear(swap.second)
-  draft.put_back(swap.first, first_before)
-  draft.put_back(swap.second, second_before)
+  for period in periods { _ = draft.clear(period) }
+  for at, sittings in take saved { draft.put_back(periods[at], sittings) }
   0
 }
 
-fn exams_after(draft: Draft, swap: Swap, period: PeriodId) -> List<ExamId> {
-  staying = draft.exams_in(period).filter(exam => not swap.group.has(exam))
-  arriving = swap.group.filter(exam => draft.period_of[exam] != period)
-  largest_first(draft.session, staying + arriving)
+// Moves each exam of the group to its other period. Returns whether every exam still has seats.
+fn reseat(edit draft: Draft, periods: [PeriodId], swap: Swap, edit rng: Rng) -> Bool {
+  Swap { group, reseating, .. } = swap
+  var waiting = periods.map(period => group.filter(exam => draft.period_of[exam] != period))
+  for at, period in periods {
+    var staying = draft.clear(period)
+    staying.retain(sitting => not group.has(sitting.exam))
+    if reseating is :just_the_group {
+      draft.put_back(period, staying)
+    } else {
+      waiting[at].append(staying.map(sitting => sitting.exam))
+    }
+  }
+
+  for at, period in periods {
+    in_turn = largest_first(draft.session, waiting[at])
+    is_seated = if reseating is :at_random {
+      draft.seat_at_random(period, in_turn, edit rng)
+    } else {
+      draft.seat(period, in_turn)
+    }
+
+    if not is_seated { return false }
+  }
+
+  true
 }

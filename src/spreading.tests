@@ -50,7 +50,7 @@ test "a swap changes the penalty by just what it reports" (seed: u8) {
   var scores = period_scores(draft, penalties), total = penalties.total(draft)
   for _ in 0..50 {
     swap = random_swap(draft, penalties, given.exam_ids(), edit rng) else continue
-    total += try_swap(edit draft, edit scores, penalties, swap, tolerance: 300.0)
+    total += try_swap(edit draft, edit scores, penalties, swap, 300.0, edit rng)
     expect total == penalties.total(draft) and draft.unplaced().is_empty()
   }
 }
@@ -100,10 +100,7 @@ fn traded(session: Session, take timetable: Timetable, a: ExamId, b: ExamId) -> 
   timetable
 }
 
-test "however full the halls are, no two exams could trade seats and spare someone a hard day" (
-  halls: [FullHall; 3],
-  seed: u8,
-) {
+fn expect_no_better_trade(halls: [FullHall], seed: Int) {
   rooms = List.filled_by(halls.size, at => {
     "{at},{halls[at].exams().sum(((_, size)) => Int(size))},{halls[at].is_north}"
   })
@@ -118,4 +115,26 @@ test "however full the halls are, no two exams could trade seats and spare someo
       if audit.passes(given, other) { expect days.busy_days(given, other).size >= hard_days }
     }
   }
+}
+
+test "however full the halls are, no two exams could trade seats and spare someone a hard day" (
+  halls: [FullHall; 3],
+  seed: u8,
+) {
+  expect_no_better_trade(halls, seed)
+}
+
+fn full_hall(first: Few, second: Few?, is_long: Bool, is_north: Bool) -> FullHall {
+  FullHall { first, second, is_long, is_north }
+}
+
+test "a trade that the random swaps missed is still made" {
+  halls = [full_hall(3, 4, true, true), full_hall(2, 3, true, false), full_hall(3, 2, false, false)]
+  expect_no_better_trade(halls, seed: 12)
+  others = [
+    full_hall(2, 1, true, false),
+    full_hall(2, none, true, false),
+    full_hall(3, 3, false, false),
+  ]
+  expect_no_better_trade(others, seed: 27)
 }
