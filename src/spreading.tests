@@ -138,3 +138,15 @@ test "a trade that the random swaps missed is still made" {
   ]
   expect_no_better_trade(others, seed: 27)
 }
+
+test "an exam that only fits once the others have been spread is spread too" {
+  (halls, seed) = each(
+    ([full_hall(3, 2, true, true), full_hall(3, 2, true, true), full_hall(3, 4, false, false)], 81),
+    (
+      [full_hall(1, 2, true, true), full_hall(1, 2, true, false), full_hall(1, 3, false, false)],
+      77,
+    ),
+    ([full_hall(1, 2, true, true), full_hall(1, 3, false, false), full_hall(2, 1, true, true)], 33),
+  )
+  expect_no_better_trade(halls, seed)
+}
