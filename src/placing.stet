@@ -14,14 +14,18 @@ const last_temperature = 0.06
 // reached that way. So this share of the tries seats the exams at random.
 const random_seating_share = 0.3
 
-// Puts each unplaced exam in the first period that will take it, and moves nothing else.
-pub fn fill_gaps(edit draft: Draft) {
-  for exam in largest_first(draft.session, draft.unplaced()) {
+// Puts each unplaced exam in the first period that will take it, and moves nothing else. Returns
+// whether it placed any.
+pub fn fill_gaps(edit draft: Draft) -> Bool {
+  waiting = draft.unplaced()
+  for exam in largest_first(draft.session, waiting) {
     for period in draft.session.period_ids() {
       if not draft.session.is_long_enough(period, exam) { continue }
       if draft.clashes(exam, period).is_empty() and draft.seat(period, [exam]) { break }
     }
   }
+
+  draft.unplaced().size < waiting.size
 }
 
 // Forces unplaced exams into random periods, and then those that they displace, and keeps the state

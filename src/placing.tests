@@ -4,7 +4,7 @@ import ./samples { afternoon, morning, sample }
 // The exams that are left out after `fill_gaps`, and after `make_room`.
 fn left_out(session: Session) -> (Text, Text) {
   var draft = Draft.new(session), rng = random.new(1)
-  fill_gaps(edit draft)
+  _ = fill_gaps(edit draft)
   at_first = draft.unplaced()
   make_room(edit draft, 1000, edit rng)
   (names(session, at_first), names(session, draft.unplaced()))

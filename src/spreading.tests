@@ -11,7 +11,7 @@ const friday = "2027-05-14,9:00,12:00"
 // The penalty before and after spreading.
 fn penalties_for(session: Session) -> (Int, Int) {
   var draft = Draft.new(session), rng = random.new(1)
-  placing.fill_gaps(edit draft)
+  _ = placing.fill_gaps(edit draft)
   penalties = Penalties.new(session)
   before = penalties.total(draft)
   spread(edit draft, 1000, edit rng)
@@ -32,7 +32,7 @@ test "unlinked exams trade places when every period is full" {
 test "a swap takes along the whole linked group, and nothing else" {
   given = sample([morning, friday], "Hall,9,N", "A,60,x;B,60,x y;C,60,y;D,60,z")
   var draft = Draft.new(given)
-  placing.fill_gaps(edit draft)
+  _ = placing.fill_gaps(edit draft)
   swap = linked_swap(draft, Penalties.new(given), PeriodId(0), PeriodId(1), [ExamId(0)])
   expect swap?.group == [ExamId(0), ExamId(1), ExamId(2)]
 }
@@ -45,7 +45,7 @@ test "a swap changes the penalty by just what it reports" (seed: u8) {
     extra_time: "c,50",
   )
   var draft = Draft.new(given), rng = random.new(seed)
-  placing.fill_gaps(edit draft)
+  _ = placing.fill_gaps(edit draft)
   penalties = Penalties.new(given)
   var scores = period_scores(draft, penalties), total = penalties.total(draft)
   for _ in 0..50 {
