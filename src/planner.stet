@@ -27,8 +27,8 @@ pub fn plan(session: Session, seed: Int, effort: u32) -> Timetable {
   spreading.spread(edit draft, swaps, edit rng)
   if effort > 0 { spreading.settle(edit draft, edit rng) }
 
-  // This has to come last, so that whatever is still unplaced is blocked from every period.
-  _ = placing.fill_gaps(edit draft)
+  // Swaps can open gaps. Once none is filled, whatever is unplaced is blocked from every period.
+  while placing.fill_gaps(edit draft) { spreading.settle(edit draft, edit rng) }
 
   finished = Timetable.new(session, timetable.room_lists(draft))
   if not audit.passes(session, finished) { panic("the search broke one of the timetable's rules") }
