@@ -129,6 +129,13 @@ test "extra time that would keep a room too long is blamed" with scenarios {
     .contains("09:00\n    its extra time would run into later exams in the free rooms\n  Mon")
 }
 
+test "a character that can't be seen doesn't hide a clash" with scenarios {
+  again = each("Ann\u{a0}Lee", "Ann  Lee", "Ann Lee\u{200b}", "\u{feff}Ann Lee")
+  var given = files([morning], "Hall,9,N", "Math,60,;Art,60,")
+  given.enrollments.add("Ann Lee,Math\n{again},Art\n")
+  expect run(given, "in --only unplaced").stdout.contains("clashes with Math for Ann Lee\n")
+}
+
 test "an exam that's too big for any site" with scenarios {
   result = run(files([afternoon], "Hall,2,N;Gym,1,S", "Math,60,a b c"))
   expect result.stdout.contains("13:00\n    needs 3 seats, and the largest site has 2\n\n")
