@@ -35,3 +35,46 @@ test "a number has to be whole and in range" {
   expect complaint("room,seats\nA,{seats}")
     == "2: seats must be a whole number from 1 to 1,000,000,000, not \"{seats}\""
 }
+
+table Gap     | spelled: Str {
+  space       | " "
+  two_spaces  | "  "
+  no_break    | "\u{a0}"
+  narrow      | "\u{202f}"
+  ideographic | "\u{3000}"
+}
+
+table Unseen      | spelled: Str {
+  nothing         | ""
+  zero_width      | "\u{200b}"
+  joiner          | "\u{2060}"
+  soft_hyphen     | "\u{ad}"
+  byte_order_mark | "\u{feff}"
+}
+
+// `reads_as` is the same for letters that only differ in their case or their encoding.
+table Letter | spelled: Str | reads_as: Int {
+  small      | "e"          | 0
+  capital    | "E"          | 0
+  accented   | "\u{e9}"     | 1
+  combined   | "e\u{301}"   | 1
+  digit      | "0"          | 2
+}
+
+data Stroke { gap: Gap?, unseen: Unseen, letter: Letter }
+
+fn typed(strokes: [Stroke]) -> Text {
+  strokes.map(one => "{one.gap?.spelled else ""}{one.unseen.spelled}{one.letter.spelled}").join("")
+}
+
+test "two names match just if they read the same" (a: [Stroke; 2], b: [Stroke; 2], end: Unseen) {
+  read_the_same = a[0].letter.reads_as == b[0].letter.reads_as
+    and a[1].letter.reads_as == b[1].letter.reads_as
+    and (a[1].gap is none) == (b[1].gap is none)
+  rooms = read_rooms("room,seats\n{typed(a)},1\n{typed(b)} {end.spelled},1")
+  expect (rooms[0] == rooms[1]) == read_the_same
+}
+
+test "a name with nothing to see is blank" (gap: Gap, unseen: Unseen) {
+  expect complaint("room,seats\n{gap.spelled}{unseen.spelled},1") == "2: room is blank"
+}
