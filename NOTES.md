@@ -23,7 +23,8 @@ SPEC.md leaves these open. Each has the answer that the program gives today.
 6. No exam goes missing. One that can't be placed is listed with what really blocks each period.
 
 ## Other rules
-- Names match whatever their case and the spaces around them. A repeated enrollment counts once.
+- Names match whatever their case, the spaces around them, the kind or number of spaces between their
+  words, and any invisible characters. A repeated enrollment counts once.
 - A room, an exam or a grant of extra time that's listed twice is refused. So is an enrollment in an
   unlisted exam, and a grant for a student with no enrollments, which may be a typing slip.
 - extra_time.csv is required, so that a misnamed file can't silently drop everyone's extra time.

@@ -8,6 +8,12 @@ pub data Mistake { file: Text, line: Int, message: Text }
 // Two names stand for the same thing if they have the same key.
 pub data Name { text: Text, key: Text }
 
+// Case, the width of a gap and characters that can't be seen make no difference to a key.
+fn key_of(text: Str) -> Text {
+  visible = unicode.split_where(text, char => unicode.is_default_ignorable(char)).join("")
+  unicode.name_key(unicode.words(visible).join(" "))
+}
+
 pub type Sheet { file: Str, reader: csv.Reader }
 
 // `columns` are the headings that the file must have. It may have others.
@@ -50,12 +56,13 @@ pub fn Sheet.cell(self, column: Str) -> Text {
 
 pub fn Sheet.name(self, column: Str) -> Name {
   text = @cell(column)
-  if text.is_empty() { fail @mistake("{column} is blank") }
+  key = key_of(text)
+  if key.is_empty() { fail @mistake("{column} is blank") }
   if text.chars.any(char => char.is_unsafe_to_print()) {
     fail @mistake("{column} has a control character in it")
   }
 
-  Name { key: unicode.name_key(text), text }
+  Name { key, text }
 }
 
 pub fn Sheet.number(self, column: Str, least: Int) -> Int {
