@@ -17,6 +17,16 @@ test "reads a file as a spreadsheet saves it" {
   expect read_rooms(text) == ["hall, north=30", "gym=5"]
 }
 
+test "what isn't read doesn't get a file refused" {
+  text = each(
+    "room,name,seats,name\nA,x,1,y",
+    "room,seats\n \nA,1",
+    ",\nroom,seats\nA,1",
+    "room\u{a0},seats\nA,1",
+  )
+  expect complaint(text) == "no complaint" and read_rooms(text) == ["a=1"]
+}
+
 test "a mistake names its line" {
   expect complaint("") == `1: there is no column headed "room"`
   expect complaint("room,size\n") == `1: there is no column headed "seats"`
