@@ -88,3 +88,29 @@ test "two names match just if they read the same" (a: [Stroke; 2], b: [Stroke; 2
 test "a name with nothing to see is blank" (gap: Gap, unseen: Unseen) {
   expect complaint("room,seats\n{gap.spelled}{unseen.spelled},1") == "2: room is blank"
 }
+
+data BlankRow { cells: List<Gap?> }
+
+fn BlankRow.line(self) -> Text { @cells.map(gap => gap?.spelled else "").join(",") + "\n" }
+
+test "other columns and blank rows make no difference" (
+  others: [List<Letter>; 2],
+  blanks: [BlankRow?; 3],
+  padding: Gap,
+) {
+  before = others[0].map(letter => "{letter.spelled},").join("")
+  after = others[1].map(letter => ",{letter.spelled}").join("")
+  var text = ""
+  for at, row in ["Seats,Room", "1,A", "2,B"] {
+    if blanks[at] is some(blank) { text.add(blank.line()) }
+    text.add("{before}{row}{padding.spelled}{after}\n")
+  }
+
+  expect complaint(text) == "no complaint" and read_rooms(text) == ["a=1", "b=2"]
+}
+
+test "a row with a cell too many or too few is refused, since its cells may have shifted" {
+  row = each("Hall,2,30,cold", "Hall,30")
+  expect complaint("room,seats,notes\n{row}")
+    == "2: a row has a different number of cells than the header"
+}
