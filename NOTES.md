@@ -25,6 +25,8 @@ SPEC.md leaves these open. Each has the answer that the program gives today.
 ## Other rules
 - Names match whatever their case, the spaces around them, the kind or number of spaces between their
   words, and any invisible characters. A repeated enrollment counts once.
+- Blank rows are skipped. Any other row needs a cell for each heading. Only a heading that isn't read
+  may be repeated.
 - A room, an exam or a grant of extra time that's listed twice is refused. So is an enrollment in an
   unlisted exam, and a grant for a student with no enrollments, which may be a typing slip.
 - extra_time.csv is required, so that a misnamed file can't silently drop everyone's extra time.

@@ -14,29 +14,39 @@ fn key_of(text: Str) -> Text {
   unicode.name_key(unicode.words(visible).join(" "))
 }
 
-pub type Sheet { file: Str, reader: csv.Reader }
+pub type Sheet { file: Str, reader: csv.Reader, headings: List<Text> = [] }
 
-// `columns` are the headings that the file must have. It may have others.
+// `columns` are the headings that the file must have, once each. It may have any others.
 pub fn Sheet.open(file: Str, text: Str, columns: [Str]) -> Sheet {
-  var reader = csv.named_reader(text, ',') catch e { fail malformed(file, e) }
-  reader.rename_columns(name => name.trim().lower_ascii()) catch e { fail malformed(file, e) }
+  var sheet = Sheet { file, reader: csv.reader(text, ',') }
+  if sheet.next_filled_row() { sheet.headings = sheet.reader.row.map(cell => key_of(cell)) }
   for column in columns {
-    if not reader.names.any(name => name == column) {
-      fail Mistake { file, line: reader.line, message: "there is no column headed \"{column}\"" }
+    match sheet.headings.count(heading => heading == column) {
+      0 => fail sheet.mistake("there is no column headed \"{column}\"")
+      1 => {}
+      else => fail sheet.mistake("two columns have the same name")
     }
   }
 
-  Sheet { file, reader }
-}
-
-fn malformed(file: Str, error: csv.ParseError) -> Mistake {
-  Mistake { file, line: error.line, message: "{error.kind.message()}" }
+  sheet
 }
 
 // Moves to the next row that isn't blank, or returns false if there is none.
 pub fn Sheet.next_row(edit self) -> Bool {
+  if not @next_filled_row() { return false }
+  if @reader.row.size != @headings.size {
+    fail @mistake("a row has a different number of cells than the header")
+  }
+
+  true
+}
+
+fn Sheet.next_filled_row(edit self) -> Bool {
   loop {
-    has_row = @reader.next() catch e { fail malformed(@file, e) }
+    has_row = @reader.next() catch e {
+      fail Mistake { file: @file, line: e.line, message: "{e.kind.message()}" }
+    }
+
     if not has_row { return false }
     if @reader.row.any(cell => not cell.is_blank()) { return true }
   }
@@ -51,7 +61,9 @@ pub fn Sheet.bad_cell(self, column: Str, expected: Str) -> Mistake {
 }
 
 pub fn Sheet.cell(self, column: Str) -> Text {
-  unicode.trim(@reader.get(column) else panic("the column was listed when the sheet was opened"))
+  at = @headings.find_where(heading => heading == column)
+    else panic("the column was listed when the sheet was opened")
+  unicode.trim(@reader.row[at])
 }
 
 pub fn Sheet.name(self, column: Str) -> Name {
