@@ -11,6 +11,10 @@ test "periods are put in order, and may touch or end at midnight" {
     == ["2027-05-10 180", "2027-05-10 720", "2027-05-11 180"]
 }
 
+test "midnight can be written with seconds, as other times can" {
+  expect complaint(files(["2027-05-10,21:00:00,24:00:00"], "", "")) == "no complaint"
+}
+
 test "a name is the same in any case, and a repeated enrollment counts once" {
   var given = files([morning], "A,5,North;B,5,South;C,5,NORTH", "Math,60,ann;Art,60,ANN")
   given.enrollments.add(" Ann ,math\n")
