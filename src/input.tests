@@ -15,6 +15,15 @@ test "midnight can be written with seconds, as other times can" {
   expect complaint(files(["2027-05-10,21:00:00,24:00:00"], "", "")) == "no complaint"
 }
 
+test "every time of day is read in every spelling, and no later one is" {
+  (width, seconds) = (each(1, 2), each("", ":00", ":00.000"))
+  for minute in 0..26 * 60 {
+    found =
+      minutes_since_midnight("{(minute / 60).zero_pad(width)}:{(minute % 60).zero_pad(2)}{seconds}")
+    if minute <= 24 * 60 { expect found == minute } else { expect found is none }
+  }
+}
+
 test "a name is the same in any case, and a repeated enrollment counts once" {
   var given = files([morning], "A,5,North;B,5,South;C,5,NORTH", "Math,60,ann;Art,60,ANN")
   given.enrollments.add(" Ann ,math\n")
