@@ -57,7 +57,10 @@ fn read_time(sheet: Sheet, column: Str) -> Int {
 fn minutes_since_midnight(text: Str) -> Int? {
   claim if result is some(minutes) { 0 <= minutes <= minutes_per_day }
 
-  if text == "24:00" { return minutes_per_day }
+  if text.strip_prefix("24:") is some(rest) and minutes_since_midnight("00:{rest}") == 0 {
+    return minutes_per_day
+  }
+
   padded = if text.find(':') == 1 { "0{text}" } else { "{text}" }
   clock = try time.TimeOfDay.parse(padded)
   if clock.second == 0 and clock.ms == 0 { Int(clock.hour) * 60 + clock.minute } else { none }
