@@ -14,6 +14,21 @@ pub fn parse(files: Files) -> Session {
       and roster.is_faithful(result.exams, result.students, records)
   }
 
+  // No listed exam goes missing.
+  claim if succeeds {
+    read_records(files) returns records and every key, listed in records.listed {
+      (any exam in result.exams { exam.key == key }) or result.empty_exams.has(listed.name)
+    }
+  }
+
+  claim if succeeds {
+    read_periods(files.periods) returns found and result.periods == found
+  }
+
+  claim if succeeds {
+    read_rooms(files.rooms) returns found and result.sites == found.0 and result.rooms == found.1
+  }
+
   periods = read_periods(files.periods)
   (sites, rooms) = read_rooms(files.rooms)
   records = read_records(files)
@@ -94,6 +109,18 @@ fn read_rooms(text: Str) -> (List<Text>, List<Room>) {
 }
 
 fn read_records(files: Files) -> Records {
+  claim if succeeds {
+    read_exams(files.exams) returns found and result.listed == found
+  }
+
+  claim if succeeds {
+    read_enrollments(files.enrollments, result.listed) returns found and result.enrollments == found
+  }
+
+  claim if succeeds {
+    read_grants(files.extra_time, result.enrollments) returns found and result.grants == found
+  }
+
   // No grant goes unused.
   claim if succeeds {
     every key, _ in result.grants {
