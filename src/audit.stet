@@ -10,6 +10,7 @@ pub fn passes(session: Session, timetable: Timetable) -> Bool {
   lists = timetable.lists
   if not lists.all(list => has_real_ids(session, list)) { return false }
   for list in lists {
+    if list.students.is_empty() { return false }
     if not session.is_long_enough(list.period, list.exam) { return false }
     if is_overfull(session, lists, list) { return false }
   }
@@ -48,6 +49,7 @@ fn interferes(session: Session, a: RoomList, b: RoomList) -> Bool {
   claim result == not rules.can_coexist(session, a, b)
 
   if a.exam == b.exam and (a.period != b.period or a.room.site != b.room.site) { return true }
+  if a.exam == b.exam and a.room == b.room { return true }
   if b.period.start < a.period.start { return false }
   takes_room = a.room == b.room and (a.period != b.period or a.exam.minutes != b.exam.minutes)
   for student in a.students {

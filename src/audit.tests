@@ -46,6 +46,8 @@ test "sound timetables pass, and each kind of fault is caught" {
     (false, "Math 1 A ann bo; Art 0 A ann cy; Law 1 A di; Law 1 B ed"),  // unequal lengths
     (false, "Math 2 B ann bo; Art 0 A ann cy; Law 2 A di ed"),  // a short period
     (false, "Math 1 A ann bo; Art 0 A ann cy"),  // a missing exam
+    (false, "Math 1 A ann bo; Math 1 B; Art 0 A ann cy; Law 2 A di ed"),  // a room held for nobody
+    (false, "Math 1 A ann; Math 1 A bo; Art 0 A ann cy; Law 2 A di ed"),  // a split in one room
   )
   given = college()
   expect passes(given, Timetable { lists: lists_of(given, text), unplaced: [] }) == expected

@@ -7,7 +7,7 @@ pub spec fn keeps_the_rules(session: Session, timetable: Timetable) -> Bool {
   lists = timetable.lists
   (every list in lists { has_real_ids(session, list) })
     and (every list in lists {
-      fits_period(session, list) and fits_room(session, lists, list)
+      list.students.size > 0 and fits_period(session, list) and fits_room(session, lists, list)
     })
     and (every i, a in lists {
       every j, b in lists { i == j or can_coexist(session, a, b) }
@@ -46,11 +46,11 @@ pub spec fn writes_into(
 }
 
 pub spec fn can_coexist(session: Session, a: RoomList, b: RoomList) -> Bool {
-  // The parts of a split exam start together, in nearby rooms.
+  // The parts of a split exam start together, in different rooms that are nearby.
   stay_together = a.period == b.period and session.rooms[a.room].site == session.rooms[b.room].site
   may_share =
     a.period == b.period and session.exams[a.exam].minutes == session.exams[b.exam].minutes
-  (a.exam != b.exam or stay_together) and every student in a.students {
+  (a.exam != b.exam or (stay_together and a.room != b.room)) and every student in a.students {
     // Nothing else starts for someone who's writing, or in their room.
     if writes_into(session, a, student, b) {
       not b.students.has(student) and (a.room != b.room or may_share)
