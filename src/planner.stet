@@ -18,17 +18,18 @@ pub fn plan(session: Session, seed: Int, effort: u32) -> Timetable {
   claim reasons.explains_the_unplaced(session, result)
 
   // No exam is left in the first period that would take it, with no try at a kinder one.
-  claim after placing.fill_gaps returned true { effort == 0 or spreading.settle called }
+  claim after placing.fill_gaps returned true { spreading.settle called }
 
   var draft = Draft.new(session), rng = random.new(seed)
   swaps = placing.placeable(session).size * effort
+  settling_swaps = swaps / 10
   _ = placing.fill_gaps(edit draft)
   placing.make_room(edit draft, swaps * placings_per_swap, edit rng)
   spreading.spread(edit draft, swaps, edit rng)
-  if effort > 0 { spreading.settle(edit draft, edit rng) }
+  spreading.settle(edit draft, settling_swaps, edit rng)
 
   // Swaps can open gaps. Once none is filled, whatever is unplaced is blocked from every period.
-  while placing.fill_gaps(edit draft) { spreading.settle(edit draft, edit rng) }
+  while placing.fill_gaps(edit draft) { spreading.settle(edit draft, settling_swaps, edit rng) }
 
   finished = Timetable.new(session, timetable.room_lists(draft))
   if not audit.passes(session, finished) { panic("the search broke one of the timetable's rules") }

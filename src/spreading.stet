@@ -10,6 +10,9 @@ import ./session { ExamId, PeriodId }
 const stages = 100
 const last_temperature = 1.0
 
+// Penalties are whole numbers, so this tolerance accepts just the swaps that lower them.
+const only_gains = -1.0
+
 // How a swap gives out the rooms. Starting afresh usually packs them best, but a tightly packed
 // period can seldom be packed again that way, and no exam could then leave it.
 type Reseating = just_the_group | afresh | at_random
@@ -57,10 +60,10 @@ pub fn spread(edit draft: Draft, swaps: Size, edit rng: Rng) {
 }
 
 // Random swaps can miss a plain improvement. So this tries each exam in each period, alone and in
-// exchange for each exam of its size, until none of that helps.
-pub fn settle(edit draft: Draft, edit rng: Rng) {
+// exchange for each exam of its size, until none of that helps or it has tried this many swaps.
+pub fn settle(edit draft: Draft, swaps: Size, edit rng: Rng) {
   penalties = Penalties.new(draft.session)
-  var scores = period_scores(draft, penalties)
+  var scores = period_scores(draft, penalties), tried = 0
   loop {
     var change = 0
     for exam in draft.placed() {
@@ -68,8 +71,10 @@ pub fn settle(edit draft: Draft, edit rng: Rng) {
         for seeds in plain_exchanges(draft, exam, target) {
           source = draft.period_of[exam] else panic("a swap never leaves an exam out")
           if source == target { break }
+          if tried == swaps { return }
+          tried += 1
           swap = linked_swap(draft, penalties, source, target, seeds) else continue
-          change += try_swap(edit draft, edit scores, penalties, swap, -1.0, edit rng)
+          change += try_swap(edit draft, edit scores, penalties, swap, only_gains, edit rng)
         }
       }
     }

@@ -29,6 +29,16 @@ test "unlinked exams trade places when every period is full" {
   expect penalties_for(given) == (40, 0)
 }
 
+test "settling tries no more swaps than it's given" {
+  // A tries the afternoon alone and in exchange for B, and only then Friday.
+  (swaps, period) = each((0, 0), (2, 0), (3, 2))
+  given = sample([morning, afternoon, friday], "Hall,9,N", "A,60,x;B,60,x")
+  var draft = Draft.new(given), rng = random.new(1)
+  _ = placing.fill_gaps(edit draft)
+  settle(edit draft, swaps, edit rng)
+  expect draft.period_of[ExamId(0)] == PeriodId(period)
+}
+
 test "a swap takes along the whole linked group, and nothing else" {
   given = sample([morning, friday], "Hall,9,N", "A,60,x;B,60,x y;C,60,y;D,60,z")
   var draft = Draft.new(given)
