@@ -5,6 +5,8 @@ SPEC.md leaves these open. Each has the answer that the program gives today.
 
 - **May extra time run past the end of a period?** Yes. Only an exam's ordinary length has to fit.
   The student, and the room that they sit in, stay busy until they finish.
+- **Does a student need a break between papers?** No. One may start the minute that their extra time
+  ends, even at another site. The alternative is a least break, which would leave less room for exams.
 - **Which rooms are nearby?** Those that rooms.csv gives the same site.
 - **How small must an exam be to share a room?** Small enough for the seats that are left. A part of
   a split exam may share too, since an awkward seating is better than an exam with no place.

@@ -42,12 +42,13 @@ ignored.
 
 The exit code is 0 if every exam was placed, 1 if some weren't, 2 for bad input or options, and 3 if
 the output couldn't be written. With 6,000 students, 500 exams, 12 halls and 30 periods, a run takes
-about 10 seconds. An overcrowded session of 50,000 students and 2,000 exams takes over two minutes.
+10 to 15 seconds. An overcrowded session of 50,000 students and 2,000 exams takes about four minutes,
+and so do 1,000 exams whose students mix at random. A lower `--effort` is quicker.
 
 The search isn't exhaustive. What blocks an exam is true of the timetable as printed, but more
 effort or another seed may find one with room for it. In tests it matches the best possible plan for
 five exams, and places over 500 that fill 95% of the seats. Where they would fit only by filling
-every seat, it left out about 1% of the papers.
+every seat, it left out about 1% of the papers, and a better spread can be missed there too.
 
 ## How far to trust it
 
@@ -56,8 +57,8 @@ panic if the audit fails. The audit is proved to accept exactly the timetables t
 which [src/rules.stet](src/rules.stet) states:
 
 - No student has overlapping exams, counting extra time.
-- All parts of a split exam start together at one site. Their seats add up to its enrollment, and
-  everyone who is enrolled has one.
+- All parts of a split exam start together, in different rooms at one site. None is empty, their
+  seats add up to its enrollment, and everyone who is enrolled has one.
 - No room is overfull. Only exams of equal length and start share one, and no later exam starts in a
   room while someone is still writing there.
 - Each exam fits its period.
@@ -72,9 +73,10 @@ that a placed exam has one seat for each of its students and none for anyone els
 
 - Every enrollment that was read puts that student on that exam, and nobody else is on it. Each exam
   has its listed length, and each student has just the extra time that they were granted. No grant
-  goes unused ([src/roster.stet](src/roster.stet)), and no row that's read is dropped. The proof
-  starts from the rows' values: taking the right cells, skipping blank rows and matching names
-  whatever their case are only tested.
+  goes unused ([src/roster.stet](src/roster.stet)), no row that's read is dropped, and every listed
+  exam is either planned or set aside as empty ([src/input.stet](src/input.stet)). The proof starts
+  from the rows' values: reading every row, taking the right cells and matching names however
+  they're typed are only tested.
 - In every session, the periods are in order and don't overlap, a student's exams mirror an exam's
   students with no repeats, and those with the most extra time come first
   ([src/session.stet](src/session.stet)).
@@ -94,8 +96,11 @@ The proofs end at the timetable that's handed to the report, and say nothing of 
 - That the search passes the audit, and how few papers it leaves out. Generated sessions of five
   exams are compared with the best plan that brute force can find. At full size there's no such
   comparison, apart from one session that's built to fit.
-- How well it spreads exams, and that spreading costs none its place.
+- That an exam which could never be placed changes nobody's seat.
+- How well it spreads exams, and that spreading costs none its place. In small sessions with full
+  halls, no two exams of one size could trade seats and spare someone a hard day.
 - The summary's counts and the hardest days, against a model on generated timetables.
 - Reading dates, times, numbers and sites, refusing bad input, and naming exams with no students.
+- The exit codes.
 - The printed text. At full size, a script checks the room lists against the input files, and works
   out the timetable's seat counts, every reason, the summary and the hardest days again from them.
