@@ -153,6 +153,41 @@ test "bad input prints no timetable" with scenarios {
   }
 }
 
+fn refusal(file: Str, line: Int) -> CommandResult {
+  CommandResult {
+    exit_code: 2,
+    stderr: "timetable: {file}, line {line}: "
+      + "a cell runs over more than one line, so check its quote marks\n",
+  }
+}
+
+test "ditto marks don't swallow a grant" with scenarios {
+  periods = [morning, "2027-05-10,13:00,15:00"]
+  var given = files(periods, "Hall,10,North", "Law,180,Ada Bea Chen;Art,120,Ada Bea")
+  given.extra_time = "student,percent,reason\nChen,25,dyslexia\nBea,10,\"\nAda,50,\"\n"
+  expect run(given) == refusal("extra_time.csv", line: 3)
+}
+
+test "ditto marks don't swallow an enrollment" with scenarios {
+  var given = files([morning], "Hall,10,North", "Law,120,;Art,120,")
+  given.enrollments = "student,exam,tutor\nAda,Law,Hill\nBea,Art,\"\nAda,Art,\"\n"
+  expect run(given) == refusal("enrollments.csv", line: 3)
+}
+
+test "quoted cells on one line are read, and so are Windows line endings" with scenarios {
+  var given = files([morning], `"Hall, North",10,North`, "Law,120,Ada Bea")
+  rows = ["student,percent,reason", `Ada,25,"reader, ""large"" print"`, `Bea,50,""""`, ""]
+  given.extra_time = rows.join("\r\n")
+  expect run(given, "in --only timetable") == CommandResult {
+    stdout: """
+      TIMETABLE
+      Start                 End    Exam  Room         Seats  Notes
+      Mon 2027-05-10 09:00  11:00  Law   Hall, North  2      extra time until 12:00
+
+      """,
+  }
+}
+
 test "a misnamed extra_time.csv is refused, and not taken to mean that nobody has any"
     with scenarios {
   given = split_and_shared()
