@@ -114,3 +114,47 @@ test "a row with a cell too many or too few is refused, since its cells may have
   expect complaint("room,seats,notes\n{row}")
     == "2: a row has a different number of cells than the header"
 }
+
+const runs_over = "a cell runs over more than one line, so check its quote marks"
+
+// What someone might type in a column that isn't read.
+table Note  | spelled: Str   | ends_on_its_line: Bool {
+  empty     | ""             | true
+  plain     | "cold"         | true
+  comma     | `"cold, dark"` | true
+  one_quote | `""""`         | true
+  ditto     | `"`            | false
+  two_lines | "\"a\nb\""     | false
+  old_mac   | "\"a\rb\""     | false
+  just_ends | "\"\r\n\""     | false
+}
+
+data TypedRow { note: Note, has_room: Bool, follows_blank_line: Bool }
+
+test "every typed row is read, or the file is refused at the first that doesn't end on its line" (
+  heading: Note,
+  rows: [TypedRow; 4],
+  is_note_first: Bool,
+  is_windows: Bool,
+) {
+  var lines: List<(Text, Note)> = [("room,seats", heading)], rooms = List<Text>()
+  for at, row in rows {
+    if row.follows_blank_line { lines.push((",", :empty)) }
+    if row.has_room { rooms.push("{at}=1") } else if row.note.ends_on_its_line { continue }
+    lines.push((if row.has_room { "{at},1" } else { "," }, row.note))
+  }
+
+  spelled = lines.map(((cells, note)) => {
+    if is_note_first { "{note.spelled},{cells}" } else { "{cells},{note.spelled}" }
+  })
+
+  text = spelled.join(if is_windows { "\r\n" } else { "\n" }) + "\n"
+  faulty = lines.find_where(((_, note)) => not note.ends_on_its_line) else {
+    expect complaint(text) == "no complaint" and read_rooms(text) == rooms
+    return
+  }
+
+  is_never_closed = spelled[faulty..].join("\n").replace(`""`, "").count(`"`) == 1
+  message = if is_never_closed { "a quote isn't closed" } else { runs_over }
+  expect complaint(text) == "{faulty + 1}: {message}"
+}
