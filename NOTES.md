@@ -23,6 +23,8 @@ SPEC.md leaves these open. Each has the answer that the program gives today.
    where someone is still writing.
 5. No exam is put in a period that is too short for it.
 6. No exam goes missing. One that can't be placed is listed with what really blocks each period.
+7. No row of the files is lost without a word. A cell with a line break in it is refused, in any
+   column or heading of any file, with the line where its row starts.
 
 ## Other rules
 - Names match whatever their case, the spaces around them, the kind or number of spaces between their

@@ -23,7 +23,8 @@ The last of those prints:
     Tue 2027-05-11 09:00  11:00  Physics   Gym         5        extra time until 12:00
 
 The folder holds five comma-separated UTF-8 files, as [example/](example) does. Other columns are
-ignored.
+ignored. Each row has to be on one line: a cell with a line break in it is refused, even in a heading
+or an ignored column, because two ditto marks (`"`) look just the same and would hide rows.
 
 | File | Headings | Notes |
 |-|-|-|
@@ -101,6 +102,7 @@ The proofs end at the timetable that's handed to the report, and say nothing of 
   halls, no two exams of one size could trade seats and spare someone a hard day.
 - The summary's counts and the hardest days, against a model on generated timetables.
 - Reading dates, times, numbers and sites, refusing bad input, and naming exams with no students.
+- That every filled line of a file is read as a row, or else the file is refused with its line.
 - The exit codes.
 - The printed text. At full size, a script checks the room lists against the input files, and works
   out the timetable's seat counts, every reason, the summary and the hardest days again from them.

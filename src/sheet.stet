@@ -3,6 +3,9 @@ import csv
 import unicode
 import ./session { max_number }
 
+// Two ditto marks look just like a note of several lines, and would swallow the rows between them.
+const line_break_message = "a cell runs over more than one line, so check its quote marks"
+
 pub data Mistake { file: Text, line: Int, message: Text }
 
 // Two names stand for the same thing if they have the same key.
@@ -44,10 +47,15 @@ pub fn Sheet.next_row(edit self) -> Bool {
 fn Sheet.next_filled_row(edit self) -> Bool {
   loop {
     has_row = @reader.next() catch e {
-      fail Mistake { file: @file, line: e.line, message: "{e.kind.message()}" }
+      // Only a cell with a line break takes a row past the line that it starts on.
+      fail @mistake(if e.line > @reader.line { line_break_message } else { "{e.kind.message()}" })
     }
 
     if not has_row { return false }
+    if @reader.row.any(cell => cell.has('\n') or cell.has('\r')) {
+      fail @mistake(line_break_message)
+    }
+
     if @reader.row.any(cell => not cell.is_blank()) { return true }
   }
 }
