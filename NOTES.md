@@ -1,18 +1,7 @@
 # Notes
 
 ## Open questions
-SPEC.md leaves these open. Each has the answer that the program gives today.
-
-- **May extra time run past the end of a period?** Yes. Only an exam's ordinary length has to fit.
-  The student, and the room that they sit in, stay busy until they finish.
-- **Does a student need a break between papers?** No. One may start the minute that their extra time
-  ends, even at another site. The alternative is a least break, which would leave less room for exams.
-- **Which rooms are nearby?** Those that rooms.csv gives the same site.
-- **How small must an exam be to share a room?** Small enough for the seats that are left. A part of
-  a split exam may share too, since an awkward seating is better than an exam with no place.
-- **What is back-to-back?** Two periods in a row on one date, however long the break between them.
-- **Which exams are left out when not all fit?** The search leaves out as few students' papers as it
-  can, so it gives up two tiny exams before one large one.
+None.
 
 ## Rules that must always hold
 1. No student has overlapping exams, counting any extra time they are granted.
@@ -22,11 +11,24 @@ SPEC.md leaves these open. Each has the answer that the program gives today.
 4. Exams share a room only if they start together and are equally long. Nobody is sent into a room
    where someone is still writing.
 5. No exam is put in a period that is too short for it.
-6. No exam goes missing. One that can't be placed is listed with what really blocks each period.
+6. No exam goes missing. One that can't be placed is listed with what really blocks each period,
+   including the break.
 7. No row of the files is lost without a word. A cell with a line break in it is refused, in any
    column or heading of any file, with the line where its row starts.
+8. No student starts a paper sooner than the break allows, counted from their own end time with
+   extra time. It's the same in any room or site and across midnight, and holds even if an exam goes
+   unplaced. Exactly the break is enough.
 
 ## Other rules
+- Only an exam's ordinary length has to fit in its period. Extra time may run past the end, and the
+  student, and the room that they sit in, stay busy until they finish.
+- The break is for students alone. Others may start in a room the minute that it's empty. The break
+  adds nothing to printed end times or minutes, and needn't fit in the period.
+- Rooms are nearby if rooms.csv gives them the same site.
+- An exam may share a room if it fits the seats that are left. So may a part of a split exam.
+- Back-to-back means two periods in a row on one date, however long the gap between them.
+- When not all exams fit, the search leaves out as few students' papers as it can, so it gives up two
+  tiny exams before one large one. It may miss the ideal plan when every seat must be filled.
 - Names match whatever their case, the spaces around them, the kind or number of spaces between their
   words, and any invisible characters. A repeated enrollment counts once.
 - Blank rows are skipped. Any other row needs a cell for each heading. Only a heading that isn't read
@@ -34,11 +36,15 @@ SPEC.md leaves these open. Each has the answer that the program gives today.
 - A room, an exam or a grant of extra time that's listed twice is refused. So is an enrollment in an
   unlisted exam, and a grant for a student with no enrollments, which may be a typing slip.
 - extra_time.csv is required, so that a misnamed file can't silently drop everyone's extra time.
+- A file that's a link out of the folder is refused.
 - Periods may be listed in any order, and may touch but not overlap. Times are read off the wall
   clock, with no allowance for clock changes. Extra time that passes midnight prints as `00:30+1d`.
 - Seats, minutes and percents are whole numbers up to a billion. Only a percent may be 0.
 - An exam that's too long for a period is also told which later exams and rooms it would run into.
   Extra time is named as the cause only if the ordinary length wouldn't have been in the way.
+- Each exam that's too close to a period gets a line, such as `leaves less than 30 minutes after Law
+  for Ada`, or `before Law` if Law is the later. It names just the students whose two papers wouldn't
+  overlap, and comes straight after any line for those whose papers would.
 - An exam with no students gets no place. The summary names it, and it doesn't count as a failure.
 - A student's hardest day is the one with the most papers, then the longest run, then the most
   minutes. Students who never have two papers in a day aren't listed.
