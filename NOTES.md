@@ -27,8 +27,8 @@ None.
 - Rooms are nearby if rooms.csv gives them the same site.
 - An exam may share a room if it fits the seats that are left. So may a part of a split exam.
 - Back-to-back means two periods in a row on one date, however long the gap between them.
-- When not all exams fit, the search leaves out as few students' papers as it can, so it gives up two
-  tiny exams before one large one. It may miss the ideal plan when every seat must be filled.
+- When not all exams fit, the search leaves out as few students' papers as it can, so it gives up
+  two tiny exams before one large one. It may miss the ideal plan when every seat must be filled.
 - Names match whatever their case, the spaces around them, the kind or number of spaces between their
   words, and any invisible characters. A repeated enrollment counts once.
 - Blank rows are skipped. Any other row needs a cell for each heading. Only a heading that isn't read
@@ -43,8 +43,8 @@ None.
 - An exam that's too long for a period is also told which later exams and rooms it would run into.
   Extra time is named as the cause only if the ordinary length wouldn't have been in the way.
 - Each exam that's too close to a period gets a line, such as `leaves less than 30 minutes after Law
-  for Ada`, or `before Law` if Law is the later. It names just the students whose two papers wouldn't
-  overlap, and comes straight after any line for those whose papers would.
+  for Ada`, or `before Law` if Law is the later. It names just the students whose two papers
+  wouldn't overlap, and comes straight after any line for those whose papers would.
 - An exam with no students gets no place. The summary names it, and it doesn't count as a failure.
 - A student's hardest day is the one with the most papers, then the longest run, then the most
   minutes. Students who never have two papers in a day aren't listed.

@@ -1,7 +1,9 @@
 // Says why an exam can't be added to a period, with the other exams where they are. It goes by the
 // finished room lists, and trusts nothing else that the search worked out.
 import ./openings { Openings }
-import ./reasons { blocks, blocks_rooms, blocks_students, in_both, start_of, students_of }
+import ./reasons {
+  blocks, blocks_rooms, blocks_students, cuts_a_break, in_both, start_of, students_of,
+}
 import ./session { ExamId, Session, StudentId }
 import ./timetable { RoomList }
 
@@ -10,6 +12,8 @@ pub type Blocker =
   | clash(other: ExamId, students: List<StudentId>)  // They sit another exam in this period.
   | runs_into(other: ExamId, students: List<StudentId>)  // Theirs starts before its ordinary end.
   | overrun(other: ExamId, students: List<StudentId>)  // Their extra time joins two periods.
+  | too_close_after(other: ExamId, students: List<StudentId>)  // Too short a break after theirs.
+  | too_close_before(other: ExamId, students: List<StudentId>)  // Too short a break before theirs.
   | too_big(seats: Int)  // Even empty, no site has more than this.
   | too_few_seats(seats: Int)  // No site has more than this many free.
   | outlasts_rooms  // Its ordinary length would run into their next use.
@@ -120,20 +124,25 @@ fn student_blockers(
 ) -> List<Blocker> {
   proved require are_neighbors(session, lists, exam, neighbors)
   claim every blocker: Blocker {
-    result.has(blocker) == blocks_students(session, lists, exam, start, blocker)
+    result.has(blocker)
+      == (blocks_students(session, lists, exam, start, blocker)
+        or cuts_a_break(session, lists, exam, start, blocker))
   }
 
   var found = List<Blocker>()
   for at, neighbor in neighbors {
     invariant every blocker: Blocker {
       found.has(blocker)
-        == (blocks_students(session, lists, exam, start, blocker)
+        == ((blocks_students(session, lists, exam, start, blocker)
+            or cuts_a_break(session, lists, exam, start, blocker))
           and any done in neighbors[..at] { is_about(blocker, done.exam) })
     }
 
     if student_blocker(session, lists, neighbor, exam, start) is some(blocker) {
       found.push(blocker)
     }
+
+    if break_blocker(session, lists, neighbor, exam, start) is some(blocker) { found.push(blocker) }
   }
 
   found
@@ -175,8 +184,47 @@ fn writing_both(
   })
 }
 
+fn break_blocker(
+  session: Session,
+  lists: [RoomList],
+  neighbor: Neighbor,
+  exam: ExamId,
+  start: Int,
+) -> Blocker? {
+  proved require is_neighbor(session, lists, exam, neighbor)
+  claim every blocker: Blocker {
+    (result == blocker)
+      == (is_about(blocker, neighbor.exam) and cuts_a_break(session, lists, exam, start, blocker))
+  }
+
+  other = neighbor.exam
+  gap = neighbor.start - start
+  students = short_of_a_break(session, exam, other, neighbor.students, gap)
+  if students.is_empty() { return none }
+  if gap < 0 { :too_close_after(other, students) } else { :too_close_before(other, students) }
+}
+
+fn short_of_a_break(
+  session: Session,
+  exam: ExamId,
+  other: ExamId,
+  shared: [StudentId],
+  gap: Int,
+) -> List<StudentId> {
+  claim result == reasons.hurried(session, exam, other, shared, gap)
+
+  earlier = if gap < 0 { other } else { exam }
+  shared.filter(student => {
+    0 <= gap.abs() - session.minutes_allowed(earlier, student) < session.break_minutes
+  })
+}
+
 spec fn is_about(blocker: Blocker, exam: ExamId) -> Bool {
-  blocker is :clash(other, _) | :runs_into(other, _) | :overrun(other, _) and other == exam
+  match blocker {
+    :clash(other, _) | :runs_into(other, _) | :overrun(other, _) => other == exam
+    :too_close_after(other, _) | :too_close_before(other, _) => other == exam
+    else => false
+  }
 }
 
 fn room_blocker(openings: Openings, exam: ExamId) -> Blocker? {

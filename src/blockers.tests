@@ -34,3 +34,21 @@ test "extra time blocks a room in both directions" {
   expect blockers_of_second(given, taken: 1, wanted: 0) == [:rooms_needed_later]
   expect blockers_of_second(given, taken: 0, wanted: 0).is_empty()
 }
+
+test "those who are short of a break are named straight after those who would overlap" {
+  // The earlier paper ends at 13:30 for ann, 13:00 for bo, 12:32 for cy and 12:30 for di.
+  exams = "Art,150,ann bo cy di;Math,150,ann bo cy di"
+  grants = "ann,80;bo,60;cy,41;di,40"
+  given = sample([morning, afternoon], "A,4,N;B,4,N", exams, grants, break_minutes: 30)
+  (art, ann, bo, cy) = (ExamId(0), StudentId(0), StudentId(1), StudentId(2))
+  expect blockers_of_second(given, taken: 0, wanted: 1)
+    == [:overrun(art, [ann]), :too_close_after(art, [bo, cy])]
+  expect blockers_of_second(given, taken: 1, wanted: 0)
+    == [:overrun(art, [ann]), :too_close_before(art, [bo, cy])]
+}
+
+test "the break blocks no room" {
+  given = sample([morning, afternoon], "A,9,N", "Art,180,ann;Math,180,bo", break_minutes: 1440)
+  (taken, wanted) = each((0, 1), (1, 0))
+  expect blockers_of_second(given, taken, wanted).is_empty()
+}

@@ -2,13 +2,14 @@
 // The readers claim to drop no row: each keeps one item for every `next_row` but the last.
 import time
 import ./roster { Enrollment, ListedExam, Records, Roster }
-import ./session { Percent, Period, Room, Session, SiteId, midnight, minutes_per_day }
+import ./session { BreakMinutes, Percent, Period, Room, Session, SiteId, midnight, minutes_per_day }
 import ./sheet { Sheet }
 
 // The text of each file.
 pub data Files { periods: Text, rooms: Text, exams: Text, enrollments: Text, extra_time: Text }
 
-pub fn parse(files: Files) -> Session {
+pub fn parse(files: Files, break_minutes: BreakMinutes) -> Session {
+  claim if succeeds { result.break_minutes == break_minutes }
   claim if succeeds {
     read_records(files) returns records
       and roster.is_faithful(result.exams, result.students, records)
@@ -36,7 +37,7 @@ pub fn parse(files: Files) -> Session {
   taken = Set.of(exams.map(exam => exam.key))
   empty_exams =
     records.listed.filter_map((key, exam) => if taken.has(key) { none } else { copy exam.name })
-  Session(periods, sites, rooms, exams, students, empty_exams)
+  Session(periods, sites, rooms, exams, students, empty_exams, break_minutes)
 }
 
 fn read_periods(text: Str) -> List<Period> {

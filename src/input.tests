@@ -1,7 +1,7 @@
 import ./samples { afternoon, files, morning, sample, tuesday }
 
 fn complaint(given: Files) -> Text {
-  _ = parse(given) catch e { return "{e.file}:{e.line}: {e.message}" }
+  _ = parse(given, break_minutes: 0) catch e { return "{e.file}:{e.line}: {e.message}" }
   "no complaint"
 }
 
@@ -27,7 +27,7 @@ test "every time of day is read in every spelling, and no later one is" {
 test "a name is the same in any case, and a repeated enrollment counts once" {
   var given = files([morning], "A,5,North;B,5,South;C,5,NORTH", "Math,60,ann;Art,60,ANN")
   given.enrollments.add(" Ann ,math\n")
-  found = parse(given)
+  found = parse(given, break_minutes: 0)
   expect found.students.map(student => (student.name, student.exams.size)) == [("ann", 2)]
   expect found.exams.map(exam => exam.students.size) == [1, 1]
   expect found.rooms.map(room => found.sites[room.site]) == ["North", "South", "North"]
@@ -107,7 +107,7 @@ test "every enrollment and grant reaches the right student and exam" (
     }
   }
 
-  found = parse(given)
+  found = parse(given, break_minutes: 0)
   papers = found.exams.flat_map(exam => exam.students.map(id => {
     student = found.students[id]
     "{student.name.lower_ascii()} +{student.extra_percent} {exam.name} {exam.minutes}"

@@ -36,13 +36,15 @@ data Options {
 Options is cli.Cli { folder as "FOLDER", only as "--only" }
 
 fn read_session(folder: Path) -> Session {
-  input.parse(input.Files {
+  files = input.Files {
     periods: io.read_text("{folder}/periods.csv"),
     rooms: io.read_text("{folder}/rooms.csv"),
     exams: io.read_text("{folder}/exams.csv"),
     enrollments: io.read_text("{folder}/enrollments.csv"),
     extra_time: io.read_text("{folder}/extra_time.csv"),
-  })
+  }
+
+  input.parse(files, break_minutes: 0)
 }
 
 fn full_report(session: Session, timetable: Timetable, options: Options) -> Text {

@@ -147,6 +147,8 @@ fn as_obstacles(session: Session, blocker: Blocker) -> List<Text> {
     :clash(other, students) => for_each_student(session, "clash", other, students)
     :runs_into(other, students) => for_each_student(session, "runs into", other, students)
     :overrun(other, students) => for_each_student(session, "overrun", other, students)
+    :too_close_after(other, students) => for_each_student(session, "after", other, students)
+    :too_close_before(other, students) => for_each_student(session, "before", other, students)
     :too_big(seats) => ["too big for {seats}"]
     :too_few_seats(seats) => ["only {seats} free"]
     :outlasts_rooms => ["outlasts the rooms"]

@@ -39,6 +39,7 @@ pub spec fn blocks(
   (blocker is :too_short
       and start + length_of(session, exam) > (session.periods.get(period)?.end else 0))
     or blocks_students(session, lists, exam, start, blocker)
+    or cuts_a_break(session, lists, exam, start, blocker)
     or blocks_rooms(session, lists, exam, start, blocker)
 }
 
@@ -76,6 +77,37 @@ pub spec fn overlapping(
 ) -> [StudentId] {
   students.filter(student => {
     gap < time_allowed(session, exam, student) and -gap < time_allowed(session, other, student)
+  })
+}
+
+pub spec fn cuts_a_break(
+  session: Session,
+  lists: [RoomList],
+  exam: ExamId,
+  start: Int,
+  blocker: Blocker,
+) -> Bool {
+  (:too_close_after(other, students) | :too_close_before(other, students)) =
+    blocker else return false
+  list = lists.first_where(list => list.exam == other) else return false
+  gap = start_of(session, Int(list.period)) - start
+  students.size > 0
+    and students == hurried(session, exam, other, in_both(session, exam, other), gap)
+    and if blocker is :too_close_after(_, _) { gap < 0 } else { gap > 0 }
+}
+
+// Those who would finish one exam by the start of the next, but with less than the break to spare,
+// if the other started `gap` minutes later.
+pub spec fn hurried(
+  session: Session,
+  exam: ExamId,
+  other: ExamId,
+  students: [StudentId],
+  gap: Int,
+) -> [StudentId] {
+  students.filter(student => {
+    0 <= gap - time_allowed(session, exam, student) < session.break_minutes
+      or 0 <= -gap - time_allowed(session, other, student) < session.break_minutes
   })
 }
 

@@ -158,6 +158,7 @@ pub fn unplaced(session: Session, timetable: Timetable) -> Text {
 
 fn blocker_text(session: Session, exam: ExamId, period: Period, blocker: Blocker) -> Text {
   needs = "needs {counted(exam.students.size, "seat")}"
+  leaves = "leaves less than {counted(session.break_minutes, "minute")}"
   match blocker {
     :too_short => "the period lasts only {counted(period.minutes(), "minute")}"
     :clash(other, students) => "clashes with {other.name} for {some_names(session, students)}"
@@ -165,6 +166,10 @@ fn blocker_text(session: Session, exam: ExamId, period: Period, blocker: Blocker
     :overrun(other, students) => {
       "overlaps {other.name} through extra time for {some_names(session, students)}"
     }
+    :too_close_after(other, students) =>
+      "{leaves} after {other.name} for {some_names(session, students)}"
+    :too_close_before(other, students) =>
+      "{leaves} before {other.name} for {some_names(session, students)}"
     :too_big(seats) => "{needs}, and the largest site has {seats.with_commas()}"
     :too_few_seats(seats) =>
       "{needs}, and the most that it can get at one site is {seats.with_commas()}"

@@ -1,6 +1,6 @@
 // Small sessions for tests, written in a line or two.
 import ./input { Files }
-import ./session { ExamId, Session }
+import ./session { BreakMinutes, ExamId, Session }
 
 // Monday has a morning, an afternoon that starts an hour later, and an evening.
 pub const morning = "2027-05-10,9:00,12:00"
@@ -26,8 +26,14 @@ pub fn files(periods: [Str], rooms: Str, exams: Str, extra_time: Str = "") -> Fi
   }
 }
 
-pub fn sample(periods: [Str], rooms: Str, exams: Str, extra_time: Str = "") -> Session {
-  input.parse(files(periods, rooms, exams, extra_time))
+pub fn sample(
+  periods: [Str],
+  rooms: Str,
+  exams: Str,
+  extra_time: Str = "",
+  break_minutes: BreakMinutes = 0,
+) -> Session {
+  input.parse(files(periods, rooms, exams, extra_time), break_minutes)
 }
 
 pub fn exam_named(session: Session, name: Str) -> ExamId {

@@ -8,6 +8,7 @@ pub const max_number = 1_000_000_000
 
 pub type Positive = Int where 1 <= it <= max_number
 pub type Percent = Int where 0 <= it <= max_number
+pub type BreakMinutes = Int where 0 <= it <= minutes_per_day
 
 pub type PeriodId = index of Session.periods
 pub type SiteId = index of Session.sites
@@ -31,7 +32,8 @@ pub type Session {
   pub readonly rooms: List<Room>,
   pub readonly exams: List<Exam>,
   pub readonly students: List<Student>,
-  pub readonly empty_exams: List<Text>,  // Nobody is enrolled in these, so they need no place.
+  pub readonly empty_exams: List<Text>,      // Nobody is enrolled in these, so they need no place.
+  pub readonly break_minutes: BreakMinutes,  // The least from a student's end to their next start.
 }
   claim are_in_order(@periods)
   claim every room in @rooms { Int(room.site) < @sites.size }
@@ -45,13 +47,14 @@ pub fn Session.new(
   take exams: List<Exam>,
   take students: List<Student>,
   take empty_exams: List<Text>,
+  break_minutes: BreakMinutes,
 ) -> Session {
   proved require are_in_order(periods)
   proved require every room in rooms { Int(room.site) < sites.size }
   proved require is_mirrored(exams, students)
   proved require every exam in exams { has_extra_time_first(exam, students) }
 
-  Session { periods, sites, rooms, exams, students, empty_exams }
+  Session { periods, sites, rooms, exams, students, empty_exams, break_minutes }
 }
 
 // Each period lies within its date, and ends before any later one starts.
