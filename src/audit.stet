@@ -53,8 +53,9 @@ fn interferes(session: Session, a: RoomList, b: RoomList) -> Bool {
   if b.period.start < a.period.start { return false }
   takes_room = a.room == b.room and (a.period != b.period or a.exam.minutes != b.exam.minutes)
   for student in a.students {
-    if session.finish(a.exam, a.period, student) <= b.period.start { continue }
-    if takes_room or b.students.has(student) { return true }
+    to_spare = b.period.start - session.finish(a.exam, a.period, student)
+    if to_spare < 0 and takes_room { return true }
+    if to_spare < session.break_minutes and b.students.has(student) { return true }
   }
 
   false

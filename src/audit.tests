@@ -1,14 +1,15 @@
 // The proof says that the audit matches rules.stet. These say that both match what was meant.
 import ./samples { afternoon, exam_named, morning, sample }
-import ./session { PeriodId, RoomId, StudentId }
+import ./session { BreakMinutes, PeriodId, RoomId, StudentId }
 import ./timetable { Unplaced }
 
-fn college() -> Session {
+fn college(break_minutes: BreakMinutes = 0) -> Session {
   sample(
     [morning, afternoon, "2027-05-11,9:00,10:00"],
     rooms: "A,3,N;B,3,N;C,3,S",
     exams: "Math,180,ann bo;Art,60,ann cy;Law,60,di ed",
     extra_time: "ann,34",
+    break_minutes,
   )
 }
 
@@ -51,6 +52,17 @@ test "sound timetables pass, and each kind of fault is caught" {
   )
   given = college()
   expect passes(given, Timetable { lists: lists_of(given, text), unplaced: [] }) == expected
+}
+
+test "a student needs the whole break, at any site and overnight, and a room needs none" {
+  (longest_break, text) = each(
+    (159, "Art 0 A ann cy; Math 1 A ann bo; Law 2 A di ed"),  // ann is free from 10:21 to 13:00
+    (159, "Art 0 A ann cy; Math 1 C ann bo; Law 2 A di ed"),
+    (958, "Law 0 A di ed; Math 1 A ann bo; Art 2 A ann cy"),  // and here from 17:02 to 9:00
+  )
+  too_long = each(false, true)
+  given = college(break_minutes: if too_long { longest_break + 1 } else { longest_break })
+  expect passes(given, Timetable { lists: lists_of(given, text), unplaced: [] }) == not too_long
 }
 
 test "an unplaced exam needs a blocker for every period" {

@@ -1,8 +1,8 @@
 // Which exams have students in common.
-import ./session { ExamId, Session }
+import ./session { ExamId, Session, StudentId }
 
 // One exam's link to another that shares its students. Of those students, the one with the most
-// extra time writes this exam for `minutes` and the other for `other_minutes`.
+// extra time needs `minutes` for this exam and `other_minutes` for the other, with the break after.
 pub data Link { other: ExamId, students: Int, minutes: Int, other_minutes: Int }
 
 pub type Links = SideTable<ExamId, List<Link>>
@@ -19,15 +19,20 @@ fn links_of(session: Session, exam: ExamId) -> List<Link> {
       edit link =
         links.get_or_insert(other, Link { other, students: 0, minutes: 0, other_minutes: 0 })
       link.students += 1
-      link.minutes = max(link.minutes, session.minutes_allowed(exam, student))
-      link.other_minutes = max(link.other_minutes, session.minutes_allowed(other, student))
+      link.minutes = max(link.minutes, minutes_needed(session, exam, student))
+      link.other_minutes = max(link.other_minutes, minutes_needed(session, other, student))
     }
   }
 
   links.values()
 }
 
-// Whether anyone would be in both exams at once, if they started at these times.
-pub fn Link.overlaps(self, start: Int, other_start: Int) -> Bool {
+fn minutes_needed(session: Session, exam: ExamId, student: StudentId) -> Int {
+  session.minutes_allowed(exam, student) + session.break_minutes
+}
+
+// Whether anyone would be in both exams at once, or short of a break between them, if they started
+// at these times.
+pub fn Link.is_too_close(self, start: Int, other_start: Int) -> Bool {
   other_start < start + @minutes and start < other_start + @other_minutes
 }

@@ -42,11 +42,12 @@ pub fn Draft.unplaced(self) -> List<ExamId> {
   @session.exam_ids().filter(exam => @period_of[exam] is none)
 }
 
-// The placed exams that one of this exam's students would be writing at the same time.
+// The placed exams that one of this exam's students would be writing at the same time, or within
+// the break.
 pub fn Draft.clashes(self, exam: ExamId, period: PeriodId) -> List<ExamId> {
   @links[exam].filter_map(link => {
     other_period = try @period_of[link.other]
-    if link.overlaps(period.start, other_period.start) { link.other } else { none }
+    if link.is_too_close(period.start, other_period.start) { link.other } else { none }
   })
 }
 
@@ -149,6 +150,13 @@ pub fn Draft.put_back(edit self, period: PeriodId, take sittings: List<Sitting>)
 
   for sitting in sittings { @record(period, sitting) }
   @sittings[period] = sittings
+}
+
+// Takes a placed exam out, and leaves the others in their seats.
+pub fn Draft.remove(edit self, exam: ExamId) {
+  period = @period_of[exam] else panic("only a placed exam is removed")
+  staying = @clear(period).filter(sitting => sitting.exam != exam)
+  @put_back(period, staying)
 }
 
 // Goes back to an earlier copy of `sittings`.

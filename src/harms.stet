@@ -5,8 +5,8 @@ import ./rules { keeps_the_rules }
 import ./session { ExamId, Session, StudentId, sits }
 import ./timetable { RoomList, Timetable }
 
-// Nobody is kept from one of their exams by another. This goes by the enrollments, and holds
-// whichever rooms the student was given.
+// Nobody is kept from one of their exams by another, or goes without their break between the two.
+// This goes by the enrollments, and holds whichever rooms the student was given.
 pub proof fn exams_never_overlap(
   session: Session,
   timetable: Timetable,
@@ -20,6 +20,10 @@ pub proof fn exams_never_overlap(
   require first.period <= second.period
   claim (session.periods[second.period].start - session.periods[first.period].start) * 100
     >= session.exams[first.exam].minutes * (100 + session.students[student].extra_percent)
+
+  // The break starts at the end time that the room lists print.
+  claim session.finish(first.exam, first.period, student) + session.break_minutes
+    <= session.periods[second.period].start
 
   has_a_seat(session, timetable, student, first)
   has_a_seat(session, timetable, student, second)

@@ -74,8 +74,11 @@ fn try_to_force(
   edit rng: Rng,
 ) -> List<ExamId>? {
   if not draft.session.is_long_enough(period, exam) { return none }
-  if F64(papers(draft.session, draft.clashes(exam, period))) > budget { return none }
-  saved = draft.periods_in_reach(period, [exam]).map(id => (id, draft.sittings[id]))
+  clashing = draft.clashes(exam, period)
+  if F64(papers(draft.session, clashing)) > budget { return none }
+  var at_stake = draft.periods_in_reach(period, [exam])
+  for id in clashing.filter_map(other => draft.period_of[other]) { at_stake.push_unique(id) }
+  saved = at_stake.map(id => (id, draft.sittings[id]))
   displaced = force(edit draft, exam, period, edit rng)
   if F64(papers(draft.session, displaced)) <= budget { return displaced }
   for (id, sittings) in take saved {
@@ -92,6 +95,10 @@ fn force(edit draft: Draft, exam: ExamId, period: PeriodId, edit rng: Rng) -> Li
   clashing = draft.clashes(exam, period)
   before = draft.periods_in_reach(period, [exam]).map(id => (id, draft.exams_in(id)))
   for (id, _) in before { _ = draft.clear(id) }
+
+  // A student's break can reach periods whose rooms aren't affected.
+  further_off = clashing.filter(other => draft.period_of[other] is not none)
+  for other in further_off { draft.remove(other) }
   is_random = rng.chance(random_seating_share)
   seat(edit draft, period, [exam], is_random, edit rng)
   if draft.period_of[exam] is none { panic("an exam that fits alone has seats in empty rooms") }
@@ -100,6 +107,7 @@ fn force(edit draft: Draft, exam: ExamId, period: PeriodId, edit rng: Rng) -> Li
   }
 
   before.flat_map(((_, exams)) => exams.filter(other => draft.period_of[other] is none))
+    + further_off
 }
 
 fn seat(edit draft: Draft, period: PeriodId, exams: [ExamId], is_random: Bool, edit rng: Rng) {

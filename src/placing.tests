@@ -27,6 +27,12 @@ test "a paper whose extra time overruns goes last in the day" {
   expect left_out(given) == ("Short", "")
 }
 
+test "an exam moves aside for a student's break, though it's in the way of no room" {
+  periods = ["2027-05-10,9:00,10:00", "2027-05-10,11:00,14:00", "2027-05-11,9:00,10:00"]
+  given = sample(periods, "Hall,9,N", "Short,60,a b;Long,180,a", break_minutes: 61)
+  expect left_out(given) == ("Long", "")
+}
+
 test "when not all fit, the fewest papers are left out" {
   exams = "Big,60,a b c;Art,60,a x;Law,60,b y"
   expect left_out(sample([morning], "Hall,9,N", exams)) == ("Art Law", "Big")

@@ -1,7 +1,7 @@
 // Plans small, crowded sessions, and judges each result by brute force from the generated values.
 import ./blockers { Blocker }
 import ./samples { sample }
-import ./session { ExamId, StudentId }
+import ./session { BreakMinutes, ExamId, StudentId }
 
 type Few = Int where 1 <= it <= 4
 
@@ -30,9 +30,27 @@ table Slot  | row: Str                 | start: Int | minutes: Int {
   next_day  | "2027-05-11,9:00,12:00"  | 1980       | 180
 }
 
+// Some of these are just what a pair of slots leaves, and some are a minute more.
+table Rest  | minutes: BreakMinutes {
+  no_break  | 0
+  minute    | 1
+  usual     | 30
+  just_over | 31
+  long      | 150
+  overnight | 931
+  whole_day | 1440
+}
+
 data Hall { seats: Few, is_north: Bool }
 data Course { length: Length, takers: [Bool; 6] }
-data World { is_closed: [Bool; 4], halls: [Hall; 3], courses: [Course; 5], grants: [Grant; 6] }
+
+data World {
+  is_closed: [Bool; 4],
+  halls: [Hall; 3],
+  courses: [Course; 5],
+  grants: [Grant; 6],
+  rest: Rest,
+}
 
 // One student in one seat, from `start` until `end`. Those are in hundredths of a minute, so that
 // nothing is rounded here.
@@ -54,6 +72,7 @@ fn World.to_session(self, more_exams: Str = "") -> Session {
     rooms.join(";"),
     "{exams.join(";")};{more_exams}",
     grants.join(";"),
+    @rest.minutes,
   )
 }
 
@@ -63,6 +82,11 @@ fn World.stay(self, person: Int, course: Int, hall: Int, slot: Slot) -> Stay {
 }
 
 fn Stay.overlaps(self, other: Stay) -> Bool { @start < other.end and other.start < @end }
+
+// Whether one person would have both of these, and less than the break between them.
+fn World.is_too_close(self, a: Stay, b: Stay) -> Bool {
+  a.person == b.person and max(a.start, b.start) - min(a.end, b.end) < @rest.minutes * 100
+}
 
 fn World.has_room_for(self, stays: [Stay], added: Stay) -> Bool {
   neighbors = stays.filter(stay => stay.hall == added.hall and stay.overlaps(added))
@@ -124,9 +148,13 @@ fn World.obstacles(self, stays: [Stay], course: Int, slot: Slot) -> List<Text> {
   if slot.minutes < @courses[course].length.minutes { found.push("length") }
   if @room_obstacle(stays, wanted) is some(obstacle) { found.push(obstacle) }
   for one in wanted {
-    for stay in stays.filter(stay => stay.person == one.person and stay.overlaps(one)) {
+    for stay in stays.filter(stay => @is_too_close(stay, one)) {
       needs_extra_time = @ordinary_end(one) <= stay.start or @ordinary_end(stay) <= one.start
-      kind = if stay.start == one.start {
+      kind = if stay.end <= one.start {
+        "after"
+      } else if one.end <= stay.start {
+        "before"
+      } else if stay.start == one.start {
         "clash"
       } else if needs_extra_time {
         "overrun"
@@ -179,7 +207,7 @@ test "a plan keeps the rules, and its blockers are exactly the real ones" (world
     for student in list.students {
       added = world.stay(number(given.students[student].name), course, Int(list.room), slot)
       expect world.has_room_for(stays, added)
-      expect not stays.any(stay => stay.person == added.person and stay.overlaps(added))
+      expect not stays.any(stay => world.is_too_close(stay, added))
       stays.push(added)
     }
   }
@@ -218,7 +246,7 @@ fn World.can_beat(self, limit: Int, chosen: [Stay] = [], course: Size = 0) -> Bo
   can_place = @slots().any(slot => {
     added = @wanted(course, slot)
     @courses[course].length.minutes <= slot.minutes
-      and not added.any(one => chosen.any(stay => stay.person == one.person and stay.overlaps(one)))
+      and not added.any(one => chosen.any(stay => @is_too_close(stay, one)))
       and @can_seat([], with_linked(added, chosen))
       and @can_beat(limit, chosen + added, course + 1)
   })

@@ -32,17 +32,18 @@ pub spec fn fits_room(session: Session, lists: [RoomList], list: RoomList) -> Bo
   together.sum(other => other.students.size) <= session.rooms[list.room].seats
 }
 
-// Whether a student on `list` is still entitled to be writing when `other` starts. This is exact,
-// with no rounding.
+// Whether `other` starts while a student on `list` is still entitled to be writing, or less than
+// `margin` minutes after that. This is exact, with no rounding.
 pub spec fn writes_into(
   session: Session,
   list: RoomList,
   student: StudentId,
   other: RoomList,
+  margin: Int,
 ) -> Bool {
   elapsed = session.periods[other.period].start - session.periods[list.period].start
   percent = 100 + session.students[student].extra_percent
-  0 <= elapsed * 100 < session.exams[list.exam].minutes * percent
+  0 <= elapsed * 100 < session.exams[list.exam].minutes * percent + margin * 100
 }
 
 pub spec fn can_coexist(session: Session, a: RoomList, b: RoomList) -> Bool {
@@ -51,10 +52,9 @@ pub spec fn can_coexist(session: Session, a: RoomList, b: RoomList) -> Bool {
   may_share =
     a.period == b.period and session.exams[a.exam].minutes == session.exams[b.exam].minutes
   (a.exam != b.exam or (stay_together and a.room != b.room)) and every student in a.students {
-    // Nothing else starts for someone who's writing, or in their room.
-    if writes_into(session, a, student, b) {
-      not b.students.has(student) and (a.room != b.room or may_share)
-    }
+    // Nothing else starts for someone who's writing or on their break, or in a room that's in use.
+    (if writes_into(session, a, student, b, session.break_minutes) { not b.students.has(student) })
+      and if writes_into(session, a, student, b, 0) { a.room != b.room or may_share }
   }
 }
 

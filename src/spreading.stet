@@ -119,7 +119,8 @@ fn random_swap(draft: Draft, penalties: Penalties, placed: [ExamId], edit rng: R
 }
 
 // Grows the group to take in every exam of the two periods that shares a student with it. Returns
-// none if the swap would put an exam in too short a period, or make extra time overlap a paper.
+// none if the swap would put an exam in too short a period, or too close to a student's next or
+// last paper.
 fn linked_swap(
   draft: Draft,
   penalties: Penalties,
@@ -149,7 +150,7 @@ fn linked_swap(
         pair_change += link.students * change
       }
 
-      if link.overlaps(periods[Int(target)].start, periods[Int(other)].start) { return none }
+      if link.is_too_close(periods[Int(target)].start, periods[Int(other)].start) { return none }
     }
   }
 
