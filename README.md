@@ -17,8 +17,8 @@ The last of those prints:
     Start                 End    Exam      Room        Seats    Notes
     Mon 2027-05-10 09:00  12:00  Calculus  Great Hall  8 of 10  extra time until 13:30
     Mon 2027-05-10 09:00  12:00  Calculus  Library     2 of 10
-    Mon 2027-05-10 16:00  17:30  Latin     Library     2        shared room
-    Mon 2027-05-10 16:00  17:30  Music     Library     2        shared room, extra time until 17:53
+    Mon 2027-05-10 16:00  17:30  Latin     Gym         2
+    Mon 2027-05-10 16:00  17:30  Music     Library     2        extra time until 17:53
     Tue 2027-05-11 09:00  11:00  History   Library     4
     Tue 2027-05-11 09:00  11:00  Physics   Gym         5        extra time until 12:00
 
@@ -38,8 +38,9 @@ or an ignored column, because two ditto marks (`"`) look just the same and would
 |-|-|
 | `--only NAME` | Print just `summary`, `unplaced`, `timetable`, `hardest` or `rooms`. It can be repeated. |
 | `--hardest N` | List this many students with hard days. The default is 20. |
+| `--break N` | Give each student at least this many minutes, from 0 to 1440, between the end of one paper, with their extra time, and the start of the next. The default is 30. |
 | `--effort N` | Search for longer or shorter, in swaps for each exam. The default is 2000. |
-| `--seed N` | Try for another timetable. The same files, effort and seed give the same one. |
+| `--seed N` | Try for another timetable. The same files, break, effort and seed give the same one. |
 
 The exit code is 0 if every exam was placed, 1 if some weren't, 2 for bad input or options, and 3 if
 the output couldn't be written. With 6,000 students, 500 exams, 12 halls and 30 periods, a run takes

@@ -8,7 +8,7 @@ import ./planner
 import ./reasons
 import ./report
 import ./rules
-import ./session { Positive, Session }
+import ./session { BreakMinutes, Positive, Session }
 import ./sheet { Mistake }
 import ./timetable { Timetable }
 
@@ -27,15 +27,18 @@ type Section = summary | unplaced | timetable | hardest | rooms
 //     extra_time.csv   student,percent
 data Options {
   folder: cli.File,
-  only: List<Section>,     // print just this section
-  hardest: Positive = 20,  // how many students with hard days to list
-  effort: u32 = 2000,      // how long to search, in swaps tried for each exam
-  seed: Int = 1,           // another seed gives another timetable
+  only: List<Section>,               // print just this section
+  hardest: Positive = 20,            // how many students with hard days to list
+  break_minutes: BreakMinutes = 30,  // the fewest minutes between a student's papers
+  effort: u32 = 2000,                // how long to search, in swaps tried for each exam
+  seed: Int = 1,                     // another seed gives another timetable
 }
 
-Options is cli.Cli { folder as "FOLDER", only as "--only" }
+Options is cli.Cli {
+  folder as "FOLDER", only as "--only", break_minutes as "--break"
+}
 
-fn read_session(folder: Path) -> Session {
+fn read_session(folder: Path, break_minutes: BreakMinutes) -> Session {
   files = input.Files {
     periods: io.read_text("{folder}/periods.csv"),
     rooms: io.read_text("{folder}/rooms.csv"),
@@ -44,10 +47,11 @@ fn read_session(folder: Path) -> Session {
     extra_time: io.read_text("{folder}/extra_time.csv"),
   }
 
-  input.parse(files, break_minutes: 0)
+  input.parse(files, break_minutes)
 }
 
 fn full_report(session: Session, timetable: Timetable, options: Options) -> Text {
+  proved require session.break_minutes == options.break_minutes
   proved require rules.keeps_the_rules(session, timetable)
   proved require reasons.explains_the_unplaced(session, timetable)
 
@@ -70,7 +74,7 @@ fn complain(exit_code: u8, message: Str) -> u8 {
 
 fn main() -> u8 {
   options = cli.read<Options>("timetable") catch e { return cli.report(e) }
-  given = read_session(options.folder.path()) catch e {
+  given = read_session(options.folder.path(), options.break_minutes) catch e {
     return complain(exit_bad_input, match e {
       Mistake(mistake) => "{mistake.file}, line {mistake.line}: {mistake.message}"
       io.Error(error) => "{error.unquoted()}"
