@@ -82,7 +82,7 @@ def check_figures(folder, report, listed):
     assert section(report, "STUDENTS WITH THE HARDEST DAYS") == list(hardest.values())[:listed]
 
 
-def check_report(folder, report, listed=20):
+def check_report(folder, report, listed=20, rest=30):
     rooms = {room: (int(seats), site) for room, seats, site in rows(folder, "rooms")}
     lengths = {exam: int(minutes) for exam, minutes in rows(folder, "exams")}
     grants = {student: int(percent) for student, percent in rows(folder, "extra_time")}
@@ -113,17 +113,23 @@ def check_report(folder, report, listed=20):
     assert {row[:4]: int(row[4]) for row in printed} == parts, "the timetable and lists differ"
 
     unplaced = dict(re.findall(r"^(\S+) \(.*minutes\)\n((?:  .*\n)+)", report, re.M))
-    assert sorted(seated) == sorted(r for r in rows(folder, "enrollments") if r[1] not in unplaced)
+    enrollments = rows(folder, "enrollments")
+    assert sorted(seated) == sorted(row for row in enrollments if row[1] not in unplaced)
     assert len(unplaced) == figure(report, "Exams not placed")
-    judge = Judge(rooms, lengths, grants, rows(folder, "enrollments"), room_lists(report))
+    judge = Judge(rooms, lengths, grants, enrollments, room_lists(report), rest)
+    for student, papers in judge.papers.items():
+        spans = sorted(paper[1:] for paper in papers)
+        assert all(a[1] + rest <= b[0] for a, b in zip(spans, spans[1:])), f"{student} has no break"
     for exam, reasons in unplaced.items():
         blocked = re.findall(r"^  \w{3} (\S+) (\S+)\n    \w", reasons, re.M)
         assert blocked == list(period_ends), f"{exam} lacks a blocker"
         by_period = re.findall(r"^  \w{3} (\S+) (\S+)\n((?:    .*\n)+)", reasons, re.M)
         for date, start, lines in by_period:
             expected = judge.reasons(exam, moment(date, start), period_ends[date, start])
-            printed = sorted(line.strip() for line in lines.splitlines())
-            assert printed == expected, f"{exam} at {date} {start}: {printed}, not {expected}"
+            printed = [line.strip() for line in lines.splitlines()]
+            problem = f"{exam} at {date} {start}: {printed}, not {expected}"
+            assert sorted(printed) == sorted("\n".join(expected).splitlines()), problem
+            assert all(reason in "\n".join(printed) for reason in expected), problem
     check_figures(folder, report, listed)
 
 
@@ -147,6 +153,8 @@ assert code == 1
 check_report("crowded", report)
 assert run("crowded", "--effort", "100") == (code, report), "the same seed gave another timetable"
 assert run("crowded", "--effort", "100", "--seed", "2")[1] != report
+for rest in [0, 1440]:
+    check_report("crowded", run("crowded", "--effort", "100", "--break", str(rest))[1], rest=rest)
 
 write_packed_session("packed", share=0.95)
 code, report = run("packed", "--effort", "500")

@@ -11,11 +11,16 @@ def moment(date, clock):
     return Date.fromisoformat(date).toordinal() * 24 * 60 + minute(clock)
 
 
+def names(students):
+    more = f" and {len(students) - 3:,} more" if len(students) > 3 else ""
+    return ", ".join(students[:3]) + more
+
+
 class Judge:
     """Knows the files and the printed room lists. Nothing on those lists passes midnight."""
 
-    def __init__(self, rooms, lengths, grants, enrollments, room_lists):
-        self.rooms, self.lengths, self.grants = rooms, lengths, grants
+    def __init__(self, rooms, lengths, grants, enrollments, room_lists, rest):
+        self.rooms, self.lengths, self.grants, self.rest = rooms, lengths, grants, rest
         self.students, self.papers, self.uses = (defaultdict(list) for _ in range(3))
         for student, exam in sorted(enrollments, key=lambda row: (-grants.get(row[0], 0), row[0])):
             self.students[exam].append(student)
@@ -30,26 +35,32 @@ class Judge:
         return -(-self.lengths[exam] * (100 + self.grants.get(student, 0)) // 100)
 
     def reasons(self, exam, start, end):
+        """Each reason is a line, or the two lines about one exam, which have to stay together."""
         found = [*self.student_reasons(exam, start), *self.room_reasons(exam, start)]
         if start + self.lengths[exam] > end:
             found.append(f"the period lasts only {end - start} minutes")
-        return sorted(found)
+        return found
 
     def student_reasons(self, exam, start):
-        caught = defaultdict(list)
+        caught = defaultdict(lambda: ([], []))
         for student in self.students[exam]:
             for other, other_start, other_end in self.papers[student]:
-                if start < other_end and other_start < start + self.allowed(exam, student):
-                    caught[other, other_start - start].append(student)
-        for (other, gap), students in caught.items():
-            more = f" and {len(students) - 3:,} more" if len(students) > 3 else ""
-            names = ", ".join(students[:3]) + more
+                end = start + self.allowed(exam, student)
+                between = max(start, other_start) - min(end, other_end)
+                if between < self.rest:
+                    overlapping, hurried = caught[other, other_start - start]
+                    (overlapping if between < 0 else hurried).append(student)
+        for (other, gap), (overlapping, hurried) in caught.items():
             if gap == 0:
-                yield f"clashes with {other} for {names}"
+                overlap = f"clashes with {other}"
             elif 0 < gap < self.lengths[exam]:
-                yield f"would run into {other} for {names}"
+                overlap = f"would run into {other}"
             else:
-                yield f"overlaps {other} through extra time for {names}"
+                overlap = f"overlaps {other} through extra time"
+            side = "before" if gap > 0 else "after"
+            hurry = f"leaves less than {self.rest:,} minutes {side} {other}"
+            lines = [(overlap, overlapping), (hurry, hurried)]
+            yield "\n".join(f"{why} for {names(students)}" for why, students in lines if students)
 
     def free_seats(self, exam, start, stay):
         """The seats at each site that the exam could have for this many minutes."""
