@@ -213,9 +213,10 @@ fn short_of_a_break(
 ) -> List<StudentId> {
   claim result == reasons.hurried(session, exam, other, shared, gap)
 
-  earlier = if gap < 0 { other } else { exam }
   shared.filter(student => {
-    0 <= gap.abs() - session.minutes_allowed(earlier, student) < session.break_minutes
+    end = session.minutes_allowed(exam, student)
+    other_end = gap + session.minutes_allowed(other, student)
+    0 <= max(gap, 0) - min(end, other_end) < session.break_minutes
   })
 }
 
