@@ -58,7 +58,8 @@ every seat, it left out about 1% of the papers, and a better spread can be misse
 panic if the audit fails. The audit is proved to accept exactly the timetables that keep these rules,
 which [src/rules.stet](src/rules.stet) states:
 
-- No student has overlapping exams, counting extra time.
+- No student has overlapping exams, counting extra time, or less than `--break` minutes between the
+  end of one and the start of the next.
 - All parts of a split exam start together, in different rooms at one site. None is empty, their
   seats add up to its enrollment, and everyone who is enrolled has one.
 - No room is overfull. Only exams of equal length and start share one, and no later exam starts in a
@@ -67,9 +68,9 @@ which [src/rules.stet](src/rules.stet) states:
 - Each exam that has students is either seated, or listed with at least one reason for every period.
   So no exam is left out while a period has room for it as things stand.
 
-It's proved to follow from those rules that no two exams that a student is enrolled in overlap, and
-that a placed exam has one seat for each of its students and none for anyone else
-([src/harms.stet](src/harms.stet)).
+It's proved to follow from those rules that no two exams that a student is enrolled in overlap or
+cut into their break, and that a placed exam has one seat for each of its students and none for
+anyone else ([src/harms.stet](src/harms.stet)).
 
 **Proved for every input.**
 
@@ -84,9 +85,10 @@ that a placed exam has one seat for each of its students and none for anyone els
   ([src/session.stet](src/session.stet)).
 - Just the exams with no seats are listed as unplaced, once each. Each reason against a period is
   true of the room lists, with the right kind, students and seat figure. Every exam that would
-  overlap is named, and so is the first thing that's wrong with the rooms
+  overlap or leave too short a break is named, and so is the first thing that's wrong with the rooms
   ([src/reasons.stet](src/reasons.stet)). Extra time is never blamed where there is none. The rooms
   are judged by counting seats, and it's only tested that this agrees with trying every seating.
+  The order of the reasons is only tested too.
 - Extra time is never rounded down, and is rounded up by less than a minute.
 - Whenever seats are found for an exam, they add up to its enrollment, in different rooms at one
   site.
@@ -104,6 +106,6 @@ The proofs end at the timetable that's handed to the report, and say nothing of 
 - The summary's counts and the hardest days, against a model on generated timetables.
 - Reading dates, times, numbers and sites, refusing bad input, and naming exams with no students.
 - That every filled line of a file is read as a row, or else the file is refused with its line.
-- The exit codes.
+- Reading the options, and the exit codes.
 - The printed text. At full size, a script checks the room lists against the input files, and works
   out the timetable's seat counts, every reason, the summary and the hardest days again from them.
