@@ -32,7 +32,7 @@ None.
 - Names match whatever their case, the spaces around them, the kind or number of spaces between their
   words, and any invisible characters. A repeated enrollment counts once.
 - Blank rows are skipped. Any other row needs a cell for each heading. Only a heading that isn't read
-  may be repeated.
+  may be repeated. A quote mark with no partner is refused as a quote that isn't closed.
 - A room, an exam or a grant of extra time that's listed twice is refused. So is an enrollment in an
   unlisted exam, and a grant for a student with no enrollments, which may be a typing slip.
 - extra_time.csv is required, so that a misnamed file can't silently drop everyone's extra time.
@@ -44,7 +44,8 @@ None.
   Extra time is named as the cause only if the ordinary length wouldn't have been in the way.
 - Each exam that's too close to a period gets a line, such as `leaves less than 30 minutes after Law
   for Ada`, or `before Law` if Law is the later. It names just the students whose two papers
-  wouldn't overlap, and comes straight after any line for those whose papers would.
+  wouldn't overlap, and comes straight after any line for those whose papers would. The figure is
+  written as other counts are, from `1 minute` to `1,440 minutes`.
 - An exam with no students gets no place. The summary names it, and it doesn't count as a failure.
 - A student's hardest day is the one with the most papers, then the longest run, then the most
   minutes. Students who never have two papers in a day aren't listed.
