@@ -12,12 +12,17 @@ None.
    where someone is still writing.
 5. No exam is put in a period that is too short for it.
 6. No exam goes missing. One that can't be placed is listed with what really blocks each period,
-   including the break.
+   including the break and its pin.
 7. No row of the files is lost without a word. A cell with a line break in it is refused, in any
    column or heading of any file, with the line where its row starts.
 8. No student starts a paper sooner than the break allows, counted from their own end time with
    extra time. It's the same in any room or site and across midnight, and holds even if an exam goes
    unplaced. Exactly the break is enough.
+9. A pinned exam is never in another period. It gets its own, or goes unplaced.
+10. No published paper moves without need, or without the registrar being told. A kept exam leaves
+    its period only if something really blocks it there, and every changed paper is listed.
+11. If the kept timetable still seats every paper within the rules and pins, it comes back unchanged,
+    whatever the seed or effort.
 
 ## Other rules
 - Only an exam's ordinary length has to fit in its period. Extra time may run past the end, and the
@@ -27,8 +32,11 @@ None.
 - Rooms are nearby if rooms.csv gives them the same site.
 - An exam may share a room if it fits the seats that are left. So may a part of a split exam.
 - Back-to-back means two periods in a row on one date, however long the gap between them.
-- When not all exams fit, the search leaves out as few students' papers as it can, so it gives up
-  two tiny exams before one large one. It may miss the ideal plan when every seat must be filled.
+- A paper is one student's sitting of one exam. The search aims at these, each outranking any amount
+  of the next: the fewest pinned papers left out, the fewest other papers left out, the fewest kept
+  papers out of their periods, the fewest of the rest in another room, and the best spread. So it
+  gives up two tiny exams before one large one. It may miss the ideal plan when every seat must be
+  filled.
 - Names match whatever their case, the spaces around them, the kind or number of spaces between their
   words, and any invisible characters. A repeated enrollment counts once.
 - Blank rows are skipped. Any other row needs a cell for each heading. Only a heading that isn't read
@@ -36,7 +44,8 @@ None.
 - A room, an exam or a grant of extra time that's listed twice is refused. So is an enrollment in an
   unlisted exam, and a grant for a student with no enrollments, which may be a typing slip.
 - extra_time.csv is required, so that a misnamed file can't silently drop everyone's extra time.
-- A file that's a link out of the folder is refused.
+- One of the five files that's a link out of the folder is refused. The files of `--pins` and
+  `--keep` may be anywhere, and a refusal names them as they were typed.
 - Periods may be listed in any order, and may touch but not overlap. Times are read off the wall
   clock, with no allowance for clock changes. Extra time that passes midnight prints as `00:30+1d`.
 - Seats, minutes and percents are whole numbers up to a billion. Only a percent may be 0.
@@ -49,6 +58,21 @@ None.
 - An exam with no students gets no place. The summary names it, and it doesn't count as a failure.
 - A student's hardest day is the one with the most papers, then the longest run, then the most
   minutes. Students who never have two papers in a day aren't listed.
-- Spreading never costs an exam its place. It avoids three papers in a row most, then two in a row,
-  two in a day, and papers on nearby days. It also avoids needless splits. src/penalty.stet has the
-  weights.
+- Spreading never costs an exam its place, and leaves alone an exam that's in its kept period. It
+  avoids three papers in a row most, then two in a row, two in a day, and papers on nearby days. It
+  also avoids needless splits. src/penalty.stet has the weights.
+- `--csv` has a row for each seated paper, by student's name and then time, with the student's own
+  end. Only a cell with a comma or a quote mark is quoted.
+- A pin or a kept paper names its period by date and start, so a period whose end changes is still
+  the same one.
+- A pin of an unlisted exam or period is refused, and so is a second pin of an exam, even to the same
+  period. A pin of an exam with no students does nothing. Against every other period, a pinned
+  exam's only reason is `is pinned to another period`.
+- A kept paper that's given twice is refused, and so is a kept exam with two starts, even if they've
+  since gone. The kept file needs no `end` column.
+- A kept paper whose student has withdrawn counts for nothing in the search. An exam whose students
+  are all new still stays in its kept period unless something blocks it there.
+- CHANGES lists a paper if its start or room differs, and not if only its end does. It spells a
+  student or an exam as the rest of the report does, and one that has gone as the kept file first did.
+- What blocks a kept exam's period is judged in the new timetable, with that exam taken out. If the
+  period has gone, the only reason is `the period is no longer listed`, even for a pinned exam.
