@@ -28,11 +28,12 @@ type Section = summary | unplaced | timetable | hardest | rooms
 data Options {
   folder: cli.File,
   only: List<Section>,               // print just this section
+  csv: Bool,                         // print a row for each paper, in place of the report
   hardest: Positive = 20,            // how many students with hard days to list
   break_minutes: BreakMinutes = 30,  // the fewest minutes between a student's papers
   effort: u32 = 2000,                // how long to search, in swaps tried for each exam
   seed: Int = 1,                     // another seed gives another timetable
-}
+} where not csv or only.is_empty(), "--csv can't be used with --only"
 
 Options is cli.Cli {
   folder as "FOLDER", only as "--only", break_minutes as "--break"
@@ -55,6 +56,7 @@ fn full_report(session: Session, timetable: Timetable, options: Options) -> Text
   proved require rules.keeps_the_rules(session, timetable)
   proved require reasons.explains_the_unplaced(session, timetable)
 
+  if options.csv { return report.as_csv(session, timetable) }
   busy_days = days.busy_days(session, timetable)
   wanted = Section.all.filter(section => options.only.is_empty() or options.only.has(section))
   sections = wanted.map(section => match section {

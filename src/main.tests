@@ -309,3 +309,41 @@ test "a misnamed extra_time.csv is refused, and not taken to mean that nobody ha
     },
   )
 }
+
+test "--csv has a row for each paper, by student and then time" with scenarios {
+  periods = [morning, "2027-05-10,21:30,23:30"]
+  given = files(periods, `"Hall, North",10,North`, "Law,180,Chen Bea Ada;Art,120,Bea Ada", "Bea,50")
+  expect run(given, "in --csv") == CommandResult {
+    stdout: """
+      student,exam,date,start,end,room
+      Ada,Law,2027-05-10,09:00,12:00,"Hall, North"
+      Ada,Art,2027-05-10,21:30,23:30,"Hall, North"
+      Bea,Law,2027-05-10,09:00,13:30,"Hall, North"
+      Bea,Art,2027-05-10,21:30,00:30+1d,"Hall, North"
+      Chen,Law,2027-05-10,09:00,12:00,"Hall, North"
+
+      """,
+  }
+}
+
+fn awkward_names() -> input.Files {
+  var given = files([morning], "=Hall 'A' #1,9,N", `"Law, ""old""",60,;Epic,181,ann`)
+  given.enrollments.add(`"Lee, Bo","Law, ""old"""`)
+  given
+}
+
+test "--csv quotes only commas and quote marks, and keeps the exit code" with scenarios {
+  expect run(awkward_names(), "in --csv") == CommandResult {
+    exit_code: 1,
+    stdout: "student,exam,date,start,end,room\n"
+      + `"Lee, Bo","Law, ""old""",2027-05-10,09:00,10:00,=Hall 'A' #1`
+      + "\n",
+    stderr: "timetable: 1 exam couldn't be placed\n",
+  }
+}
+
+test "--csv with --only is a bad option" with scenarios {
+  result = run(split_and_shared(), "in --csv --only timetable")
+  expect result.exit_code == 2 and result.stdout == ""
+  expect result.stderr.contains("--csv can't be used with --only")
+}

@@ -112,6 +112,28 @@ fn seat_table(session: Session, lists: [RoomList]) -> Text {
   format_table(rows, [:right])
 }
 
+// One row for each paper, for other programs and for a later run to read.
+pub fn as_csv(session: Session, timetable: Timetable) -> Text {
+  papers = timetable.lists.flat_map(list => {
+    list.students.map(student => (student, list.period, list.exam, list.room))
+  })
+
+  var text = "student,exam,date,start,end,room\n"
+  for (student, id, exam, room) in papers.sorted_by(paper => (paper.0.name[..], Int(paper.1))) {
+    period = session.periods[id]
+    start = clock_text(period, period.start)
+    end = clock_text(period, session.finish(exam, id, student))
+    text.add("{csv_cell(student.name)},{csv_cell(exam.name)},")
+    text.add("{period.date},{start},{end},{csv_cell(room.name)}\n")
+  }
+
+  text
+}
+
+fn csv_cell(name: Str) -> Text {
+  if name.has(',') or name.has('"') { "\"{name.replace("\"", "\"\"")}\"" } else { name }
+}
+
 // The `count` students with the hardest days, each with their hardest.
 pub fn hardest_days(session: Session, busy_days: [BusyDay], count: Size) -> Text {
   heading = "STUDENTS WITH THE HARDEST DAYS\n"
