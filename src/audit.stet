@@ -12,6 +12,7 @@ pub fn passes(session: Session, timetable: Timetable) -> Bool {
   for list in lists {
     if list.students.is_empty() { return false }
     if not session.is_long_enough(list.period, list.exam) { return false }
+    if session.is_pinned_elsewhere(list.period, list.exam) { return false }
     if is_overfull(session, lists, list) { return false }
   }
 

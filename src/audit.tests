@@ -1,5 +1,5 @@
 // The proof says that the audit matches rules.stet. These say that both match what was meant.
-import ./samples { afternoon, exam_named, morning, sample }
+import ./samples { afternoon, exam_named, morning, sample, with_pins }
 import ./session { BreakMinutes, PeriodId, RoomId, StudentId }
 import ./timetable { Unplaced }
 
@@ -63,6 +63,13 @@ test "a student needs the whole break, at any site and overnight, and a room nee
   too_long = each(false, true)
   given = college(break_minutes: if too_long { longest_break + 1 } else { longest_break })
   expect passes(given, Timetable { lists: lists_of(given, text), unplaced: [] }) == not too_long
+}
+
+test "a pinned exam passes only in its own period" {
+  (expected, start) = each((true, "13:00"), (false, "9:00"))
+  given = with_pins(college(), "Math,2027-05-10,{start}")
+  lists = lists_of(given, "Math 1 A ann bo; Art 0 A ann cy; Law 2 A di ed")
+  expect passes(given, Timetable { lists, unplaced: [] }) == expected
 }
 
 test "an unplaced exam needs a blocker for every period" {

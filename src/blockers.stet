@@ -4,10 +4,11 @@ import ./openings { Openings }
 import ./reasons {
   blocks, blocks_rooms, blocks_students, cuts_a_break, in_both, start_of, students_of,
 }
-import ./session { ExamId, Session, StudentId }
+import ./session { ExamId, PeriodId, Session, StudentId }
 import ./timetable { RoomList }
 
 pub type Blocker =
+  | pinned_elsewhere
   | too_short
   | clash(other: ExamId, students: List<StudentId>)  // They sit another exam in this period.
   | runs_into(other: ExamId, students: List<StudentId>)  // Theirs starts before its ordinary end.
@@ -56,6 +57,7 @@ fn blockers_in(
     result.has(blocker) == blocks(session, lists, exam, at, blocker)
   }
 
+  if session.is_pinned_elsewhere(PeriodId(at), exam) { return [:pinned_elsewhere] }
   period = session.periods[at]
   var found = List<Blocker>()
   if period.minutes() < session.exams[exam].minutes { found.push(:too_short) }

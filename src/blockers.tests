@@ -1,5 +1,5 @@
 import ./draft { Draft }
-import ./samples { afternoon, morning, sample }
+import ./samples { afternoon, morning, sample, with_pins }
 import ./session { PeriodId }
 import ./timetable { Timetable }
 
@@ -51,4 +51,11 @@ test "the break blocks no room" {
   given = sample([morning, afternoon], "A,9,N", "Art,180,ann;Math,180,bo", break_minutes: 1440)
   (taken, wanted) = each((0, 1), (1, 0))
   expect blockers_of_second(given, taken, wanted).is_empty()
+}
+
+test "a pin is the only reason against another period, and none against its own" {
+  session = sample([morning, afternoon], "A,9,N", "Art,60,ann;Math,181,bo")
+  given = with_pins(session, "Math,2027-05-10,13:00")
+  expect blockers_of_second(given, wanted: 0) == [:pinned_elsewhere]
+  expect blockers_of_second(given, wanted: 1) == [:too_short]
 }

@@ -1,9 +1,12 @@
-// Turns the registrar's five CSV files into a Session, or fails with the first mistake in them.
+// Turns the registrar's CSV files into a Session, or fails with the first mistake in them.
 // The readers claim to drop no row: each keeps one item for every `next_row` but the last.
 import time
 import ./roster { Enrollment, ListedExam, Records, Roster }
-import ./session { BreakMinutes, Percent, Period, Room, Session, SiteId, midnight, minutes_per_day }
-import ./sheet { Sheet }
+import ./session {
+  BreakMinutes, ExamId, Percent, Period, PeriodId, Pins, Room, Session, SiteId, midnight,
+  minutes_per_day,
+}
+import ./sheet { Sheet, key_of }
 
 // The text of each file.
 pub data Files { periods: Text, rooms: Text, exams: Text, enrollments: Text, extra_time: Text }
@@ -52,7 +55,7 @@ fn read_periods(text: Str) -> List<Period> {
       }
     }
 
-    date = time.Date.parse(sheet.cell("date")) else fail sheet.bad_cell("date", "like 2027-05-10")
+    date = read_date(sheet)
     start = midnight(date) + read_time(sheet, "start")
     end = midnight(date) + read_time(sheet, "end")
     if end <= start { fail sheet.mistake("the period must end after it starts") }
@@ -64,6 +67,10 @@ fn read_periods(text: Str) -> List<Period> {
   }
 
   periods.sorted_by(period => period.start)
+}
+
+fn read_date(sheet: Sheet) -> time.Date {
+  time.Date.parse(sheet.cell("date")) else fail sheet.bad_cell("date", "like 2027-05-10")
 }
 
 fn read_time(sheet: Sheet, column: Str) -> Int {
@@ -186,4 +193,26 @@ fn read_grants(text: Str, enrollments: [Enrollment]) -> Map<Text, Percent> {
   }
 
   grants
+}
+
+// `file` is the name to give in a refusal. A pin of an exam with no students does nothing.
+pub fn read_pins(session: Session, file: Str, text: Str) -> Pins {
+  exam_ids = Map.of(session.exam_ids(), exam => (copy exam.key, exam))
+  empty_exams = Set.of(session.empty_exams.map(name => key_of(name)))
+  var sheet = Sheet.open(file, text, ["exam", "date", "start"]), pins = Pins(), seen = Set<Text>()
+  while sheet.next_row() {
+    name = sheet.name("exam")
+    if not exam_ids.has(name.key) and not empty_exams.has(name.key) {
+      fail sheet.mistake("exam {name.text} isn't in exams.csv")
+    }
+
+    if not seen.add(name.key) { fail sheet.mistake("exam {name.text} is pinned twice") }
+    period = session.period_at(midnight(read_date(sheet)) + read_time(sheet, "start"))
+      else fail sheet.mistake(
+        "period {sheet.cell("date")} {sheet.cell("start")} isn't in periods.csv"
+      )
+    if exam_ids.get(name.key) is some(exam) { pins[exam] = period }
+  }
+
+  pins
 }

@@ -1,4 +1,4 @@
-import ./samples { afternoon, files, morning, sample, tuesday }
+import ./samples { afternoon, files, morning, sample, tuesday, with_pins }
 
 fn complaint(given: Files) -> Text {
   _ = parse(given, break_minutes: 0) catch e { return "{e.file}:{e.line}: {e.message}" }
@@ -63,6 +63,31 @@ test "names that are repeated or unknown" {
     == "extra_time.csv:2: student anne isn't in enrollments.csv"
   expect complaint(files([], "", "Art,60,ann", "ann,25;ann,50"))
     == "extra_time.csv:3: student ann is listed twice"
+}
+
+test "pins name their exams and periods however they're typed, and may name an empty exam" {
+  given = sample([tuesday, morning], "", "Latin,60,;Math,60,ann;Art,60,bo;Law,60,cy")
+  pins =
+    with_pins(given, " ART ,2027-05-11,09:00:00;,,;latin,2027-05-10,9:00;Math,2027-05-10,9:00").pins
+  expect pins == Map.of_pairs([(ExamId(0), PeriodId(0)), (ExamId(1), PeriodId(1))])
+}
+
+test "mistakes in the pins" {
+  (row, message) = each(
+    ("Law,2027-05-10,9:00", "exam Law isn't in exams.csv"),
+    ("Art,2027-05-10,9:01", "period 2027-05-10 9:01 isn't in periods.csv"),
+    ("Greek,2027-05-11,9:00", "period 2027-05-11 9:00 isn't in periods.csv"),
+    ("math,2027-05-10,9:00", "exam math is pinned twice"),
+    ("Latin,2027-05-10,13:00", "exam Latin is pinned twice"),
+    ("Art,10 May,9:00", `date must be like 2027-05-10, not "10 May"`),
+    ("Art,2027-05-10", "a row has a different number of cells than the header"),
+  )
+  given = sample([morning, afternoon], "", "Latin,60,;Greek,60,;Math,60,ann;Art,60,bo")
+  expect with_pins(given, "Math,2027-05-10,9:00;Latin,2027-05-10,9:00;{row}") fails sheet.Mistake {
+    file: "pins.csv",
+    line: 4,
+    message,
+  }
 }
 
 // The claims start from the rows that were read. This covers the way there from the files' text.

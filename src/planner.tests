@@ -171,6 +171,7 @@ fn World.obstacles(self, stays: [Stay], course: Int, slot: Slot) -> List<Text> {
 
 fn as_obstacles(session: Session, blocker: Blocker) -> List<Text> {
   match blocker {
+    :pinned_elsewhere => ["pinned"]
     :too_short => ["length"]
     :clash(other, students) => for_each_student(session, "clash", other, students)
     :runs_into(other, students) => for_each_student(session, "runs into", other, students)

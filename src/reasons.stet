@@ -35,6 +35,10 @@ pub spec fn blocks(
   period: Int,
   blocker: Blocker,
 ) -> Bool {
+  if session.pins.get(exam) is some(pin) and Int(pin) != period {
+    return blocker is :pinned_elsewhere
+  }
+
   start = start_of(session, period)
   (blocker is :too_short
       and start + length_of(session, exam) > (session.periods.get(period)?.end else 0))

@@ -182,6 +182,7 @@ fn blocker_text(session: Session, exam: ExamId, period: Period, blocker: Blocker
   needs = "needs {counted(exam.students.size, "seat")}"
   leaves = "leaves less than {counted(session.break_minutes, "minute")}"
   match blocker {
+    :pinned_elsewhere => "is pinned to another period"
     :too_short => "the period lasts only {counted(period.minutes(), "minute")}"
     :clash(other, students) => "clashes with {other.name} for {some_names(session, students)}"
     :runs_into(other, students) => "would run into {other.name} for {some_names(session, students)}"

@@ -9,6 +9,9 @@ pub spec fn keeps_the_rules(session: Session, timetable: Timetable) -> Bool {
     and (every list in lists {
       list.students.size > 0 and fits_period(session, list) and fits_room(session, lists, list)
     })
+    and (every list in lists {
+      (session.pins.get(list.exam) else list.period) == list.period
+    })
     and (every i, a in lists {
       every j, b in lists { i == j or can_coexist(session, a, b) }
     })

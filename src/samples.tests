@@ -39,3 +39,11 @@ pub fn sample(
 pub fn exam_named(session: Session, name: Str) -> ExamId {
   ExamId(session.exams.find_where(exam => exam.name == name) else panic("no such exam"))
 }
+
+// Each pin's row is like "Math,2027-05-10,9:00".
+pub fn with_pins(take session: Session, pins: Str) -> Session {
+  session.set_pins(
+    input.read_pins(session, "pins.csv", "exam,date,start\n{pins.replace(";", "\n")}")
+  )
+  session
+}

@@ -25,6 +25,9 @@ pub data Room { name: Text, seats: Positive, site: SiteId }
 pub data Student { name: Text, key: Text, extra_percent: Percent, exams: List<ExamId> }
 pub data Exam { name: Text, key: Text, minutes: Positive, students: List<StudentId> }
 
+// A pinned exam gets this period, or goes unplaced.
+pub type Pins = Map<ExamId, PeriodId>
+
 // The search, the audit and the report all rely on these claims.
 pub type Session {
   pub readonly periods: List<Period>,
@@ -34,6 +37,7 @@ pub type Session {
   pub readonly students: List<Student>,
   pub readonly empty_exams: List<Text>,      // Nobody is enrolled in these, so they need no place.
   pub readonly break_minutes: BreakMinutes,  // The least from a student's end to their next start.
+  pub readonly pins: Pins = Map(),
 }
   claim are_in_order(@periods)
   claim every room in @rooms { Int(room.site) < @sites.size }
@@ -56,6 +60,8 @@ pub fn Session.new(
 
   Session { periods, sites, rooms, exams, students, empty_exams, break_minutes }
 }
+
+pub fn Session.set_pins(edit self, take pins: Pins) { @pins = pins }
 
 // Each period lies within its date, and ends before any later one starts.
 pub spec fn are_in_order(periods: [Period]) -> Bool {
@@ -102,6 +108,10 @@ pub fn Session.period_ids(self) -> List<PeriodId> {
 
 pub fn Session.exam_ids(self) -> List<ExamId> { List.filled_by(@exams.size, at => ExamId(at)) }
 
+pub fn Session.period_at(self, start: Int) -> PeriodId? {
+  PeriodId(try @periods.find_where(period => period.start == start))
+}
+
 pub fn midnight(date: time.Date) -> Int { date.day_number() * minutes_per_day }
 
 pub fn Period.minutes(self) -> Int { @end - @start }
@@ -109,6 +119,15 @@ pub fn Period.minutes(self) -> Int { @end - @start }
 // Only an exam's ordinary length has to fit in the period. Extra time may run past its end.
 pub fn Session.is_long_enough(self, period: PeriodId, exam: ExamId) -> Bool {
   exam.minutes <= @periods[period].minutes()
+}
+
+pub fn Session.is_pinned_elsewhere(self, period: PeriodId, exam: ExamId) -> Bool {
+  @pins.get(exam) is some(pin) and pin != period
+}
+
+// Whether the exam could have this period, if no other were in the way.
+pub fn Session.allows(self, period: PeriodId, exam: ExamId) -> Bool {
+  @is_long_enough(period, exam) and not @is_pinned_elsewhere(period, exam)
 }
 
 pub fn with_extra_time(minutes: Positive, percent: Percent) -> Int {

@@ -12,7 +12,7 @@ pub data Mistake { file: Text, line: Int, message: Text }
 pub data Name { text: Text, key: Text }
 
 // Case, the width of a gap and characters that can't be seen make no difference to a key.
-fn key_of(text: Str) -> Text {
+pub fn key_of(text: Str) -> Text {
   visible = unicode.split_where(text, char => unicode.is_default_ignorable(char)).join("")
   unicode.name_key(unicode.words(visible).join(" "))
 }
