@@ -15,19 +15,36 @@ pub type Sittings = SideTable<PeriodId, List<Sitting>>
 pub type Draft {
   pub readonly session: read Session,
   pub readonly links: Links,
+  pub readonly stakes: SideTable<ExamId, Int>,  // What it costs to leave each exam out.
   pub readonly sittings: Sittings,
   pub readonly period_of: SideTable<ExamId, PeriodId?>,
   longest_stay: SideTable<PeriodId, Int>,  // The most minutes that anyone there writes for.
 }
 
 pub fn Draft.new(session: Session) -> Draft {
+  pinned_stake = stake_of_a_pinned_paper(session)
   Draft {
     session,
     links: conflicts.find_links(session),
+    stakes: SideTable.filled_by(session.exam_ids(), exam => {
+      exam.students.size * if session.pins.has(exam) { pinned_stake } else { 1 }
+    }),
     sittings: Sittings.filled(session.periods, []),
     period_of: SideTable<ExamId, PeriodId?>.filled(session.exams, none),
     longest_stay: SideTable<PeriodId, Int>.filled(session.periods, 0),
   }
+}
+
+// A pinned paper outranks any number of others, which count for one each.
+pub fn stake_of_a_pinned_paper(session: Session) -> Int {
+  session.exams.sum(exam => exam.students.size) + 1
+}
+
+pub fn Draft.stake(self, exams: [ExamId]) -> Int { exams.sum(exam => @stakes[exam]) }
+
+// Pinned exams choose their rooms first, and then the big ones.
+pub fn Draft.by_stake(self, exams: [ExamId]) -> List<ExamId> {
+  exams.sorted_by(exam => (-@stakes[exam], Int(exam)))
 }
 
 pub fn Draft.exams_in(self, period: PeriodId) -> List<ExamId> {

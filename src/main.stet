@@ -29,6 +29,7 @@ data Options {
   folder: cli.File,
   only: List<Section>,               // print just this section
   csv: Bool,                         // print a row for each paper, in place of the report
+  pins: cli.File?,                   // hold exams to the periods in this file: exam,date,start
   hardest: Positive = 20,            // how many students with hard days to list
   break_minutes: BreakMinutes = 30,  // the fewest minutes between a student's papers
   effort: u32 = 2000,                // how long to search, in swaps tried for each exam
@@ -39,7 +40,8 @@ Options is cli.Cli {
   folder as "FOLDER", only as "--only", break_minutes as "--break"
 }
 
-fn read_session(folder: Path, break_minutes: BreakMinutes) -> Session {
+fn read_session(options: Options) -> Session {
+  folder = options.folder.path()
   files = input.Files {
     periods: io.read_text("{folder}/periods.csv"),
     rooms: io.read_text("{folder}/rooms.csv"),
@@ -48,7 +50,12 @@ fn read_session(folder: Path, break_minutes: BreakMinutes) -> Session {
     extra_time: io.read_text("{folder}/extra_time.csv"),
   }
 
-  input.parse(files, break_minutes)
+  var session = input.parse(files, options.break_minutes)
+  if options.pins is some(file) {
+    session.set_pins(input.read_pins(session, file.text(), io.read_text(file.path())))
+  }
+
+  session
 }
 
 fn full_report(session: Session, timetable: Timetable, options: Options) -> Text {
@@ -76,7 +83,7 @@ fn complain(exit_code: u8, message: Str) -> u8 {
 
 fn main() -> u8 {
   options = cli.read<Options>("timetable") catch e { return cli.report(e) }
-  given = read_session(options.folder.path(), options.break_minutes) catch e {
+  given = read_session(options) catch e {
     return complain(exit_bad_input, match e {
       Mistake(mistake) => "{mistake.file}, line {mistake.line}: {mistake.message}"
       io.Error(error) => "{error.unquoted()}"

@@ -1,7 +1,7 @@
 // Gets as many exams as it can into the timetable, with no thought for how tiring it is.
 import random { Rng }
 import ./annealing
-import ./draft { Draft, largest_first }
+import ./draft { Draft, stake_of_a_pinned_paper }
 import ./seating
 import ./session { ExamId, PeriodId, Session }
 
@@ -18,9 +18,9 @@ const random_seating_share = 0.3
 // whether it placed any.
 pub fn fill_gaps(edit draft: Draft) -> Bool {
   waiting = draft.unplaced()
-  for exam in largest_first(draft.session, waiting) {
+  for exam in draft.by_stake(waiting) {
     for period in draft.session.period_ids() {
-      if not draft.session.is_long_enough(period, exam) { continue }
+      if not draft.session.allows(period, exam) { continue }
       if draft.clashes(exam, period).is_empty() and draft.seat(period, [exam]) { break }
     }
   }
@@ -28,25 +28,47 @@ pub fn fill_gaps(edit draft: Draft) -> Bool {
   draft.unplaced().size < waiting.size
 }
 
-// Forces unplaced exams into random periods, and then those that they displace, and keeps the state
-// that leaves out the fewest papers. It accepts setbacks, but smaller ones as it goes on.
+// Leaves out as few pinned papers as it can, and then as few others.
 pub fn make_room(edit draft: Draft, tries: Size, edit rng: Rng) {
-  exams = placeable(draft.session)
+  session = draft.session
+  exams = placeable(session)
+  pinned = exams.filter(exam => session.pins.has(exam))
+  pinned_stake = stake_of_a_pinned_paper(session)
+  if not pinned.is_empty() {
+    anneal(edit draft, pinned, pinned_stake, 0, tries * pinned.size / exams.size, edit rng)
+  }
+
+  left_out = draft.stake(pinned.filter(exam => draft.period_of[exam] is none))
+  anneal(edit draft, exams, 1, left_out, tries, edit rng)
+}
+
+// Forces those of these exams that are unplaced into random periods, and then those that they
+// displace, and keeps the state that leaves out the least. It accepts setbacks of some papers worth
+// `paper_stake` each, but fewer as it goes on, and stops early if it leaves out just `goal`.
+fn anneal(
+  edit draft: Draft,
+  exams: [ExamId],
+  paper_stake: Int,
+  goal: Int,
+  tries: Int,
+  edit rng: Rng,
+) {
   var waiting = exams.filter(exam => draft.period_of[exam] is none)
-  var best = draft.sittings, fewest_papers = papers(draft.session, waiting)
-  average_size = F64(papers(draft.session, exams)) / F64(exams.size)
+  var best = draft.sittings, least = draft.stake(waiting)
+  papers = exams.sum(exam => draft.session.exams[exam].students.size)
+  average_stake = F64(papers * paper_stake) / F64(exams.size)
   for done in 0..tries {
+    if least == goal { break }
     exam = rng.choice(waiting) else break
     period = PeriodId(rng.below(draft.session.periods.size))
     temperature = annealing.temperature(first_temperature, last_temperature, done, tries)
-    budget =
-      F64(papers(draft.session, [exam])) + annealing.tolerance(temperature * average_size, edit rng)
+    budget = F64(draft.stakes[exam]) + annealing.tolerance(temperature * average_stake, edit rng)
     displaced = try_to_force(edit draft, exam, period, budget, edit rng) else continue
     waiting.retain(other => other != exam)
-    waiting.append(displaced)
-    if papers(draft.session, waiting) < fewest_papers {
+    waiting.append(displaced.filter(other => exams.has(other)))
+    if draft.stake(waiting) < least {
       best = draft.sittings
-      fewest_papers = papers(draft.session, waiting)
+      least = draft.stake(waiting)
     }
   }
 
@@ -59,13 +81,11 @@ pub fn placeable(session: Session) -> List<ExamId> {
 }
 
 fn fits_alone(session: Session, exam: ExamId) -> Bool {
-  session.period_ids().any(period => session.is_long_enough(period, exam))
+  session.period_ids().any(period => session.allows(period, exam))
     and seating.find_seats(session, exam, seating.empty_rooms(session)) is not none
 }
 
-fn papers(session: Session, exams: [ExamId]) -> Int { exams.sum(exam => exam.students.size) }
-
-// Like `force`, but changes nothing if that would displace more than `budget` papers.
+// Like `force`, but changes nothing if that would displace a stake of more than `budget`.
 fn try_to_force(
   edit draft: Draft,
   exam: ExamId,
@@ -73,14 +93,14 @@ fn try_to_force(
   budget: F64,
   edit rng: Rng,
 ) -> List<ExamId>? {
-  if not draft.session.is_long_enough(period, exam) { return none }
+  if not draft.session.allows(period, exam) { return none }
   clashing = draft.clashes(exam, period)
-  if F64(papers(draft.session, clashing)) > budget { return none }
+  if F64(draft.stake(clashing)) > budget { return none }
   var at_stake = draft.periods_in_reach(period, [exam])
   for id in clashing.filter_map(other => draft.period_of[other]) { at_stake.push_unique(id) }
   saved = at_stake.map(id => (id, draft.sittings[id]))
   displaced = force(edit draft, exam, period, edit rng)
-  if F64(papers(draft.session, displaced)) <= budget { return displaced }
+  if F64(draft.stake(displaced)) <= budget { return displaced }
   for (id, sittings) in take saved {
     _ = draft.clear(id)
     draft.put_back(id, sittings)
@@ -111,7 +131,7 @@ fn force(edit draft: Draft, exam: ExamId, period: PeriodId, edit rng: Rng) -> Li
 }
 
 fn seat(edit draft: Draft, period: PeriodId, exams: [ExamId], is_random: Bool, edit rng: Rng) {
-  in_turn = largest_first(draft.session, exams)
+  in_turn = draft.by_stake(exams)
   if is_random {
     _ = draft.seat_at_random(period, in_turn, edit rng)
   } else {

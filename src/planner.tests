@@ -1,6 +1,7 @@
 // Plans small, crowded sessions, and judges each result by brute force from the generated values.
+import arrays
 import ./blockers { Blocker }
-import ./samples { sample }
+import ./samples { sample, with_pins }
 import ./session { BreakMinutes, ExamId, StudentId }
 
 type Few = Int where 1 <= it <= 4
@@ -197,14 +198,47 @@ fn for_each_student(
 
 fn number(name: Str) -> Int { name.to_int() else panic("every name here is a number") }
 
-test "a plan keeps the rules, and its blockers are exactly the real ones" (world: World, seed: u8) {
-  given = world.to_session()
-  planned = plan(given, seed, effort: 20)
+// The slot that each course is pinned to, if any.
+type Pins = [Slot?; 5]
+const no_pins: Pins = [none; 5]
+
+// A pin to a closed slot would be refused, so that course goes without one.
+fn World.usable(self, pins: Pins) -> Pins {
+  arrays.map(pins, pin => if pin is some(slot) and @slots().has(slot) { slot } else { none })
+}
+
+fn World.to_pinned_session(self, pins: Pins) -> Session {
+  rows = [0, 1, 2, 3, 4].filter_map(course => "{course},{(try pins[course]).row.cut_last(',').0}")
+  with_pins(@to_session(), rows.join(";"))
+}
+
+fn World.expect_reasons(
+  self,
+  given: Session,
+  found: [Blocker],
+  stays: [Stay],
+  course: Int,
+  slot: Slot,
+  pin: Slot?,
+) {
+  real: List<Text> = if (pin else slot) == slot {
+    @obstacles(stays, course, slot)
+  } else {
+    ["pinned"]
+  }
+
+  expect not real.is_empty()
+  expect found.flat_map(blocker => as_obstacles(given, blocker)).sorted() == real
+}
+
+// Checks every rule and every reason, and returns the stays.
+fn expect_sound(world: World, pins: Pins, given: Session, planned: Timetable) -> List<Stay> {
   var stays = List<Stay>()
   for list in planned.lists {
     course = number(given.exams[list.exam].name)
     slot = world.slots()[Int(list.period)]
     expect world.courses[course].length.minutes <= slot.minutes
+    expect (pins[course] else slot) == slot
     for student in list.students {
       added = world.stay(number(given.students[student].name), course, Int(list.room), slot)
       expect world.has_room_for(stays, added)
@@ -222,10 +256,16 @@ test "a plan keeps the rules, and its blockers are exactly the real ones" (world
 
     expect seated.is_empty()
     for period, slot in world.slots() {
-      found = listed.blockers[period].flat_map(blocker => as_obstacles(given, blocker))
-      expect not found.is_empty() and found.sorted() == world.obstacles(stays, at, slot)
+      world.expect_reasons(given, listed.blockers[period], stays, at, slot, pins[at])
     }
   }
+
+  stays
+}
+
+test "a plan keeps the rules, and its blockers are exactly the real ones" (world: World, seed: u8) {
+  given = world.to_session()
+  _ = expect_sound(world, no_pins, given, plan(given, seed, effort: 20))
 }
 
 // Grows `group` by each course in `stays` that overlaps it, directly or through others.
@@ -239,20 +279,32 @@ fn with_linked(group: [Stay], stays: [Stay]) -> List<Stay> {
   )
 }
 
-// Whether the courses from `course` on can join `chosen` with fewer than `limit` papers left out.
-// It tries every slot for each, and seats again all that it could compete with for a hall.
-fn World.can_beat(self, limit: Int, chosen: [Stay] = [], course: Size = 0) -> Bool {
+// There are at most 30 papers, so a pinned one outranks all the rest.
+fn World.stake(self, pins: Pins, course: Int) -> Int {
+  @courses[course].people().size * if pins[course] is none { 1 } else { 100 }
+}
+
+// Whether the courses from `course` on can join `chosen` with a stake of less than `limit` left
+// out. It tries every slot for each, and seats again all that it could compete with for a hall.
+fn World.can_beat(
+  self,
+  limit: Int,
+  pins: Pins = no_pins,
+  chosen: [Stay] = [],
+  course: Size = 0,
+) -> Bool {
   if limit <= 0 { return false }
   if course == @courses.size { return true }
   can_place = @slots().any(slot => {
     added = @wanted(course, slot)
     @courses[course].length.minutes <= slot.minutes
+      and (pins[course] else slot) == slot
       and not added.any(one => chosen.any(stay => @is_too_close(stay, one)))
       and @can_seat([], with_linked(added, chosen))
-      and @can_beat(limit, chosen + added, course + 1)
+      and @can_beat(limit, pins, chosen + added, course + 1)
   })
 
-  can_place or @can_beat(limit - @courses[course].people().size, chosen, course + 1)
+  can_place or @can_beat(limit - @stake(pins, course), pins, chosen, course + 1)
 }
 
 test "no other plan leaves out fewer papers" (world: World, seed: u8) {
@@ -260,6 +312,19 @@ test "no other plan leaves out fewer papers" (world: World, seed: u8) {
   planned = plan(given, seed, effort: 2000)
   left_out = planned.unplaced.sum(entry => given.exams[entry.exam].students.size)
   expect world.can_beat(left_out + 1) and not world.can_beat(left_out)
+}
+
+test "a plan keeps its pins, and none leaves out fewer pinned papers, or then fewer others" (
+  world: World,
+  wanted: Pins,
+  seed: u8,
+) {
+  pins = world.usable(wanted)
+  given = world.to_pinned_session(pins)
+  planned = plan(given, seed, effort: 2000)
+  _ = expect_sound(world, pins, given, planned)
+  left_out = planned.unplaced.sum(entry => world.stake(pins, number(given.exams[entry.exam].name)))
+  expect world.can_beat(left_out + 1, pins) and not world.can_beat(left_out, pins)
 }
 
 table Misfit | row: Str {

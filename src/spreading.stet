@@ -119,8 +119,8 @@ fn random_swap(draft: Draft, penalties: Penalties, placed: [ExamId], edit rng: R
 }
 
 // Grows the group to take in every exam of the two periods that shares a student with it. Returns
-// none if the swap would put an exam in too short a period, or too close to a student's next or
-// last paper.
+// none if the swap would move a pinned exam, or put one in too short a period or too close to a
+// student's next or last paper.
 fn linked_swap(
   draft: Draft,
   penalties: Penalties,
@@ -139,7 +139,7 @@ fn linked_swap(
       (second, first)
     }
 
-    if not draft.session.is_long_enough(target, exam) { return none }
+    if not draft.session.allows(target, exam) { return none }
     for link in draft.links[exam] {
       var other = draft.period_of[link.other] else continue
       if other == target {
