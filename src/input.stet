@@ -1,6 +1,7 @@
 // Turns the registrar's CSV files into a Session, or fails with the first mistake in them.
 // The readers claim to drop no row: each keeps one item for every `next_row` but the last.
 import time
+import ./kept { Kept, Paper, Place, Start }
 import ./roster { Enrollment, ListedExam, Records, Roster }
 import ./session {
   BreakMinutes, ExamId, Percent, Period, PeriodId, Pins, Room, Session, SiteId, midnight,
@@ -71,6 +72,11 @@ fn read_periods(text: Str) -> List<Period> {
 
 fn read_date(sheet: Sheet) -> time.Date {
   time.Date.parse(sheet.cell("date")) else fail sheet.bad_cell("date", "like 2027-05-10")
+}
+
+fn read_start(sheet: Sheet) -> Start {
+  date = read_date(sheet)
+  Start { date, minute: midnight(date) + read_time(sheet, "start") }
 }
 
 fn read_time(sheet: Sheet, column: Str) -> Int {
@@ -207,12 +213,32 @@ pub fn read_pins(session: Session, file: Str, text: Str) -> Pins {
     }
 
     if not seen.add(name.key) { fail sheet.mistake("exam {name.text} is pinned twice") }
-    period = session.period_at(midnight(read_date(sheet)) + read_time(sheet, "start"))
-      else fail sheet.mistake(
-        "period {sheet.cell("date")} {sheet.cell("start")} isn't in periods.csv"
-      )
+    period = session.period_at(read_start(sheet).minute) else fail sheet.mistake(
+      "period {sheet.cell("date")} {sheet.cell("start")} isn't in periods.csv"
+    )
     if exam_ids.get(name.key) is some(exam) { pins[exam] = period }
   }
 
   pins
+}
+
+// Reads what `--csv` printed. `file` is the name to give in a refusal.
+pub fn read_kept(file: Str, text: Str) -> Kept {
+  claim if succeeds { result.papers.size == Sheet.next_row.calls.size - 1 }
+
+  var sheet = Sheet.open(file, text, ["student", "exam", "date", "start", "room"])
+  var kept = Kept.new()
+  while sheet.next_row() {
+    student = sheet.name("student")
+    exam = sheet.name("exam")
+    place = Place { start: read_start(sheet), room: sheet.name("room") }
+    kept.add(Paper { student, exam, place }) catch refusal {
+      fail sheet.mistake(match refusal {
+        :given_twice => "exam {exam.text} is listed twice for student {student.text}"
+        :two_starts => "exam {exam.text} has another start above"
+      })
+    }
+  }
+
+  kept
 }

@@ -1,4 +1,4 @@
-import ./samples { afternoon, files, morning, sample, tuesday, with_pins }
+import ./samples { afternoon, files, morning, published, sample, tuesday, with_pins }
 
 fn complaint(given: Files) -> Text {
   _ = parse(given, break_minutes: 0) catch e { return "{e.file}:{e.line}: {e.message}" }
@@ -86,6 +86,33 @@ test "mistakes in the pins" {
   expect with_pins(given, "Math,2027-05-10,9:00;Latin,2027-05-10,9:00;{row}") fails sheet.Mistake {
     file: "pins.csv",
     line: 4,
+    message,
+  }
+}
+
+test "a kept paper's end is ignored, and its start may be spelled in any way" {
+  text = "Room,End,Start,Date,Exam,Student\nHall,?,9:00,2027-05-10,Law,Ada\n\nGym,,09:00:00,2027-05-10,LAW,Bea"
+  found = read_kept("kept.csv", text)
+  expect found.papers.map((key, paper) => "{key.0} {key.1} {paper.place.room.text}")
+    == ["ada law Hall", "bea law Gym"]
+  expect found.starts.size == 1
+}
+
+test "mistakes in the kept papers" {
+  (row, message) = each(
+    ("ADA,law,2027-05-10,9:00,Hall", "exam law is listed twice for student ADA"),
+    ("Bea,law,2027-05-11,9:00,Hall", "exam law has another start above"),
+    ("Bea,Law,2027-05-10,9:01,Hall", "exam Law has another start above"),
+    ("Bea,Law,2027-05-10,9am,Hall", `start must be like 9:00 or 14:30, not "9am"`),
+    ("Bea,Law,2027-05-10,9:00,", "room is blank"),
+    (
+      `Bea,Law,2027-05-10,9:00,";Cy,Law,2027-05-10,9:00,"`,
+      "a cell runs over more than one line, so check its quote marks",
+    ),
+  )
+  expect published("Ada,Law,2027-05-10,9:00,Hall;{row}") fails sheet.Mistake {
+    file: "kept.csv",
+    line: 3,
     message,
   }
 }

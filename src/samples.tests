@@ -1,5 +1,6 @@
 // Small sessions for tests, written in a line or two.
 import ./input { Files }
+import ./kept { Kept }
 import ./session { BreakMinutes, ExamId, Session }
 
 // Monday has a morning, an afternoon that starts an hour later, and an evening.
@@ -46,4 +47,9 @@ pub fn with_pins(take session: Session, pins: Str) -> Session {
     input.read_pins(session, "pins.csv", "exam,date,start\n{pins.replace(";", "\n")}")
   )
   session
+}
+
+// Each paper's row is like "ann,Math,2027-05-10,9:00,Hall".
+pub fn published(papers: Str) -> Kept {
+  input.read_kept("kept.csv", "student,exam,date,start,room\n{papers.replace(";", "\n")}")
 }
