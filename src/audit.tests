@@ -1,6 +1,6 @@
 // The proof says that the audit matches rules.stet. These say that both match what was meant.
-import ./samples { afternoon, exam_named, morning, sample, with_pins }
-import ./session { BreakMinutes, PeriodId, RoomId, StudentId }
+import ./samples { afternoon, exam_named, lists_of, morning, sample, with_pins }
+import ./session { BreakMinutes }
 import ./timetable { Unplaced }
 
 fn college(break_minutes: BreakMinutes = 0) -> Session {
@@ -11,23 +11,6 @@ fn college(break_minutes: BreakMinutes = 0) -> Session {
     extra_time: "ann,34",
     break_minutes,
   )
-}
-
-// Each list is written as its exam, its period's position, its room and its students.
-fn lists_of(session: Session, text: Str) -> List<RoomList> {
-  text.split(';').map(row => {
-    words = row.words().list()
-    RoomList {
-      exam: exam_named(session, words[0]),
-      period: PeriodId(words[1].to_int() else panic("not a period")),
-      room: RoomId(
-        session.rooms.find_where(room => room.name == words[2]) else panic("not a room")
-      ),
-      students: words[3..].map(name => {
-        StudentId(session.students.find_where(one => one.name == name) else panic("not a student"))
-      }),
-    }
-  })
 }
 
 test "sound timetables pass, and each kind of fault is caught" {

@@ -43,6 +43,21 @@ pub fn find_blockers(
   )
 }
 
+// What blocks just this period.
+pub fn against(
+  session: Session,
+  lists: [RoomList],
+  exam: ExamId,
+  period: PeriodId,
+) -> List<Blocker> {
+  claim every blocker: Blocker {
+    result.has(blocker) == blocks(session, lists, exam, Int(period), blocker)
+  }
+
+  openings = Openings.new(session, lists, period.start)
+  blockers_in(session, lists, openings, neighbors_of(session, lists, exam), exam, Int(period))
+}
+
 fn blockers_in(
   session: Session,
   lists: [RoomList],

@@ -114,6 +114,7 @@ fn read_rooms(text: Str) -> (List<Text>, List<Room>) {
     if not site_ids.has(site.key) { sites.push(site.text) }
     rooms.push(Room {
       name: name.text,
+      key: name.key,
       seats: sheet.number("seats", least: 1),
       site: site_ids.get_or_insert(site.key, SiteId(site_ids.size)),
     })

@@ -2,8 +2,11 @@
 import time
 import unicode { format_table }
 import ./blockers { Blocker }
+import ./changes { changed_papers, departures }
 import ./days { BusyDay }
+import ./kept { Kept, Place, Start }
 import ./session { ExamId, Period, Session, StudentId, midnight, minutes_per_day }
+import ./sheet { key_of }
 import ./timetable { RoomList, Timetable }
 
 const weekdays: [Str; 7] = ["Mon", "Tue", "Wed", "Thu", "Fri", "Sat", "Sun"]
@@ -14,14 +17,20 @@ const names_per_clash = 3
 fn day_text(date: time.Date) -> Text { "{weekdays[date.weekday() - 1]} {date}" }
 
 // A time on the period's day, such as 09:00, or after it, such as 00:30+1d.
-fn clock_text(period: Period, minute: Int) -> Text {
-  elapsed = minute - midnight(period.date)
+fn clock_text(period: Period, minute: Int) -> Text { clock_text_on(period.date, minute) }
+
+fn clock_text_on(date: time.Date, minute: Int) -> Text {
+  elapsed = minute - midnight(date)
   clock = "{(elapsed / 60 % 24).zero_pad(2)}:{(elapsed % 60).zero_pad(2)}"
   if elapsed < minutes_per_day { clock } else { "{clock}+{elapsed / minutes_per_day}d" }
 }
 
+fn start_text(start: Start) -> Text {
+  "{day_text(start.date)} {clock_text_on(start.date, start.minute)}"
+}
+
 fn period_text(period: Period) -> Text {
-  "{day_text(period.date)} {clock_text(period, period.start)}"
+  start_text(Start { date: period.date, minute: period.start })
 }
 
 fn counted(count: Int, noun: Str) -> Text { count.with_noun(noun, "{noun}s") }
@@ -44,6 +53,50 @@ pub fn summary(session: Session, timetable: Timetable, busy_days: [BusyDay]) -> 
   }
 
   text
+}
+
+// Whom to tell, and why each exam that left its period had to.
+pub fn changes(session: Session, kept: Kept, lists: [RoomList]) -> Text {
+  var text = "CHANGES\n" + change_table(session, kept, lists)
+  for departure in departures(session, kept, lists).sorted_by(one => one.exam.name[..]) {
+    exam = departure.exam
+    text.add("\n{exam.name} can't stay at {start_text(departure.start)}\n")
+    match departure.cause {
+      :period_gone => text.add("  the period is no longer listed\n")
+      :blocked(period, blockers) => for blocker in blockers {
+        text.add("  {blocker_text(session, exam, session.periods[period], blocker)}\n")
+      }
+    }
+  }
+
+  text
+}
+
+fn change_table(session: Session, kept: Kept, lists: [RoomList]) -> Text {
+  changed = changed_papers(session, kept, lists)
+  if changed.is_empty() { return "None.\n" }
+
+  // Each name has one spelling, so that a student's rows stay together.
+  var students = Map.of(session.students, student => (copy student.key, copy student.name))
+  var exams = Map.of(session.exams, exam => (copy exam.key, copy exam.name))
+  for name in session.empty_exams { exams[key_of(name)] = name }
+  for (student, exam), paper in kept.papers {
+    if not students.has(student) { students[student] = paper.student.text }
+    if not exams.has(exam) { exams[exam] = paper.exam.text }
+  }
+
+  var rows: List<List<Text>> = [["Student", "Exam", "Was", "Now"]]
+  for change in changed {
+    (student, exam) = change.paper
+    rows.push([students[student], exams[exam], place_text(change.was), place_text(change.now)])
+  }
+
+  rows[1..].sort()
+  format_table(rows, [])
+}
+
+fn place_text(place: Place?) -> Text {
+  if place is some(given) { "{start_text(given.start)}, {given.room.text}" } else { "none" }
 }
 
 // One row for each exam in each of its rooms.

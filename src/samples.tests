@@ -1,7 +1,8 @@
 // Small sessions for tests, written in a line or two.
 import ./input { Files }
 import ./kept { Kept }
-import ./session { BreakMinutes, ExamId, Session }
+import ./session { BreakMinutes, ExamId, PeriodId, RoomId, Session, StudentId }
+import ./timetable { RoomList }
 
 // Monday has a morning, an afternoon that starts an hour later, and an evening.
 pub const morning = "2027-05-10,9:00,12:00"
@@ -52,4 +53,21 @@ pub fn with_pins(take session: Session, pins: Str) -> Session {
 // Each paper's row is like "ann,Math,2027-05-10,9:00,Hall".
 pub fn published(papers: Str) -> Kept {
   input.read_kept("kept.csv", "student,exam,date,start,room\n{papers.replace(";", "\n")}")
+}
+
+// Each list is written as its exam, its period's position, its room and its students.
+pub fn lists_of(session: Session, text: Str) -> List<RoomList> {
+  text.split(';').map(row => {
+    words = row.words().list()
+    RoomList {
+      exam: exam_named(session, words[0]),
+      period: PeriodId(words[1].to_int() else panic("not a period")),
+      room: RoomId(
+        session.rooms.find_where(room => room.name == words[2]) else panic("not a room")
+      ),
+      students: words[3..].map(name => {
+        StudentId(session.students.find_where(one => one.name == name) else panic("not a student"))
+      }),
+    }
+  })
 }

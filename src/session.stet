@@ -19,9 +19,8 @@ pub type StudentId = index of Session.students
 // Times are wall-clock minutes since 1970, so that extra time can run past midnight.
 pub data Period { date: time.Date, start: Int, end: Int }
 
-pub data Room { name: Text, seats: Positive, site: SiteId }
-
-// Two names stand for the same student, or the same exam, if they have the same key.
+// Two names stand for the same room, student or exam if they have the same key.
+pub data Room { name: Text, key: Text, seats: Positive, site: SiteId }
 pub data Student { name: Text, key: Text, extra_percent: Percent, exams: List<ExamId> }
 pub data Exam { name: Text, key: Text, minutes: Positive, students: List<StudentId> }
 
