@@ -1,14 +1,22 @@
 // A timetable that's being worked on, and what it leaves free.
 import random { Rng }
 import ./conflicts { Links }
+import ./homes { Homes, Offer }
+import ./kept { Kept }
 import ./seating { Part, Vacancies }
-import ./session { ExamId, PeriodId, Session }
+import ./session { ExamId, PeriodId, Session, StudentId }
 
 // Seating every exam of a busy period at random would almost never pack it well.
 const exams_to_disturb = 3.0
 
 // An exam with its rooms. It belongs to one period, so all its parts start together.
-pub data Sitting { exam: ExamId, parts: List<Part> }
+pub data Sitting {
+  exam: ExamId,
+  parts: List<Part>,
+  // The order that the parts take them in, if not the exam's own.
+  students: List<StudentId>? = none,
+  rooms_kept: Int = 0,  // The papers that were given their kept rooms.
+}
 
 pub type Sittings = SideTable<PeriodId, List<Sitting>>
 
@@ -16,12 +24,13 @@ pub type Draft {
   pub readonly session: read Session,
   pub readonly links: Links,
   pub readonly stakes: SideTable<ExamId, Int>,  // What it costs to leave each exam out.
+  pub readonly homes: Homes,
   pub readonly sittings: Sittings,
   pub readonly period_of: SideTable<ExamId, PeriodId?>,
   longest_stay: SideTable<PeriodId, Int>,  // The most minutes that anyone there writes for.
 }
 
-pub fn Draft.new(session: Session) -> Draft {
+pub fn Draft.new(session: Session, kept: Kept = Kept.new()) -> Draft {
   pinned_stake = stake_of_a_pinned_paper(session)
   Draft {
     session,
@@ -29,6 +38,7 @@ pub fn Draft.new(session: Session) -> Draft {
     stakes: SideTable.filled_by(session.exam_ids(), exam => {
       exam.students.size * if session.pins.has(exam) { pinned_stake } else { 1 }
     }),
+    homes: homes.find_homes(session, kept),
     sittings: Sittings.filled(session.periods, []),
     period_of: SideTable<ExamId, PeriodId?>.filled(session.exams, none),
     longest_stay: SideTable<PeriodId, Int>.filled(session.periods, 0),
@@ -83,19 +93,38 @@ fn Draft.vacancies(self, period: PeriodId, exams: [ExamId]) -> Vacancies {
   for other in @periods_in_reach(period, exams) {
     for sitting in @sittings[other] {
       for part in sitting.parts {
-        edit vacancy = vacancies[part.room]
-        if other == period {
-          vacancy.fill(part.seats, sitting.exam.minutes)
-        } else if other > period {
-          vacancy.free_minutes = min(vacancy.free_minutes, other.start - period.start)
-        } else if other.start + part.minutes > period.start {
-          vacancy.seats = 0
-        }
+        vacancies[part.room].set_aside(part, sitting.exam.minutes, other.start - period.start)
       }
     }
   }
 
   vacancies
+}
+
+pub fn Draft.offer(self, period: PeriodId, exam: ExamId) -> Offer {
+  free = @vacancies(period, [exam])
+  var spare = copy free
+  for other: ExamId, listed in @session.exams {
+    if @period_of[other] is not none or other == exam { continue }
+    home = @homes[other] else continue
+    gap = home.period.start - period.start
+    for part in home.parts {
+      // A room may no longer hold all who were kept in it.
+      edit vacancy = spare[part.room]
+      if gap == 0 {
+        vacancy.seats = max(vacancy.seats_for(listed.minutes), part.seats)
+      }
+
+      vacancy.set_aside(part, listed.minutes, gap)
+    }
+  }
+
+  Offer { free, spare }
+}
+
+// The seats that disturb the kept papers least, if there are any.
+pub fn Draft.find_sitting(self, period: PeriodId, exam: ExamId) -> Sitting? {
+  homes.find_sitting(@session, exam, @homes[exam], period, @offer(period, exam))
 }
 
 // Seats these exams in turn, beside those that are already there. It leaves out any that finds no
@@ -142,6 +171,11 @@ pub fn Draft.seat_at_random(
 
 fn Draft.add(edit self, period: PeriodId, take sitting: Sitting, edit vacancies: Vacancies) {
   for part in sitting.parts { vacancies[part.room].fill(part.seats, sitting.exam.minutes) }
+  @put(period, sitting)
+}
+
+// The caller sees to it that the seats are free.
+pub fn Draft.put(edit self, period: PeriodId, take sitting: Sitting) {
   @record(period, sitting)
   @sittings[period].push(sitting)
 }

@@ -11,8 +11,8 @@ pub data Vacancy {
 
 pub type Vacancies = SideTable<RoomId, Vacancy>
 
-// The share of an exam that sits in one room. An exam's parts take its students in order.
-// `minutes` is how long the room is needed, with extra time.
+// The share of an exam that sits in one room. `minutes` is how long the room is needed, with extra
+// time.
 pub data Part { room: RoomId, seats: Int, minutes: Int }
 
 pub fn empty_rooms(session: Session) -> Vacancies {
@@ -27,6 +27,17 @@ pub fn Vacancy.seats_for(self, exam_minutes: Int) -> Int {
 pub fn Vacancy.fill(edit self, seats: Int, exam_minutes: Int) {
   @seats -= seats
   @exam_minutes = exam_minutes
+}
+
+// Takes out what a part of an exam needs, if that starts `gap` minutes after this period does.
+pub fn Vacancy.set_aside(edit self, part: Part, exam_minutes: Int, gap: Int) {
+  if gap == 0 {
+    @fill(part.seats, exam_minutes)
+  } else if gap > 0 {
+    @free_minutes = min(@free_minutes, gap)
+  } else if part.minutes > -gap {
+    @seats = 0
+  }
 }
 
 // Closes some rooms and shrinks others, so that `find_seats` can come up with any seating at all.
@@ -139,7 +150,7 @@ fn seats_at_site(
 
 // Of two rooms that both hold everyone, one that's in use is better, and then the tighter fit.
 // Otherwise the larger is.
-fn is_better(room: Vacancy, other: Vacancy, waiting: Int) -> Bool {
+pub fn is_better(room: Vacancy, other: Vacancy, waiting: Int) -> Bool {
   if min(room.seats, other.seats) < waiting { return room.seats > other.seats }
   (room.exam_minutes is none, room.seats) < (other.exam_minutes is none, other.seats)
 }

@@ -34,8 +34,9 @@ pub fn room_lists(draft: Draft) -> List<RoomList> {
 
 fn lists_for(session: Session, period: PeriodId, sitting: Sitting) -> List<RoomList> {
   var lists = List<RoomList>(), seated = 0
+  in_order = sitting.students else sitting.exam.students
   for part in sitting.parts {
-    students = sitting.exam.students[seated..seated + part.seats]
+    students = in_order[seated..seated + part.seats]
     lists.push(RoomList { exam: sitting.exam, period, room: part.room, students })
     seated += part.seats
   }
