@@ -48,6 +48,12 @@ fn is_same_place(a: Place, b: Place) -> Bool {
   a.start.minute == b.start.minute and a.room.key == b.room.key
 }
 
+// Whether something blocks each exam from the kept period that it has left.
+pub fn are_all_needed(session: Session, kept: Kept, lists: [RoomList]) -> Bool {
+  not departures(session, kept, lists)
+    .any(one => one.cause is :blocked(_, found) and found.is_empty())
+}
+
 pub fn departures(session: Session, kept: Kept, lists: [RoomList]) -> List<Departure> {
   session.exam_ids().filter_map(exam => departure(session, kept, lists, exam))
 }

@@ -35,8 +35,9 @@ test "new, moved, withdrawn and unplaced papers are listed, by student and then 
 test "an exam isn't blocked by its own new place" {
   given = sample([morning, afternoon], "Hall,1,N", "Math,180,ann", "ann,50")
   kept = published("ann,Math,2027-05-10,9:00,Hall")
-  expect departures(given, kept, lists_of(given, "Math 1 Hall ann")).map(one => copy one.cause)
-    == [:blocked(PeriodId(0), [])]
+  lists = lists_of(given, "Math 1 Hall ann")
+  expect departures(given, kept, lists).map(one => copy one.cause) == [:blocked(PeriodId(0), [])]
+  expect not are_all_needed(given, kept, lists)
 }
 
 test "a period that has gone is the only reason, even for a pinned exam" {

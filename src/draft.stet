@@ -61,6 +61,11 @@ pub fn Draft.exams_in(self, period: PeriodId) -> List<ExamId> {
   @sittings[period].map(sitting => sitting.exam)
 }
 
+// Whether the exam is in its kept period.
+pub fn Draft.is_home(self, exam: ExamId) -> Bool {
+  @homes[exam] is some(home) and @period_of[exam] == home.period
+}
+
 pub fn Draft.placed(self) -> List<ExamId> {
   @session.exam_ids().filter(exam => @period_of[exam] is not none)
 }
@@ -203,11 +208,14 @@ pub fn Draft.put_back(edit self, period: PeriodId, take sittings: List<Sitting>)
   @sittings[period] = sittings
 }
 
-// Takes a placed exam out, and leaves the others in their seats.
-pub fn Draft.remove(edit self, exam: ExamId) {
+// Takes a placed exam out, and leaves the others in their seats. Returns the seats that it had.
+pub fn Draft.remove(edit self, exam: ExamId) -> Sitting {
   period = @period_of[exam] else panic("only a placed exam is removed")
-  staying = @clear(period).filter(sitting => sitting.exam != exam)
+  var staying = @clear(period)
+  at = staying.find_where(sitting => sitting.exam == exam) else panic("an exam is in its period")
+  removed = staying.remove(at)
   @put_back(period, staying)
+  removed
 }
 
 // Goes back to an earlier copy of `sittings`.

@@ -4,6 +4,7 @@ import io
 import system
 import ./days
 import ./input
+import ./kept { Kept }
 import ./planner
 import ./reasons
 import ./report
@@ -16,7 +17,7 @@ const exit_unplaced: u8 = 1
 const exit_bad_input: u8 = 2
 const exit_output_lost: u8 = 3
 
-type Section = summary | unplaced | timetable | hardest | rooms
+type Section = summary | changes | unplaced | timetable | hardest | rooms
 
 // Places exams in periods and rooms. FOLDER holds these CSV files, with these headings:
 //
@@ -30,11 +31,14 @@ data Options {
   only: List<Section>,               // print just this section
   csv: Bool,                         // print a row for each paper, in place of the report
   pins: cli.File?,                   // hold exams to the periods in this file: exam,date,start
+  keep: cli.File?,                   // change as little as possible of what --csv printed before
   hardest: Positive = 20,            // how many students with hard days to list
   break_minutes: BreakMinutes = 30,  // the fewest minutes between a student's papers
   effort: u32 = 2000,                // how long to search, in swaps tried for each exam
   seed: Int = 1,                     // another seed gives another timetable
-} where not csv or only.is_empty(), "--csv can't be used with --only"
+}
+  where not csv or only.is_empty(), "--csv can't be used with --only",
+    keep is not none or not only.has(:changes), "--only changes needs --keep"
 
 Options is cli.Cli {
   folder as "FOLDER", only as "--only", break_minutes as "--break"
@@ -58,16 +62,24 @@ fn read_session(options: Options) -> Session {
   session
 }
 
-fn full_report(session: Session, timetable: Timetable, options: Options) -> Text {
+fn read_kept(options: Options) -> Kept {
+  file = options.keep else return Kept.new()
+  input.read_kept(file.text(), io.read_text(file.path()))
+}
+
+fn full_report(session: Session, kept: Kept, timetable: Timetable, options: Options) -> Text {
   proved require session.break_minutes == options.break_minutes
   proved require rules.keeps_the_rules(session, timetable)
   proved require reasons.explains_the_unplaced(session, timetable)
 
   if options.csv { return report.as_csv(session, timetable) }
   busy_days = days.busy_days(session, timetable)
-  wanted = Section.all.filter(section => options.only.is_empty() or options.only.has(section))
+  wanted = Section.all
+    .filter(section => options.only.is_empty() or options.only.has(section))
+    .filter(section => section != :changes or options.keep is not none)
   sections = wanted.map(section => match section {
     :summary => report.summary(session, timetable, busy_days)
+    :changes => report.changes(session, kept, timetable.lists)
     :unplaced => report.unplaced(session, timetable)
     :timetable => report.schedule(session, timetable)
     :hardest => report.hardest_days(session, busy_days, options.hardest)
@@ -83,15 +95,15 @@ fn complain(exit_code: u8, message: Str) -> u8 {
 
 fn main() -> u8 {
   options = cli.read<Options>("timetable") catch e { return cli.report(e) }
-  given = read_session(options) catch e {
+  (given, kept) = (read_session(options), read_kept(options)) catch e {
     return complain(exit_bad_input, match e {
       Mistake(mistake) => "{mistake.file}, line {mistake.line}: {mistake.message}"
       io.Error(error) => "{error.unquoted()}"
     })
   }
 
-  planned = planner.plan(given, options.seed, options.effort)
-  io.write_stdout(full_report(given, planned, options)) catch e {
+  planned = planner.plan(given, options.seed, options.effort, kept)
+  io.write_stdout(full_report(given, kept, planned, options)) catch e {
     return complain(exit_output_lost, "the output is incomplete: {e}")
   }
 

@@ -2,7 +2,7 @@
 import server/scenarios { CommandResult, run_command }
 import ./samples { afternoon, files, morning, tuesday }
 
-fn run(given: input.Files, arguments: Str = "in", pins: Str = "") -> CommandResult {
+fn run(given: input.Files, arguments: Str = "in", pins: Str = "", kept: Str = "") -> CommandResult {
   var result = CommandResult {}
   scenarios.run(
     main,
@@ -14,6 +14,7 @@ fn run(given: input.Files, arguments: Str = "in", pins: Str = "") -> CommandResu
       ("in/enrollments.csv", given.enrollments.bytes),
       ("in/extra_time.csv", given.extra_time.bytes),
       ("pins.csv", "exam,date,start\n{pins.replace(";", "\n")}".bytes),
+      ("published.csv", kept.bytes),
     ],
     () => { result = run_command("{arguments} --effort 50") },
   )
@@ -390,4 +391,153 @@ test "a bad or missing file of pins prints no timetable" with scenarios {
   )
   expect run(split_and_shared(), "in --pins {file}", "Latin,2027-05-10,09:00")
     == CommandResult { exit_code: 2, stderr: "timetable: {message}\n" }
+}
+
+test "a kept timetable that still works comes back unchanged" with scenarios {
+  periods = [morning, afternoon, "2027-05-12,09:00,12:00"]
+  given = files(periods, "Hall,10,North;Annex,2,North", "Law,120,Ada Bea Chen;Art,120,Ada Bea")
+  kept = """
+    student,exam,date,start,end,room
+    Ada,Law,2027-05-10,09:00,11:00,Annex
+    Ada,Art,2027-05-10,13:00,15:00,Annex
+    Bea,Law,2027-05-10,09:00,11:00,Hall
+    Bea,Art,2027-05-10,13:00,15:00,Annex
+    Chen,Law,2027-05-10,09:00,11:00,Annex
+    """
+  expect run(given, "in --keep published.csv --csv --seed 7", kept: kept)
+    == CommandResult { stdout: kept + "\n" }
+}
+
+test "what --csv prints can be kept, and the changes come after the summary" with scenarios {
+  given = each(awkward_names(), split_and_shared())
+  before = run(given).stdout
+  after = run(given, "in --keep published.csv --seed 2", kept: run(given, "in --csv").stdout).stdout
+  expect after == before.replace("\nEXAMS THAT", "\nCHANGES\nNone.\n\nEXAMS THAT")
+}
+
+const changes_only = "in --keep published.csv --only changes"
+
+test "a late student moves the exam with fewer kept papers" with scenarios {
+  given = files([morning, tuesday], "Hall,10,North", "Art,120,Dev Ada;Law,120,Ada Bea Chen")
+  kept = """
+    student,exam,date,start,end,room
+    Ada,Law,2027-05-10,09:00,11:00,Hall
+    Bea,Law,2027-05-10,09:00,11:00,Hall
+    Chen,Law,2027-05-10,09:00,11:00,Hall
+    Dev,Art,2027-05-10,09:00,11:00,Hall
+    """
+  expect run(given, changes_only, kept: kept) == CommandResult {
+    stdout: """
+      CHANGES
+      Student  Exam  Was                         Now
+      Ada      Art   none                        Tue 2027-05-11 09:00, Hall
+      Dev      Art   Mon 2027-05-10 09:00, Hall  Tue 2027-05-11 09:00, Hall
+
+      Art can't stay at Mon 2027-05-10 09:00
+        clashes with Law for Ada
+
+      """,
+  }
+}
+
+test "students, exams and rooms may have gone" with scenarios {
+  given = files([morning, tuesday], "Hall,2,North;Annex,4,North", "Law,120,Ada Bea Chen Dev")
+  kept = """
+    student,exam,date,start,end,room
+    Ada,Law,2027-05-10,09:00,11:00,Annex
+    Ada,Art,2027-05-11,09:00,11:00,Hall
+    Bea,Law,2027-05-10,09:00,11:00,Hall
+    Chen,Law,2027-05-10,09:00,11:00,Hall
+    Dev,Law,2027-05-10,09:00,11:00,Loft
+    Eve,Law,2027-05-10,09:00,11:00,Annex
+    """
+  expect run(given, changes_only, kept: kept) == CommandResult {
+    stdout: """
+      CHANGES
+      Student  Exam  Was                          Now
+      Ada      Art   Tue 2027-05-11 09:00, Hall   none
+      Dev      Law   Mon 2027-05-10 09:00, Loft   Mon 2027-05-10 09:00, Annex
+      Eve      Law   Mon 2027-05-10 09:00, Annex  none
+
+      """,
+  }
+}
+
+test "an exam moves to make room for one that has lost its period" with scenarios {
+  periods = [morning, "2027-05-11,09:00,11:00"]
+  given = files(periods, "Hall,10,North", "Law,180,Ada Bea;Art,120,Ada Chen Dev")
+  kept = """
+    student,exam,date,start,end,room
+    Ada,Art,2027-05-10,09:00,11:00,Hall
+    Ada,Law,2027-05-12,09:00,12:00,Hall
+    Bea,Law,2027-05-12,09:00,12:00,Hall
+    Chen,Art,2027-05-10,09:00,11:00,Hall
+    Dev,Art,2027-05-10,09:00,11:00,Hall
+    """
+  expect run(given, changes_only, kept: kept) == CommandResult {
+    stdout: """
+      CHANGES
+      Student  Exam  Was                         Now
+      Ada      Art   Mon 2027-05-10 09:00, Hall  Tue 2027-05-11 09:00, Hall
+      Ada      Law   Wed 2027-05-12 09:00, Hall  Mon 2027-05-10 09:00, Hall
+      Bea      Law   Wed 2027-05-12 09:00, Hall  Mon 2027-05-10 09:00, Hall
+      Chen     Art   Mon 2027-05-10 09:00, Hall  Tue 2027-05-11 09:00, Hall
+      Dev      Art   Mon 2027-05-10 09:00, Hall  Tue 2027-05-11 09:00, Hall
+
+      Art can't stay at Mon 2027-05-10 09:00
+        clashes with Law for Ada
+        needs 3 seats, and the most that it can get at one site is 0
+
+      Law can't stay at Wed 2027-05-12 09:00
+        the period is no longer listed
+
+      """,
+  }
+}
+
+test "a pin and a new grant of extra time each move an exam" with scenarios {
+  exams = "Law,180,Ada Bea;Art,120,Ada;Music,120,Chen"
+  given = files([morning, afternoon, tuesday], "Hall,10,North", exams, "Ada,25")
+  kept = """
+    student,exam,date,start,end,room
+    Ada,Law,2027-05-10,09:00,12:00,Hall
+    Ada,Art,2027-05-10,13:00,15:00,Hall
+    Bea,Law,2027-05-10,09:00,12:00,Hall
+    Chen,Music,2027-05-11,09:00,11:00,Hall
+    """
+  expect run(given, "{changes_only} --pins pins.csv", "Music,2027-05-10,13:00", kept)
+    == CommandResult {
+      stdout: """
+        CHANGES
+        Student  Exam   Was                         Now
+        Ada      Art    Mon 2027-05-10 13:00, Hall  Tue 2027-05-11 09:00, Hall
+        Chen     Music  Tue 2027-05-11 09:00, Hall  Mon 2027-05-10 13:00, Hall
+
+        Art can't stay at Mon 2027-05-10 13:00
+          leaves less than 30 minutes after Law for Ada
+
+        Music can't stay at Tue 2027-05-11 09:00
+          is pinned to another period
+
+        """,
+    }
+}
+
+test "a kept exam with two starts is refused" with scenarios {
+  given = files([morning, tuesday], "Hall,10,North", "Law,120,Ada Bea")
+  kept = """
+    student,exam,date,start,end,room
+    Ada,Law,2027-05-10,09:00,11:00,Hall
+    Bea,law,2027-05-11,09:00,11:00,Hall
+    """
+  expect run(given, "in --keep published.csv", kept: kept) == CommandResult {
+    exit_code: 2,
+    stderr: "timetable: published.csv, line 3: exam law has another start above\n",
+  }
+}
+
+test "--only changes without --keep is a bad option" with scenarios {
+  result = run(split_and_shared(), "in --only summary --only changes")
+  expect result.exit_code == 2 and result.stdout == ""
+  expect result.stderr.contains("--only changes needs --keep")
 }

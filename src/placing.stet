@@ -118,7 +118,7 @@ fn force(edit draft: Draft, exam: ExamId, period: PeriodId, edit rng: Rng) -> Li
 
   // A student's break can reach periods whose rooms aren't affected.
   further_off = clashing.filter(other => draft.period_of[other] is not none)
-  for other in further_off { draft.remove(other) }
+  for other in further_off { _ = draft.remove(other) }
   is_random = rng.chance(random_seating_share)
   seat(edit draft, period, [exam], is_random, edit rng)
   if draft.period_of[exam] is none { panic("an exam that fits alone has seats in empty rooms") }

@@ -1,9 +1,12 @@
 // Runs the stages of the search, and lets no timetable out until it has been audited.
 import random
 import ./audit
+import ./changes
 import ./draft { Draft }
+import ./kept { Kept }
 import ./placing
 import ./reasons
+import ./revising
 import ./rules
 import ./session { Session }
 import ./spreading
@@ -13,25 +16,35 @@ import ./timetable { Timetable }
 const placings_per_swap = 4
 
 // `effort` is how many swaps to try for each exam.
-pub fn plan(session: Session, seed: Int, effort: u32) -> Timetable {
+pub fn plan(session: Session, seed: Int, effort: u32, kept: Kept = Kept.new()) -> Timetable {
   claim rules.keeps_the_rules(session, result)
   claim reasons.explains_the_unplaced(session, result)
 
   // No exam is left in the first period that would take it, with no try at a kinder one.
   claim after placing.fill_gaps returned true { spreading.settle called }
 
-  var draft = Draft.new(session), rng = random.new(seed)
-  swaps = placing.placeable(session).size * effort
-  settling_swaps = swaps / 10
+  var draft = Draft.new(session, kept), rng = random.new(seed)
+  exams = placing.placeable(session)
+  _ = revising.send_home(edit draft)
   _ = placing.fill_gaps(edit draft)
-  placing.make_room(edit draft, swaps * placings_per_swap, edit rng)
+  placing.make_room(edit draft, exams.size * effort * placings_per_swap, edit rng)
+  _ = revising.send_home(edit draft)
+  swaps = exams.count(exam => not draft.is_home(exam)) * effort
+  settling_swaps = swaps / 10
   spreading.spread(edit draft, swaps, edit rng)
   spreading.settle(edit draft, settling_swaps, edit rng)
 
-  // Swaps can open gaps. Once none is filled, whatever is unplaced is blocked from every period.
-  while placing.fill_gaps(edit draft) { spreading.settle(edit draft, settling_swaps, edit rng) }
+  // Swaps can open gaps. Once none is filled, whatever is unplaced is blocked from every period,
+  // and whatever has left its kept period is blocked from that.
+  while revising.send_home(edit draft) or placing.fill_gaps(edit draft) {
+    spreading.settle(edit draft, settling_swaps, edit rng)
+  }
 
   finished = Timetable.new(session, timetable.room_lists(draft))
   if not audit.passes(session, finished) { panic("the search broke one of the timetable's rules") }
+  if not changes.are_all_needed(session, kept, finished.lists) {
+    panic("the search moved an exam that could have stayed")
+  }
+
   finished
 }

@@ -1,5 +1,6 @@
 // Spreads out each student's papers by swapping linked groups of exams between two periods. In the
-// literature, this is simulated annealing over Kempe chains.
+// literature, this is simulated annealing over Kempe chains. An exam that's in its kept period is
+// left alone, seats and all.
 import random { Rng }
 import ./annealing
 import ./draft { Draft, largest_first }
@@ -33,18 +34,18 @@ type PeriodScores = SideTable<PeriodId, Int>
 
 // Tries this many swaps. Every placed exam stays placed, and the penalty never ends higher.
 pub fn spread(edit draft: Draft, swaps: Size, edit rng: Rng) {
-  placed = draft.placed()
+  loose = loose_exams(draft)
   penalties = Penalties.new(draft.session)
   var total = penalties.total(draft), best = draft.sittings, lowest = total
   if total == 0 { return }
   var scores = period_scores(draft, penalties)
 
   // At a few times the average exam's penalty, even the big exams can move.
-  first_temperature = last_temperature + 3.0 * F64(total) / F64(placed.size)
+  first_temperature = last_temperature + 3.0 * F64(total) / F64(draft.placed().size)
   for stage in 0..stages {
     temperature = annealing.temperature(first_temperature, last_temperature, stage, stages)
     for _ in stage..swaps by stages {
-      swap = random_swap(draft, penalties, placed, edit rng) else continue
+      swap = random_swap(draft, penalties, loose, edit rng) else continue
       tolerance = annealing.tolerance(temperature, edit rng)
       total += try_swap(edit draft, edit scores, penalties, swap, tolerance, edit rng)
       if total == 0 { return }
@@ -66,7 +67,7 @@ pub fn settle(edit draft: Draft, swaps: Size, edit rng: Rng) {
   var scores = period_scores(draft, penalties), tried = 0
   loop {
     var change = 0
-    for exam in draft.placed() {
+    for exam in loose_exams(draft) {
       for target in draft.session.period_ids() {
         for seeds in plain_exchanges(draft, exam, target) {
           source = draft.period_of[exam] else panic("a swap never leaves an exam out")
@@ -81,6 +82,10 @@ pub fn settle(edit draft: Draft, swaps: Size, edit rng: Rng) {
 
     if change == 0 { return }
   }
+}
+
+fn loose_exams(draft: Draft) -> List<ExamId> {
+  draft.placed().filter(exam => not draft.is_home(exam))
 }
 
 fn plain_exchanges(draft: Draft, exam: ExamId, target: PeriodId) -> List<List<ExamId>> {
@@ -98,8 +103,8 @@ fn period_scores(draft: Draft, penalties: Penalties) -> PeriodScores {
   PeriodScores.filled_by(draft.session.period_ids(), period => penalties.of_period(draft, period))
 }
 
-fn random_swap(draft: Draft, penalties: Penalties, placed: [ExamId], edit rng: Rng) -> Swap? {
-  exam = try rng.choice(placed)
+fn random_swap(draft: Draft, penalties: Penalties, loose: [ExamId], edit rng: Rng) -> Swap? {
+  exam = try rng.choice(loose)
   source = draft.period_of[exam] else panic("a swap never leaves an exam out")
   target = PeriodId(rng.below(draft.session.periods.size))
   reseating = reseatings[rng.below(reseatings.size)]
@@ -119,8 +124,8 @@ fn random_swap(draft: Draft, penalties: Penalties, placed: [ExamId], edit rng: R
 }
 
 // Grows the group to take in every exam of the two periods that shares a student with it. Returns
-// none if the swap would move a pinned exam, or put one in too short a period or too close to a
-// student's next or last paper.
+// none if the swap would move an exam from its pinned or kept period, or put one in too short a
+// period or too close to a student's next or last paper.
 fn linked_swap(
   draft: Draft,
   penalties: Penalties,
@@ -139,7 +144,7 @@ fn linked_swap(
       (second, first)
     }
 
-    if not draft.session.allows(target, exam) { return none }
+    if draft.is_home(exam) or not draft.session.allows(target, exam) { return none }
     for link in draft.links[exam] {
       var other = draft.period_of[link.other] else continue
       if other == target {
@@ -195,12 +200,14 @@ fn reseat(edit draft: Draft, periods: [PeriodId], swap: Swap, edit rng: Rng) -> 
   Swap { group, reseating, .. } = swap
   var waiting = periods.map(period => group.filter(exam => draft.period_of[exam] != period))
   for at, period in periods {
-    var staying = draft.clear(period)
-    staying.retain(sitting => not group.has(sitting.exam))
-    if reseating is :just_the_group {
-      draft.put_back(period, staying)
-    } else {
-      waiting[at].append(staying.map(sitting => sitting.exam))
+    for sitting in take draft.clear(period) {
+      exam = sitting.exam
+      if group.has(exam) { continue }
+      if reseating is :just_the_group or draft.homes[exam]?.period == period {
+        draft.put(period, sitting)
+      } else {
+        waiting[at].push(exam)
+      }
     }
   }
 
