@@ -83,6 +83,13 @@ pub fn Draft.clashes(self, exam: ExamId, period: PeriodId) -> List<ExamId> {
   })
 }
 
+// Whether `clashes` is empty.
+pub fn Draft.is_clear(self, exam: ExamId, period: PeriodId) -> Bool {
+  not @links[exam].any(link => {
+    @period_of[link.other] is some(other) and link.is_too_close(period.start, other.start)
+  })
+}
+
 // This period, the earlier ones that run into it, and the later ones that these exams would run
 // into from it.
 pub fn Draft.periods_in_reach(self, period: PeriodId, exams: [ExamId]) -> List<PeriodId> {

@@ -10,7 +10,8 @@ pub data Home {
   papers: Int,
   // For each of the exam's students, unless they're new or the room has gone.
   rooms: List<RoomId?>,
-  parts: List<Part>,  // What those students would take of their rooms.
+  parts: List<Part>,     // What those students would take of their rooms.
+  most_rooms_kept: Int,  // How many of them those rooms still have seats for.
 }
 
 pub type Homes = SideTable<ExamId, Home?>
@@ -38,7 +39,9 @@ fn home_of(session: Session, kept: Kept, exam: ExamId) -> Home? {
     )
   }
 
-  Home { period, papers, rooms, parts: parts_of(session, exam, rooms) }
+  parts = parts_of(session, exam, rooms)
+  most_rooms_kept = parts.sum(part => min(part.seats, part.room.seats))
+  Home { period, papers, rooms, parts, most_rooms_kept }
 }
 
 fn parts_of(session: Session, exam: ExamId, rooms: Choices) -> List<Part> {

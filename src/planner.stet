@@ -15,6 +15,11 @@ import ./timetable { Timetable }
 // Trying to place an exam is quicker than trying a swap, so it gets more tries.
 const placings_per_swap = 4
 
+// A step of a chain is slower than a swap, so it gets fewer. Even a few exams can be revised in a
+// great many ways, so a small session gets as many steps as one of this size.
+const swaps_per_step = 4
+const fewest_exams = 100
+
 // `effort` is how many swaps to try for each exam.
 pub fn plan(session: Session, seed: Int, effort: u32, kept: Kept = Kept.new()) -> Timetable {
   claim rules.keeps_the_rules(session, result)
@@ -27,8 +32,16 @@ pub fn plan(session: Session, seed: Int, effort: u32, kept: Kept = Kept.new()) -
   exams = placing.placeable(session)
   _ = revising.send_home(edit draft)
   _ = placing.fill_gaps(edit draft)
-  placing.make_room(edit draft, exams.size * effort * placings_per_swap, edit rng)
-  _ = revising.send_home(edit draft)
+
+  // This stirs up the whole timetable, so it's no way to revise one.
+  if kept.papers.is_empty() {
+    placing.make_room(edit draft, exams.size * effort * placings_per_swap, edit rng)
+  }
+
+  if not kept.papers.is_empty() or not session.pins.is_empty() {
+    revising.improve(edit draft, max(exams.size, fewest_exams) * effort / swaps_per_step, edit rng)
+  }
+
   swaps = exams.count(exam => not draft.is_home(exam)) * effort
   settling_swaps = swaps / 10
   spreading.spread(edit draft, swaps, edit rng)

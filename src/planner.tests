@@ -1,7 +1,8 @@
 // Plans small, crowded sessions, and judges each result by brute force from the generated values.
 import arrays
 import ./blockers { Blocker }
-import ./samples { sample, with_pins }
+import ./kept { Kept }
+import ./samples { published, sample, with_pins }
 import ./session { BreakMinutes, ExamId, StudentId }
 
 type Few = Int where 1 <= it <= 4
@@ -279,6 +280,14 @@ fn with_linked(group: [Stay], stays: [Stay]) -> List<Stay> {
   )
 }
 
+fn World.can_join(self, pins: Pins, chosen: [Stay], course: Int, slot: Slot) -> Bool {
+  added = @wanted(course, slot)
+  @courses[course].length.minutes <= slot.minutes
+    and (pins[course] else slot) == slot
+    and not added.any(one => chosen.any(stay => @is_too_close(stay, one)))
+    and @can_seat([], with_linked(added, chosen))
+}
+
 // There are at most 30 papers, so a pinned one outranks all the rest.
 fn World.stake(self, pins: Pins, course: Int) -> Int {
   @courses[course].people().size * if pins[course] is none { 1 } else { 100 }
@@ -296,12 +305,8 @@ fn World.can_beat(
   if limit <= 0 { return false }
   if course == @courses.size { return true }
   can_place = @slots().any(slot => {
-    added = @wanted(course, slot)
-    @courses[course].length.minutes <= slot.minutes
-      and (pins[course] else slot) == slot
-      and not added.any(one => chosen.any(stay => @is_too_close(stay, one)))
-      and @can_seat([], with_linked(added, chosen))
-      and @can_beat(limit, pins, chosen + added, course + 1)
+    @can_join(pins, chosen, course, slot)
+      and @can_beat(limit, pins, chosen + @wanted(course, slot), course + 1)
   })
 
   can_place or @can_beat(limit - @stake(pins, course), pins, chosen, course + 1)
@@ -340,4 +345,113 @@ test "an exam that could never be placed changes nobody's seat" (
 ) {
   expect plan(world.to_session(misfit.row), seed, effort: 20).lists
     == plan(world.to_session(), seed, effort: 20).lists
+}
+
+// A kept course has a slot, which may be closed, and a hall for each person who was on it. There's
+// no hall 3 any more. Nothing says that this was ever a sound timetable.
+type KeptHall = Int where 0 <= it <= 3
+data KeptCourse { slot: Slot, halls: [KeptHall?; 6] }
+type Past = [KeptCourse; 5]
+
+fn to_kept(past: Past) -> Kept {
+  published(
+    [0, 1, 2, 3, 4]
+      .flat_map(course => [0, 1, 2, 3, 4, 5].filter_map(person => {
+        "{person},{course},{past[course].slot.row.cut_last(',').0},{try past[course].halls[person]}"
+      }))
+      .join(";")
+  )
+}
+
+// The stake that's left out, the kept papers that are out of their slots, and those in other halls.
+type Score = (Int, Int, Int)
+
+fn World.kept_papers(self, past: Past, course: Int) -> Int {
+  @courses[course].people().count(person => past[course].halls[person] is not none)
+}
+
+fn is_reseated(past: Past, stay: Stay) -> Bool {
+  was = past[stay.course]
+  stay.start == was.slot.start * 100 and (was.halls[stay.person] else stay.hall) != stay.hall
+}
+
+fn World.score(self, pins: Pins, past: Past, stays: [Stay]) -> Score {
+  var stake = 0, moved = 0
+  for course in 0..5 {
+    start = stays.first_where(stay => stay.course == course)?.start
+    if start is none { stake += @stake(pins, course) }
+    if start != past[course].slot.start * 100 { moved += @kept_papers(past, course) }
+  }
+
+  (stake, moved, stays.count(stay => is_reseated(past, stay)))
+}
+
+// The fewest changes of hall, if that's less than `limit`. It tries every hall for everyone.
+fn World.fewest_reseated(self, past: Past, stays: [Stay], waiting: [Stay], limit: Int) -> Int {
+  next = waiting.first() else return min(0, limit)
+  var fewest = limit
+  for hall in 0..3 {
+    added = Stay { ..next, hall }
+    cost = if is_reseated(past, added) { 1 } else { 0 }
+    if cost < fewest and @has_room_for(stays, added) {
+      fewest = cost + @fewest_reseated(past, stays + [added], waiting[1..], fewest - cost)
+    }
+  }
+
+  fewest
+}
+
+// The same for stays that are known to fit, taking each group that competes for halls by itself.
+fn World.fewest_in_all(self, past: Past, stays: [Stay]) -> Int {
+  first = stays.first() else return 0
+  is_first = stays.filter(stay => stay.course == first.course)
+  group = with_linked(is_first, stays.filter(stay => stay.course != first.course))
+  @fewest_reseated(past, [], group, limit: 99)
+    + @fewest_in_all(past, stays.filter(stay => not group.has(stay)))
+}
+
+// Whether the courses from `course` on can join `chosen` for a score that's less than `limit`, once
+// what they lose is taken off it.
+fn World.can_revise(
+  self,
+  limit: Score,
+  pins: Pins,
+  past: Past,
+  chosen: [Stay] = [],
+  course: Size = 0,
+) -> Bool {
+  (stake, moved, reseated) = limit
+  if limit <= (0, 0, 0) { return false }
+  if course == 5 { return (0, 0, @fewest_in_all(past, chosen)) < limit }
+  kept = @kept_papers(past, course)
+  can_place = @slots().any(slot => {
+    added = @wanted(course, slot)
+    left = (stake, if slot == past[course].slot { moved } else { moved - kept }, reseated)
+    @can_join(pins, chosen, course, slot)
+      and @can_revise(left, pins, past, chosen + added, course + 1)
+  })
+
+  can_place
+    or @can_revise(
+      (stake - @stake(pins, course), moved - kept, reseated),
+      pins,
+      past,
+      chosen,
+      course + 1,
+    )
+}
+
+test "no other revision leaves out less, or then moves fewer papers, or then changes fewer rooms" (
+  world: World,
+  wanted: Pins,
+  is_pinned: Bool,
+  past: Past,
+  seed: u8,
+) {
+  pins = if is_pinned { world.usable(wanted) } else { no_pins }
+  given = world.to_pinned_session(pins)
+  stays = expect_sound(world, pins, given, plan(given, seed, effort: 2000, to_kept(past)))
+  (stake, moved, reseated) = world.score(pins, past, stays)
+  expect world.can_revise((stake, moved, reseated + 1), pins, past)
+  expect not world.can_revise((stake, moved, reseated), pins, past)
 }

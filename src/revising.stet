@@ -1,5 +1,9 @@
 // Keeps a draft as close as it can to the timetable that was published.
+import random { Rng }
+import ./annealing
+import ./chains { Chain }
 import ./draft { Draft }
+import ./placing
 import ./session { ExamId }
 
 // Puts each exam in its pinned or kept period if nothing blocks it there, with as many papers in
@@ -15,9 +19,7 @@ pub fn send_home(edit draft: Draft) -> Bool {
 
 fn go_home(edit draft: Draft, exam: ExamId) -> Bool {
   home = draft.session.pins.get(exam) else draft.homes[exam]?.period else return false
-  if not draft.session.allows(home, exam) or not draft.clashes(exam, home).is_empty() {
-    return false
-  }
+  if not draft.session.allows(home, exam) or not draft.is_clear(exam, home) { return false }
 
   period = draft.period_of[exam] else {
     draft.put(home, draft.find_sitting(home, exam) else return false)
@@ -33,4 +35,98 @@ fn go_home(edit draft: Draft, exam: ExamId) -> Bool {
 
   draft.put(period, before)
   false
+}
+
+// What's wrong with a draft. Each count outranks any amount of the next.
+data Loss {
+  stake: Int = 0,     // Of the exams that are left out.
+  moved: Int = 0,     // Kept papers that are out of their periods.
+  reseated: Int = 0,  // Kept papers that are in their periods, but not in their rooms.
+}
+
+Loss is Ordered
+
+// The first stage works on the exams that are left out, and is the only one that may leave out more
+// on the way. The temperatures are setbacks in papers, as shares of the average exam's enrollment.
+table Stage | share: Int | first_temperature: F64 | last_temperature: F64 {
+  placing   | 40         | 1.0                    | 0.03
+  returning | 40         | 0.7                    | 0.1
+  polishing | 20         | 0.02                   | 0.002
+}
+
+// In a setback, these weigh a moved paper against one that's left out, and a change of room against
+// a move. The draft that's kept is the best by `Loss`, whatever they are.
+const weight_of_a_move = 0.03
+const weight_of_a_room = 0.1
+
+// Looks for the draft with the least loss, by chains that give about this many exams a turn. It
+// starts chains only where there's trouble, so the rest of the timetable stays as it is.
+pub fn improve(edit draft: Draft, steps: Size, edit rng: Rng) {
+  for stage in Stage.all {
+    anneal(edit draft, stage, steps * stage.share / 100, edit rng)
+  }
+}
+
+fn anneal(edit draft: Draft, stage: Stage, steps: Int, edit rng: Rng) {
+  exams = placing.placeable(draft.session)
+  average_size = F64(exams.sum(exam => draft.session.exams[exam].students.size)) / F64(exams.size)
+  var (loss, troubled) = troubles(draft, exams)
+  var best = draft.sittings, least = loss, chain = Chain.new(draft)
+  while chain.steps < steps {
+    starts = troubled.filter(exam => stage != :placing or draft.period_of[exam] is none)
+    first = rng.choice(starts) else break
+    temperature =
+      annealing.temperature(stage.first_temperature, stage.last_temperature, chain.steps, steps)
+    tolerance = annealing.tolerance(temperature * average_size, edit rng)
+    papers = tolerance.to_int() else panic("a tolerance is finite")
+    limit = if stage is :placing { (papers, Int.max_value()) } else { (0, papers) }
+    if chain.run(edit draft, first, troubled, limit, edit rng) {
+      (after, now_troubled) = troubles(draft, exams)
+      if after < least or setback(stage, loss, after) <= tolerance {
+        (loss, troubled) = (after, now_troubled)
+        if loss < least { (best, least) = (draft.sittings, loss) }
+        continue
+      }
+    }
+
+    chain.undo(edit draft)
+  }
+
+  draft.restore(best)
+}
+
+fn setback(stage: Stage, before: Loss, after: Loss) -> F64 {
+  disturbance =
+    F64(after.moved - before.moved) + F64(after.reseated - before.reseated) * weight_of_a_room
+  if stage is :placing {
+    return F64(after.stake - before.stake) + disturbance * weight_of_a_move
+  }
+
+  if after <= before { 0.0 } else { disturbance }
+}
+
+// The loss over these exams, and those of them that a better draft might do better by.
+fn troubles(draft: Draft, exams: [ExamId]) -> (Loss, List<ExamId>) {
+  var loss = Loss {}, troubled = List<ExamId>()
+  for exam in exams {
+    is_out = draft.period_of[exam] is none
+    if is_out { loss.stake += draft.stakes[exam] }
+    if draft.homes[exam] is some(home) and not draft.is_home(exam) {
+      loss.moved += home.papers
+      troubled.push(exam)
+    } else if is_out {
+      troubled.push(exam)
+    }
+  }
+
+  for period in draft.session.period_ids() {
+    for sitting in draft.sittings[period] {
+      home = draft.homes[sitting.exam] else continue
+      if home.period != period { continue }
+      loss.reseated += home.papers - sitting.rooms_kept
+      if sitting.rooms_kept < home.most_rooms_kept { troubled.push(sitting.exam) }
+    }
+  }
+
+  (loss, troubled)
 }
