@@ -325,11 +325,22 @@ test "a plan keeps its pins, and none leaves out fewer pinned papers, or then fe
   seed: u8,
 ) {
   pins = world.usable(wanted)
+  if pins == no_pins { return }  // That's the test above.
   given = world.to_pinned_session(pins)
   planned = plan(given, seed, effort: 2000)
   _ = expect_sound(world, pins, given, planned)
   left_out = planned.unplaced.sum(entry => world.stake(pins, number(given.exams[entry.exam].name)))
   expect world.can_beat(left_out + 1, pins) and not world.can_beat(left_out, pins)
+}
+
+// With most seeds, a plan with no pins and nothing kept leaves out C here.
+test "a plan that's easily missed is found with a pin, or in a revision" {
+  exams = "A,180,a c d f;B,180,a c;C,180,b d;D,180,d e f"
+  rooms = "P,2,N;Q,1,N;R,2,N"
+  session = sample(Slot.all.map(slot => slot.row), rooms, exams, "a,151;b,900;e,83;f,151", 31)
+  seed = each(0..6)
+  expect plan(with_pins(session, "C,2027-05-10,14:30"), seed, effort: 2000).unplaced.is_empty()
+  expect plan(session, seed, effort: 2000, published("a,A,2027-05-10,9:00,P")).unplaced.is_empty()
 }
 
 table Misfit | row: Str {
