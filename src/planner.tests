@@ -1,7 +1,9 @@
 // Plans small, crowded sessions, and judges each result by brute force from the generated values.
 import arrays
+import time
 import ./blockers { Blocker }
-import ./kept { Kept }
+import ./changes { changed_papers, departures }
+import ./kept { Kept, Place }
 import ./samples { published, sample, with_pins }
 import ./session { BreakMinutes, ExamId, StudentId }
 
@@ -465,4 +467,85 @@ test "no other revision leaves out less, or then moves fewer papers, or then cha
   (stake, moved, reseated) = world.score(pins, past, stays)
   expect world.can_revise((stake, moved, reseated + 1), pins, past)
   expect not world.can_revise((stake, moved, reseated), pins, past)
+}
+
+type Effort = Int where 0 <= it <= 20
+
+fn place_text(place: Place?) -> Text {
+  given = place else return "none"
+  "{given.start.minute - session.midnight(time.Date.parse("2027-05-10") else panic("a date"))} {given.room.text}"
+}
+
+// A line for each paper that's no longer just where it was.
+fn World.differences(self, past: Past, stays: [Stay]) -> List<Text> {
+  [0, 1, 2, 3, 4].flat_map(course => [0, 1, 2, 3, 4, 5].filter_map(person => {
+    was = past[course].halls[person].map(hall => "{past[course].slot.start} {hall}") else "none"
+    stay = stays.first_where(one => one.course == course and one.person == person)
+    now = stay.map(one => "{one.start / 100} {one.hall}") else "none"
+    if was == now { none } else { "{person} {course}: {was}, {now}" }
+  }))
+}
+
+test "at any effort, no paper moves without need, and every change is told" (
+  world: World,
+  wanted: Pins,
+  is_pinned: Bool,
+  past: Past,
+  seed: u8,
+  effort: Effort,
+) {
+  pins = if is_pinned { world.usable(wanted) } else { no_pins }
+  (given, kept) = (world.to_pinned_session(pins), to_kept(past))
+  planned = plan(given, seed, u32(effort), kept)
+  stays = expect_sound(world, pins, given, planned)
+  told = changed_papers(given, kept, planned.lists).map(change => {
+    "{change.paper.0} {change.paper.1}: {place_text(change.was)}, {place_text(change.now)}"
+  })
+
+  expect told.sorted() == world.differences(past, stays).sorted()
+  departed = departures(given, kept, planned.lists)
+  for course, was in past {
+    own = stays.filter(stay => stay.course == course)
+    others = stays.filter(stay => stay.course != course)
+    cause = departed.first_where(one => given.exams[one.exam].name == "{course}")?.cause
+    if world.courses[course].people().is_empty() or was.halls.all(hall => hall is none) {
+      expect cause is none
+    } else if own.any(stay => stay.start == was.slot.start * 100) {
+      reseated = own.count(stay => is_reseated(past, stay))
+      expect cause is none and world.fewest_reseated(past, others, own, limit: 99) == reseated
+    } else if cause is some(:blocked(period, found)) {
+      expect world.slots()[Int(period)] == was.slot
+      world.expect_reasons(given, found, others, course, was.slot, pins[course])
+    } else {
+      expect cause == :period_gone and not world.slots().has(was.slot)
+    }
+  }
+}
+
+test "any timetable that seats every paper within the rules and pins comes back unchanged" (
+  generated: World,
+  past: Past,
+  is_pinned: [Bool; 5],
+  seed: u8,
+  effort: Effort,
+) {
+  // Just those are enrolled whose kept seats suit the ones before. The rest have withdrawn.
+  var world = generated, stays = List<Stay>(), pins = no_pins
+  for course, was in past {
+    world.courses[course].takers = [false; 6]
+    if not world.slots().has(was.slot) { continue }
+    if is_pinned[course] { pins[course] = was.slot }
+    if was.slot.minutes < world.courses[course].length.minutes { continue }
+    for person in 0..6 {
+      added = world.stay(person, course, was.halls[person] else continue, was.slot)
+      if added.hall == 3 or not world.has_room_for(stays, added) { continue }
+      if stays.any(stay => world.is_too_close(stay, added)) { continue }
+      world.courses[course].takers[person] = true
+      stays.push(added)
+    }
+  }
+
+  given = world.to_pinned_session(pins)
+  planned = plan(given, seed, u32(effort), to_kept(past))
+  expect Set.of(expect_sound(world, pins, given, planned)) == Set.of(stays)
 }
