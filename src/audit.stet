@@ -9,17 +9,27 @@ pub fn passes(session: Session, timetable: Timetable) -> Bool {
 
   lists = timetable.lists
   if not lists.all(list => has_real_ids(session, list)) { return false }
+  if lists.any(list => breaks_its_pin(session, list)) { return false }
   for list in lists {
     if list.students.is_empty() { return false }
     if not session.is_long_enough(list.period, list.exam) { return false }
-    if session.is_pinned_elsewhere(list.period, list.exam) { return false }
     if is_overfull(session, lists, list) { return false }
+  }
+
+  prove every list in lists {
+    list.students.size > 0
+      and rules.fits_period(session, list)
+      and rules.fits_room(session, lists, list)
   }
 
   for i, a in lists {
     for j, b in lists {
       if i != j and interferes(session, a, b) { return false }
     }
+  }
+
+  prove every i, a in lists {
+    every j, b in lists { i == j or rules.can_coexist(session, a, b) }
   }
 
   for exam in 0..session.exams.size {
@@ -36,6 +46,12 @@ fn has_real_ids(session: Session, list: RoomList) -> Bool {
     and Int(list.period) < session.periods.size
     and Int(list.room) < session.rooms.size
     and list.students.all(student => Int(student) < session.students.size)
+}
+
+fn breaks_its_pin(session: Session, list: RoomList) -> Bool {
+  claim result == not rules.keeps_its_pin(session, list)
+
+  session.is_pinned_elsewhere(list.period, list.exam)
 }
 
 fn is_overfull(session: Session, lists: [RoomList], list: RoomList) -> Bool {

@@ -1,5 +1,7 @@
 // What must never happen to a student, proved from the rules. A rule that's too weak fails here.
 import ./blockers { Blocker }
+import ./kept { Kept, PaperKey }
+import ./notice { keeps_away, moves_only_if_blocked }
 import ./reasons { blocks }
 import ./rules { keeps_the_rules }
 import ./session { ExamId, Session, StudentId, sits }
@@ -77,4 +79,31 @@ pub proof fn only_real_extra_time_is_blamed(
   claim if blocker is :rooms_needed_later {
     any student in session.exams[exam].students { session.students[student].extra_percent > 0 }
   }
+}
+
+// Nobody's published paper is given another start while nothing is wrong with the one that it had.
+// This goes by the kept papers themselves, and not by the starts that were gathered from them.
+pub proof fn no_paper_moves_for_nothing(
+  session: Session,
+  kept: Kept,
+  timetable: Timetable,
+  paper: PaperKey,
+  list: RoomList,
+  period: Int,
+) {
+  require keeps_the_rules(session, timetable), moves_only_if_blocked(session, kept, timetable.lists)
+  require timetable.lists.has(list), session.exams[list.exam].key == paper.1
+  require 0 <= period < session.periods.size, Int(list.period) != period
+  require kept.papers.get(paper)?.place.start.minute == session.periods[period].start
+  claim any blocker: Blocker {
+    keeps_away(session, timetable.lists, list.exam, period, blocker)
+  }
+
+  prove every other in timetable.lists {
+    if other.exam == list.exam { other.period == list.period }
+  }
+
+  prove notice.start_left(session, kept, timetable.lists, list.exam)
+    == session.periods[period].start
+  prove notice.stays_unless_blocked(session, kept, timetable.lists, list.exam)
 }

@@ -5,6 +5,7 @@ import system
 import ./days
 import ./input
 import ./kept { Kept }
+import ./notice
 import ./planner
 import ./reasons
 import ./report
@@ -71,6 +72,7 @@ fn full_report(session: Session, kept: Kept, timetable: Timetable, options: Opti
   proved require session.break_minutes == options.break_minutes
   proved require rules.keeps_the_rules(session, timetable)
   proved require reasons.explains_the_unplaced(session, timetable)
+  proved require notice.moves_only_if_blocked(session, kept, timetable.lists)
 
   if options.csv { return report.as_csv(session, timetable) }
   busy_days = days.busy_days(session, timetable)

@@ -4,6 +4,7 @@ import ./audit
 import ./changes
 import ./draft { Draft }
 import ./kept { Kept }
+import ./notice
 import ./placing
 import ./reasons
 import ./revising
@@ -24,6 +25,7 @@ const fewest_exams = 100
 pub fn plan(session: Session, seed: Int, effort: u32, kept: Kept = Kept.new()) -> Timetable {
   claim rules.keeps_the_rules(session, result)
   claim reasons.explains_the_unplaced(session, result)
+  claim notice.moves_only_if_blocked(session, kept, result.lists)
 
   // No exam is left in the first period that would take it, with no try at a kinder one.
   claim after placing.fill_gaps returned true { spreading.settle called }

@@ -9,9 +9,7 @@ pub spec fn keeps_the_rules(session: Session, timetable: Timetable) -> Bool {
     and (every list in lists {
       list.students.size > 0 and fits_period(session, list) and fits_room(session, lists, list)
     })
-    and (every list in lists {
-      (session.pins.get(list.exam) else list.period) == list.period
-    })
+    and (every list in lists { keeps_its_pin(session, list) })
     and (every i, a in lists {
       every j, b in lists { i == j or can_coexist(session, a, b) }
     })
@@ -28,6 +26,10 @@ pub spec fn has_real_ids(session: Session, list: RoomList) -> Bool {
 pub spec fn fits_period(session: Session, list: RoomList) -> Bool {
   period = session.periods[list.period]
   period.start + session.exams[list.exam].minutes <= period.end
+}
+
+pub spec fn keeps_its_pin(session: Session, list: RoomList) -> Bool {
+  if session.pins.get(list.exam) is some(pin) { list.period == pin } else { true }
 }
 
 pub spec fn fits_room(session: Session, lists: [RoomList], list: RoomList) -> Bool {
