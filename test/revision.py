@@ -1,0 +1,134 @@
+#!/usr/bin/env python3
+"""Publishes a full-size session, revises it, and checks what changed against the CSV files."""
+import csv
+import os
+import random
+import re
+from collections import defaultdict
+from datetime import date as Date
+
+from full_size import check_report, room_lists, rows, run
+from reasons import Judge, moment
+from university import write_session
+
+
+def timed(*arguments):
+    before = os.times().children_user
+    code, printed = run(*arguments)
+    return code, printed, os.times().children_user - before
+
+
+def rewrite(name, change):
+    with open(f"in/{name}.csv", newline="") as file:
+        headings, *old = csv.reader(file)
+    with open(f"in/{name}.csv", "w", newline="") as file:
+        csv.writer(file).writerows([headings, *change(old)])
+
+
+def places_in_csv(printed):
+    papers = csv.reader(printed.splitlines()[1:])
+    return {(student, exam): (date, start, room) for student, exam, date, start, _, room in papers}
+
+
+def places_in_report(report):
+    return {seat[:2]: tuple(place) for *place, seats in room_lists(report) for seat in seats}
+
+
+def place_text(place):
+    return "{:%a} {} {}, {}".format(Date.fromisoformat(place[0]), *place) if place else "none"
+
+
+def reasons_to_leave(lists, students, exam, date, start, pins):
+    ends = {(date, start): moment(date, end) for date, start, end in rows("in", "periods")}
+    if (date, start) not in ends:
+        return ["the period is no longer listed"]
+    if pins.get(exam, (date, start)) != (date, start):
+        return ["is pinned to another period"]
+    others = [(*place, [seat for seat in seats if seat[1] != exam]) for *place, seats in lists]
+    judge = Judge(
+        {room: (int(seats), site) for room, seats, site in rows("in", "rooms")},
+        {exam: int(minutes) for exam, minutes in rows("in", "exams")},
+        {student: int(percent) for student, percent in rows("in", "extra_time")},
+        [(student, exam) for student in students],
+        [one for one in others if one[0] == date and one[3]],
+        rest=30,
+    )
+    return "\n".join(judge.reasons(exam, moment(date, start), ends[date, start])).splitlines()
+
+
+def check_changes(report, was, pins):
+    """Works out the section again. Returns the papers that left their periods, and their rooms."""
+    now, lists = places_in_report(report), list(room_lists(report))
+    table, *blocks = report.split("CHANGES\n")[1].split("\n\nEXAMS THAT")[0].split("\n\n")
+    assert [re.split("  +", line) for line in table.splitlines()[1:]] == [
+        [*paper, place_text(was.get(paper)), place_text(now.get(paper))]
+        for paper in sorted({*was, *now})
+        if was.get(paper) != now.get(paper)
+    ]
+
+    starts = {exam: place[:2] for (_, exam), place in now.items()}
+    assert all(starts[exam] == pin for exam, pin in pins.items()), "a pin wasn't kept"
+    left = {exam: place[:2] for (_, exam), place in was.items() if starts[exam] != place[:2]}
+    assert len(blocks) == len(left)
+    for block, (exam, (date, start)) in zip(blocks, sorted(left.items())):
+        heading, *lines = block.splitlines()
+        assert heading == f"{exam} can't stay at {Date.fromisoformat(date):%a} {date} {start}"
+        students = [student for student, other in now if other == exam]
+        expected = reasons_to_leave(lists, students, exam, date, start, pins)
+        assert lines and sorted(line.strip() for line in lines) == sorted(expected), block
+
+    both = [(was[paper], now[paper]) for paper in was if paper in now]
+    return sum(a[:2] != b[:2] for a, b in both), sum(a[:2] == b[:2] and a != b for a, b in both)
+
+
+def revise(was, pins, *options):
+    code, report, seconds = timed("in", "--keep", "published.csv", *options)
+    assert code == 0, "an exam was left out"
+    assert seconds <= afresh, f"revising took {seconds} s, and planning {afresh} s"
+    check_report("in", report)
+    return check_changes(report, was, pins)
+
+
+write_session("in", students=6000, subjects=25)
+code, published, afresh = timed("in", "--csv")
+assert code == 0
+with open("published.csv", "w") as file:
+    file.write(published)
+for options in [("--seed", "2"), ("--effort", "0")]:
+    assert run("in", "--keep", "published.csv", "--csv", *options) == (0, published)
+
+was = places_in_csv(published)
+exams_at, sizes = defaultdict(set), defaultdict(int)
+for (_, exam), place in was.items():
+    exams_at[place[:2]].add(exam)
+    sizes[exam] += 1
+
+# Each of 24 late students joins an exam that clashes with one of theirs, and 12 withdraw from one.
+rng = random.Random(1)
+papers = rng.sample(sorted(was), 36)
+clashes = [
+    (student, exam, rng.choice(sorted(exams_at[was[student, exam][:2]] - {exam})))
+    for student, exam in papers[:24]
+]
+late = [(student, other) for student, _, other in clashes]
+rewrite("enrollments", lambda old: [row for row in old if tuple(row) not in papers[24:]] + late)
+moved, reseated = revise(was, {})
+smaller_sides = sum(min(sizes[exam], sizes[other]) for _, exam, other in clashes)
+
+# Many exams have no free period, so others make way. Fifteen times the effort moves 1.6 times this.
+assert moved <= smaller_sides * 2 and reseated <= 100, (moved, smaller_sides, reseated)
+
+# Then a hall and a period fall through too, and an exam is promised another date.
+periods = sorted(exams_at)
+rewrite("rooms", lambda old: [row for row in old if row[0] != "Hall5"])
+rewrite("periods", lambda old: [row for row in old if tuple(row[:2]) != periods[8]])
+promised = min(exams_at[periods[0]])
+pins = {promised: periods[3]}
+with open("pins.csv", "w", newline="") as file:
+    csv.writer(file).writerows([("exam", "date", "start"), *((e, *at) for e, at in pins.items())])
+moved, reseated = revise(was, pins, "--pins", "pins.csv")
+in_the_period = sum(place[:2] == periods[8] for place in was.values())
+in_the_hall = sum(place[2] == "Hall5" for place in was.values())
+in_the_way = {e for student, e in was if (student, promised) in was} & exams_at[periods[3]]
+forced = smaller_sides + in_the_period + sum(sizes[exam] for exam in {promised, *in_the_way})
+assert moved <= forced * 2 and reseated <= in_the_hall * 1.5, (moved, forced, reseated, in_the_hall)
