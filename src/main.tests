@@ -523,6 +523,18 @@ test "a pin and a new grant of extra time each move an exam" with scenarios {
     }
 }
 
+test "a new exam is spread around kept ones, which stay however hard their day is" with scenarios {
+  periods = [morning, afternoon, "2027-05-10,17:00,20:00", tuesday, "2027-05-14,09:00,12:00"]
+  given = files(periods, "Hall,10,North", "Law,60,Ada;Art,60,Ada;Music,60,Ada")
+  kept = "student,exam,date,start,room\nAda,Law,2027-05-10,9:00,Hall\nAda,Art,2027-05-10,13:00,Hall"
+  expect run(given, changes_only, kept: kept).stdout == """
+    CHANGES
+    Student  Exam   Was   Now
+    Ada      Music  none  Fri 2027-05-14 09:00, Hall
+
+    """
+}
+
 test "a kept exam with two starts is refused" with scenarios {
   given = files([morning, tuesday], "Hall,10,North", "Law,120,Ada Bea")
   kept = """

@@ -345,6 +345,20 @@ test "a plan that's easily missed is found with a pin, or in a revision" {
   expect plan(session, seed, effort: 2000, published("a,A,2027-05-10,9:00,P")).unplaced.is_empty()
 }
 
+// A plan with no pins and nothing kept leaves out C here.
+test "a revision finds room that depends on where two long stays sit" {
+  periods = [Slot.noon.row, Slot.afternoon.row]
+  given = sample(
+    periods,
+    "P,2,N;Q,2,N;R,1,N",
+    "A,60,a b c d e;B,60,c e;C,120,a f",
+    "b,151;e,50;f,900",
+    30,
+  )
+  kept = published("a,A,2027-05-10,12:00,P")
+  expect plan(given, seed: each(0..6), effort: 2000, kept).unplaced.is_empty()
+}
+
 table Misfit | row: Str {
   too_long   | "misfit,181,a"
   lasts_days | "misfit,20160,a"
