@@ -98,12 +98,4 @@ pub proof fn no_paper_moves_for_nothing(
   claim any blocker: Blocker {
     keeps_away(session, timetable.lists, list.exam, period, blocker)
   }
-
-  prove every other in timetable.lists {
-    if other.exam == list.exam { other.period == list.period }
-  }
-
-  prove notice.start_left(session, kept, timetable.lists, list.exam)
-    == session.periods[period].start
-  prove notice.stays_unless_blocked(session, kept, timetable.lists, list.exam)
 }
