@@ -1,7 +1,9 @@
 # Notes
 
 ## Open questions
-None.
+- Should a run with neither `--pins` nor `--keep` use the revising search too? It places more exams
+  in a crowded session, and finds a few small plans that the plain search misses. But it would
+  change the timetables that such runs give, which are to stay as they were, so they don't use it.
 
 ## Rules that must always hold
 1. No student has overlapping exams, counting any extra time they are granted.

@@ -3,7 +3,8 @@
 A command that places exams in periods and rooms from actual enrollments. It splits big exams among
 nearby rooms, lets exams of equal length share one, and then swaps linked groups of exams to spread
 out each student's papers. It prints a summary, any exams that it couldn't place with what blocks
-each period, the timetable, the students with the hardest days, and the room lists.
+each period, the timetable, the students with the hardest days, and the room lists. It can also hold
+exams to promised dates, and revise a published timetable with as few changes as it can.
 
 ## Running it
 
@@ -36,11 +37,14 @@ or an ignored column, because two ditto marks (`"`) look just the same and would
 
 | Option | Meaning |
 |-|-|
-| `--only NAME` | Print just `summary`, `unplaced`, `timetable`, `hardest` or `rooms`. It can be repeated. |
+| `--only NAME` | Print just `summary`, `changes` (with `--keep`), `unplaced`, `timetable`, `hardest` or `rooms`. It can be repeated. |
+| `--csv` | Print a row for each seated paper in place of the report, under `student,exam,date,start,end,room`. It can't be used with `--only`. |
+| `--pins FILE` | Read `exam,date,start`. Each of those exams gets that period, or goes unplaced. |
+| `--keep FILE` | Read what `--csv` printed, change as little of it as possible, and say what changed. |
 | `--hardest N` | List this many students with hard days. The default is 20. |
 | `--break N` | Give each student at least this many minutes, from 0 to 1440, between the end of one paper, with their extra time, and the start of the next. The default is 30. |
 | `--effort N` | Search for longer or shorter, in swaps for each exam. The default is 2000. |
-| `--seed N` | Try for another timetable. The same files, break, effort and seed give the same one. |
+| `--seed N` | Try for another timetable. The same files, pins, kept papers, break, effort and seed give the same one. |
 
 The exit code is 0 if every exam was placed, 1 if some weren't, 2 for bad input or options, and 3 if
 the output couldn't be written. With 6,000 students, 500 exams, 12 halls and 30 periods, a run takes
@@ -48,9 +52,52 @@ the output couldn't be written. With 6,000 students, 500 exams, 12 halls and 30 
 and so do 1,000 exams whose students mix at random. A lower `--effort` is quicker.
 
 The search isn't exhaustive. What blocks an exam is true of the timetable as printed, but more
-effort or another seed may find one with room for it. In tests it matches the best possible plan for
-five exams, and places over 500 that fill 95% of the seats. Where they would fit only by filling
-every seat, it left out about 1% of the papers, and a better spread can be missed there too.
+effort or another seed may find one with room for it. In tests it nearly always matches the best
+possible plan for five exams, and places over 500 that fill 95% of the seats. Where they would fit
+only by filling every seat, it left out about 1% of the papers, and a better spread can be missed
+there too.
+
+## Publishing, and then revising
+
+A paper is one student's sitting of one exam. Save the papers, and print the report from what you
+saved, so that the two agree:
+
+    cp -r example session
+    tmp/main session --csv > published.csv
+    tmp/main session --keep published.csv
+
+When enrollments, rooms or periods change, edit the folder's files and run it again with `--keep`:
+
+    echo Lena,Latin >> session/enrollments.csv
+    tmp/main session --keep published.csv --csv > revised.csv
+    tmp/main session --keep published.csv --only changes
+
+The last of those says whom to tell:
+
+    CHANGES
+    Student  Exam   Was                        Now
+    Ada      Latin  Mon 2027-05-10 16:00, Gym  Mon 2027-05-10 13:00, Library
+    Kai      Latin  Mon 2027-05-10 16:00, Gym  Mon 2027-05-10 13:00, Library
+    Lena     Latin  none                       Mon 2027-05-10 13:00, Library
+
+    Latin can't stay at Mon 2027-05-10 16:00
+      clashes with Music for Lena
+
+Keep revised.csv next time. Never write over the file that's being kept, since the shell empties it
+before it's read. Give the same `--pins` and `--break` on every run, as the kept file holds neither.
+
+The search aims at these, each outranking any amount of the next:
+
+1. Leave out as few pinned papers as it can.
+2. Leave out as few other papers as it can.
+3. Take as few kept papers as it can out of their periods.
+4. Give as few of the rest as it can another room.
+5. Spread out the exams that are new or had to move.
+
+So if the kept timetable left exams out, a revision may move many papers to place one more, even
+though nothing has changed. It often can, so revise such a timetable before you publish it. Revising
+6,000 students after a few dozen changes takes less than half as long as planning them afresh. If a
+hall or a period has gone, another seed may disturb some 10% fewer papers.
 
 ## How far to trust it
 
@@ -64,13 +111,17 @@ which [src/rules.stet](src/rules.stet) states:
   seats add up to its enrollment, and everyone who is enrolled has one.
 - No room is overfull. Only exams of equal length and start share one, and no later exam starts in a
   room while someone is still writing there.
-- Each exam fits its period.
+- Each exam fits its period, and a pinned exam is in no other period.
 - Each exam that has students is either seated, or listed with at least one reason for every period.
   So no exam is left out while a period has room for it as things stand.
 
 It's proved to follow from those rules that no two exams that a student is enrolled in overlap or
 cut into their break, and that a placed exam has one seat for each of its students and none for
 anyone else ([src/harms.stet](src/harms.stet)).
+
+A revision is also checked on every run, with a panic if it fails: a kept exam has left a period
+that's still listed only if something blocks it there in the new timetable. It's proved that the
+check lets nothing else through ([src/notice.stet](src/notice.stet)).
 
 **Proved for every input.**
 
@@ -88,24 +139,39 @@ anyone else ([src/harms.stet](src/harms.stet)).
   overlap or leave too short a break is named, and so is the first thing that's wrong with the rooms
   ([src/reasons.stet](src/reasons.stet)). Extra time is never blamed where there is none. The rooms
   are judged by counting seats, and it's only tested that this agrees with trying every seating.
-  The order of the reasons is only tested too.
+  The order of the reasons is only tested too. Against a period that it isn't pinned to, a pinned
+  exam has just that reason.
+- The list of changes has every paper whose start or room differs from the kept papers, with where
+  it was and where it is, and no other paper. Just the kept exams that have students and have left
+  their periods are explained, by the same proved reasons with the exam itself taken out
+  ([src/notice.stet](src/notice.stet)). No kept row that's read is dropped.
 - Extra time is never rounded down, and is rounded up by less than a minute.
 - Whenever seats are found for an exam, they add up to its enrollment, in different rooms at one
   site.
 
-The proofs end at the timetable that's handed to the report, and say nothing of a run that panics.
+The proofs end at the timetable and the changes that are put into words, and say nothing of a run
+that panics.
 
 **Only tested.**
 
 - That the search passes the audit, and how few papers it leaves out. Generated sessions of five
   exams are compared with the best plan that brute force can find. At full size there's no such
   comparison, apart from one session that's built to fit.
+- That a kept timetable which still seats every paper within the rules and pins comes back unchanged,
+  on generated timetables with any seed and a range of efforts, and at full size.
+- How few papers a revision moves, and how few get another room. Generated revisions of five exams,
+  with and without pins, are compared with brute force on aims 1 to 4. At any effort, no exam in its
+  period could keep more rooms with the others where they are. At full size there are only loose
+  bounds, and a check that revising is no slower than planning afresh.
 - That an exam which could never be placed changes nobody's seat.
 - How well it spreads exams, and that spreading costs none its place. In small sessions with full
   halls, no two exams of one size could trade seats and spare someone a hard day.
 - The summary's counts and the hardest days, against a model on generated timetables.
-- Reading dates, times, numbers and sites, refusing bad input, and naming exams with no students.
+- Reading dates, times, numbers, sites, pins and kept papers, refusing bad input, and naming exams
+  with no students.
 - That every filled line of a file is read as a row, or else the file is refused with its line.
 - Reading the options, and the exit codes.
 - The printed text. At full size, a script checks the room lists against the input files, and works
   out the timetable's seat counts, every reason, the summary and the hardest days again from them.
+  Another does the same for the changes. The order of the changes and the rows of `--csv` are only
+  tested too.
