@@ -59,12 +59,12 @@ there too.
 
 ## Publishing, and then revising
 
-A paper is one student's sitting of one exam. Save the papers, and print the report from what you
-saved, so that the two agree:
+A paper is one student's sitting of one exam. When you publish the report, save its papers too. With
+the same files and options, both show the same timetable:
 
     cp -r example session
+    tmp/main session > report.txt
     tmp/main session --csv > published.csv
-    tmp/main session --keep published.csv
 
 When enrollments, rooms or periods change, edit the folder's files and run it again with `--keep`:
 
@@ -96,8 +96,8 @@ The search aims at these, each outranking any amount of the next:
 
 So if the kept timetable left exams out, a revision may move many papers to place one more, even
 though nothing has changed. It often can, so revise such a timetable before you publish it. Revising
-6,000 students after a few dozen changes takes less than half as long as planning them afresh. If a
-hall or a period has gone, another seed may disturb some 10% fewer papers.
+6,000 students after a few dozen changes takes about half as long as planning them afresh, or less.
+If a hall or a period has gone, another seed may disturb some 10% fewer papers.
 
 ## How far to trust it
 
