@@ -1,5 +1,4 @@
 // Plans small, crowded sessions, and judges each result by brute force from the generated values.
-import arrays
 import time
 import ./blockers { Blocker }
 import ./changes { changed_papers, departures }
@@ -206,8 +205,12 @@ type Pins = [Slot?; 5]
 const no_pins: Pins = [none; 5]
 
 // A pin to a closed slot would be refused, so that course goes without one.
-fn World.usable(self, pins: Pins) -> Pins {
-  arrays.map(pins, pin => if pin is some(slot) and @slots().has(slot) { slot } else { none })
+fn World.usable(self, take pins: Pins) -> Pins {
+  for edit pin in pins {
+    if pin is some(slot) and not @slots().has(slot) { pin = none }
+  }
+
+  pins
 }
 
 fn World.to_pinned_session(self, pins: Pins) -> Session {
