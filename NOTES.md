@@ -1,9 +1,9 @@
 # Notes
 
 ## Open questions
-- Should a run with neither `--pins` nor `--keep` use the revising search too? It places more exams
-  in a crowded session, and finds a few small plans that the plain search misses. But it would
-  change the timetables that such runs give, which are to stay as they were, so they don't use it.
+- May extra time run on in a room once it's lent? A loan lasts "from its start to its end", so we
+  took it that it may not. That can cost an exam its room in the period before, though the ticket
+  also says that the room is "still on offer in other periods".
 
 ## Rules that must always hold
 1. No student has overlapping exams, counting any extra time they are granted.
@@ -14,7 +14,7 @@
    where someone is still writing.
 5. No exam is put in a period that is too short for it.
 6. No exam goes missing. One that can't be placed is listed with what really blocks each period,
-   including the break and its pin.
+   including the break, its pin and lent rooms.
 7. No row of the files is lost without a word. A cell with a line break in it is refused, in any
    column or heading of any file, with the line where its row starts.
 8. No student starts a paper sooner than the break allows, counted from their own end time with
@@ -25,6 +25,9 @@
     its period only if something really blocks it there, and every changed paper is listed.
 11. If the kept timetable still seats every paper within the rules and pins, it comes back unchanged,
     whatever the seed or effort.
+12. No exam is seated in a room in a period for which it's lent, even if it's pinned or kept there.
+    Nobody is still writing in the room when that period starts, counting extra time.
+13. A file of loans with just the headings changes nothing.
 
 ## Other rules
 - Only an exam's ordinary length has to fit in its period. Extra time may run past the end, and the
@@ -39,6 +42,8 @@
   papers out of their periods, the fewest of the rest in another room, and the best spread. So it
   gives up two tiny exams before one large one. It may miss the ideal plan when every seat must be
   filled.
+- A first run, with or without pins, that would leave out an exam which fits an empty timetable
+  searches on as a revision does. It never leaves out more for that, and takes up to twice as long.
 - Names match whatever their case, the spaces around them, the kind or number of spaces between their
   words, and any invisible characters. A repeated enrollment counts once.
 - Blank rows are skipped. Any other row needs a cell for each heading. Only a heading that isn't read
@@ -46,8 +51,8 @@
 - A room, an exam or a grant of extra time that's listed twice is refused. So is an enrollment in an
   unlisted exam, and a grant for a student with no enrollments, which may be a typing slip.
 - extra_time.csv is required, so that a misnamed file can't silently drop everyone's extra time.
-- One of the five files that's a link out of the folder is refused. The files of `--pins` and
-  `--keep` may be anywhere, and a refusal names them as they were typed.
+- One of the five files that's a link out of the folder is refused. The files of `--pins`, `--keep`
+  and `--lent` may be anywhere, and a refusal names them as they were typed.
 - Periods may be listed in any order, and may touch but not overlap. Times are read off the wall
   clock, with no allowance for clock changes. Extra time that passes midnight prints as `00:30+1d`.
 - Seats, minutes and percents are whole numbers up to a billion. Only a percent may be 0.
@@ -65,11 +70,18 @@
   also avoids needless splits. src/penalty.stet has the weights.
 - `--csv` has a row for each seated paper, by student's name and then time, with the student's own
   end. Only a cell with a comma or a quote mark is quoted.
-- A pin or a kept paper names its period by date and start, so a period whose end changes is still
-  the same one.
+- A pin, a loan or a kept paper names its period by date and start, so a period whose end changes is
+  still the same one.
 - A pin of an unlisted exam or period is refused, and so is a second pin of an exam, even to the same
   period. A pin of an exam with no students does nothing. Against every other period, a pinned
   exam's only reason is `is pinned to another period`.
+- A loan of an unlisted room or period is refused. A repeated loan counts once.
+- A student may write in a room until the minute that its loan starts. In the period before, those
+  who finish in time may have the room while the rest of their exam sits nearby.
+- A lent room's seats aren't counted in `the most that it can get at one site`. They are in `the
+  largest site has`, which is said only of an exam that would be too big with nothing lent.
+- Where an exam would still be running when a loan starts, a reason that ends `later exams in the
+  free rooms` goes on with `, or into a period for which one is lent`.
 - A kept paper that's given twice is refused, and so is a kept exam with two starts, even if they've
   since gone. The kept file needs no `end` column.
 - A kept paper whose student has withdrawn counts for nothing in the search. An exam whose students
