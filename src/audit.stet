@@ -1,7 +1,7 @@
 // Checks a finished timetable from scratch. It's proved to accept just those that keep the rules,
 // so the search is free to be clever.
 import ./rules
-import ./session { Session }
+import ./session { Loan, Session }
 import ./timetable { RoomList, Timetable }
 
 pub fn passes(session: Session, timetable: Timetable) -> Bool {
@@ -10,6 +10,7 @@ pub fn passes(session: Session, timetable: Timetable) -> Bool {
   lists = timetable.lists
   if not lists.all(list => has_real_ids(session, list)) { return false }
   if lists.any(list => breaks_its_pin(session, list)) { return false }
+  if lists.any(list => session.loans.any(loan => breaks_loan(session, list, loan))) { return false }
   for list in lists {
     if list.students.is_empty() { return false }
     if not session.is_long_enough(list.period, list.exam) { return false }
@@ -52,6 +53,16 @@ fn breaks_its_pin(session: Session, list: RoomList) -> Bool {
   claim result == not rules.keeps_its_pin(session, list)
 
   session.is_pinned_elsewhere(list.period, list.exam)
+}
+
+fn breaks_loan(session: Session, list: RoomList, loan: Loan) -> Bool {
+  proved require rules.has_real_ids(session, list) and session.loans.has(loan)
+  claim result == not rules.respects_loan(session, list, loan)
+
+  if list.room != loan.room or loan.period.start < list.period.start { return false }
+  list.period == loan.period or list.students.any(student => {
+    loan.period.start < session.finish(list.exam, list.period, student)
+  })
 }
 
 fn is_overfull(session: Session, lists: [RoomList], list: RoomList) -> Bool {

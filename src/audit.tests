@@ -1,5 +1,5 @@
 // The proof says that the audit matches rules.stet. These say that both match what was meant.
-import ./samples { afternoon, exam_named, lists_of, morning, sample, with_pins }
+import ./samples { afternoon, exam_named, lists_of, morning, sample, with_loans, with_pins }
 import ./session { BreakMinutes }
 import ./timetable { Unplaced }
 
@@ -52,6 +52,21 @@ test "a pinned exam passes only in its own period" {
   (expected, start) = each((true, "13:00"), (false, "9:00"))
   given = with_pins(college(), "Math,2027-05-10,{start}")
   lists = lists_of(given, "Math 1 A ann bo; Art 0 A ann cy; Law 2 A di ed")
+  expect passes(given, Timetable { lists, unplaced: [] }) == expected
+}
+
+test "a lent room has no exam in its period, and no extra time from the one before" {
+  // ann writes Math until 13:02, and bo until 12:00.
+  (expected, loan) = each(
+    (false, "A,2027-05-10,9:00"),
+    (false, "B,2027-05-10,9:00"),
+    (false, "A,2027-05-10,13:00"),
+    (true, "B,2027-05-10,13:00"),
+    (true, "C,2027-05-10,9:00"),
+    (true, "B,2027-05-11,9:00"),
+  )
+  given = with_loans(college(), loan)
+  lists = lists_of(given, "Math 0 A ann; Math 0 B bo; Art 2 A ann cy; Law 1 C di ed")
   expect passes(given, Timetable { lists, unplaced: [] }) == expected
 }
 

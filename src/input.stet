@@ -4,8 +4,8 @@ import time
 import ./kept { Kept, Paper, Place, Start }
 import ./roster { Enrollment, ListedExam, Records, Roster }
 import ./session {
-  BreakMinutes, ExamId, Percent, Period, PeriodId, Pins, Room, Session, SiteId, midnight,
-  minutes_per_day,
+  BreakMinutes, ExamId, Loan, Percent, Period, PeriodId, Pins, Room, RoomId, Session, SiteId,
+  midnight, minutes_per_day,
 }
 import ./sheet { Sheet, key_of }
 
@@ -214,13 +214,32 @@ pub fn read_pins(session: Session, file: Str, text: Str) -> Pins {
     }
 
     if not seen.add(name.key) { fail sheet.mistake("exam {name.text} is pinned twice") }
-    period = session.period_at(read_start(sheet).minute) else fail sheet.mistake(
-      "period {sheet.cell("date")} {sheet.cell("start")} isn't in periods.csv"
-    )
+    period = read_listed_period(session, sheet)
     if exam_ids.get(name.key) is some(exam) { pins[exam] = period }
   }
 
   pins
+}
+
+fn read_listed_period(session: Session, sheet: Sheet) -> PeriodId {
+  session.period_at(read_start(sheet).minute) else fail sheet.mistake(
+    "period {sheet.cell("date")} {sheet.cell("start")} isn't in periods.csv"
+  )
+}
+
+// `file` is the name to give in a refusal.
+pub fn read_loans(session: Session, file: Str, text: Str) -> List<Loan> {
+  claim if succeeds { result.size == Sheet.next_row.calls.size - 1 }
+
+  var sheet = Sheet.open(file, text, ["room", "date", "start"]), loans = List<Loan>()
+  while sheet.next_row() {
+    name = sheet.name("room")
+    room = session.rooms.find_where(room => room.key == name.key)
+      else fail sheet.mistake("room {name.text} isn't in rooms.csv")
+    loans.push(Loan { room: RoomId(room), period: read_listed_period(session, sheet) })
+  }
+
+  loans
 }
 
 // Reads what `--csv` printed. `file` is the name to give in a refusal.

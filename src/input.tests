@@ -1,4 +1,4 @@
-import ./samples { afternoon, files, morning, published, sample, tuesday, with_pins }
+import ./samples { afternoon, files, morning, published, sample, tuesday, with_loans, with_pins }
 
 fn complaint(given: Files) -> Text {
   _ = parse(given, break_minutes: 0) catch e { return "{e.file}:{e.line}: {e.message}" }
@@ -88,6 +88,29 @@ test "mistakes in the pins" {
     line: 4,
     message,
   }
+}
+
+test "loans name their rooms and periods however they're typed, and a repeated one counts once" {
+  given = sample([tuesday, morning], "Hall,9,N;Old Gym,9,S", "")
+  rows = " old  GYM ,2027-05-10,09:00:00;,,;Hall,2027-05-11,9:00;Old Gym,2027-05-10,9:00"
+  expect with_loans(given, rows).loans.map(loan => (Int(loan.room), Int(loan.period)))
+    == [(1, 0), (0, 1)]
+}
+
+test "mistakes in the loans" {
+  (row, message) = each(
+    ("Chapel,2027-05-10,9:00", "room Chapel isn't in rooms.csv"),
+    ("Hall,2027-05-10,10:00", "period 2027-05-10 10:00 isn't in periods.csv"),
+    ("Hall,2027-05-11,9:00", "period 2027-05-11 9:00 isn't in periods.csv"),
+    (",2027-05-10,9:00", "room is blank"),
+    ("Hall,2027-05-10,9am", `start must be like 9:00 or 14:30, not "9am"`),
+    ("Hall,2027-05-10", "a row has a different number of cells than the header"),
+    (`";",2027-05-10,9:00`, "a cell runs over more than one line, so check its quote marks"),
+  )
+  expect with_loans(
+    sample([morning], "Hall,9,N", ""),
+    "Hall,2027-05-10,9:00;{row}",
+  ) fails sheet.Mistake { file: "lent.csv", line: 3, message }
 }
 
 test "a kept paper's end is ignored, and its start may be spelled in any way" {

@@ -1,6 +1,6 @@
 // The rules of NOTES.md, as statements about the room lists. They never run, and they share no
 // code with the search or the audit, so that one slip can't change both.
-import ./session { ExamId, Session, StudentId }
+import ./session { ExamId, Loan, Session, StudentId }
 import ./timetable { RoomList, Timetable }
 
 pub spec fn keeps_the_rules(session: Session, timetable: Timetable) -> Bool {
@@ -10,6 +10,9 @@ pub spec fn keeps_the_rules(session: Session, timetable: Timetable) -> Bool {
       list.students.size > 0 and fits_period(session, list) and fits_room(session, lists, list)
     })
     and (every list in lists { keeps_its_pin(session, list) })
+    and (every list in lists {
+      every loan in session.loans { respects_loan(session, list, loan) }
+    })
     and (every i, a in lists {
       every j, b in lists { i == j or can_coexist(session, a, b) }
     })
@@ -30,6 +33,17 @@ pub spec fn fits_period(session: Session, list: RoomList) -> Bool {
 
 pub spec fn keeps_its_pin(session: Session, list: RoomList) -> Bool {
   if session.pins.get(list.exam) is some(pin) { list.period == pin } else { true }
+}
+
+// A lent room has no exam in that period, and nobody is still entitled to be writing there from an
+// earlier one.
+pub spec fn respects_loan(session: Session, list: RoomList, loan: Loan) -> Bool {
+  elapsed = session.periods[loan.period].start - session.periods[list.period].start
+  list.room != loan.room
+    or (list.period != loan.period and every student in list.students {
+      percent = 100 + session.students[student].extra_percent
+      not (0 <= elapsed * 100 < session.exams[list.exam].minutes * percent)
+    })
 }
 
 pub spec fn fits_room(session: Session, lists: [RoomList], list: RoomList) -> Bool {

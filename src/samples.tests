@@ -50,6 +50,14 @@ pub fn with_pins(take session: Session, pins: Str) -> Session {
   session
 }
 
+// Each loan's row is like "Hall,2027-05-10,9:00".
+pub fn with_loans(take session: Session, loans: Str) -> Session {
+  session.set_loans(
+    input.read_loans(session, "lent.csv", "room,date,start\n{loans.replace(";", "\n")}")
+  )
+  session
+}
+
 // Each paper's row is like "ann,Math,2027-05-10,9:00,Hall".
 pub fn published(papers: Str) -> Kept {
   input.read_kept("kept.csv", "student,exam,date,start,room\n{papers.replace(";", "\n")}")

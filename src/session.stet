@@ -27,6 +27,9 @@ pub data Exam { name: Text, key: Text, minutes: Positive, students: List<Student
 // A pinned exam gets this period, or goes unplaced.
 pub type Pins = Map<ExamId, PeriodId>
 
+// Other people have this room from the period's start to its end.
+pub data Loan { room: RoomId, period: PeriodId }
+
 // The search, the audit and the report all rely on these claims.
 pub type Session {
   pub readonly periods: List<Period>,
@@ -37,11 +40,13 @@ pub type Session {
   pub readonly empty_exams: List<Text>,      // Nobody is enrolled in these, so they need no place.
   pub readonly break_minutes: BreakMinutes,  // The least from a student's end to their next start.
   pub readonly pins: Pins = Map(),
+  pub readonly loans: Set<Loan> = Set(),
 }
   claim are_in_order(@periods)
   claim every room in @rooms { Int(room.site) < @sites.size }
   claim is_mirrored(@exams, @students)
   claim every exam in @exams { has_extra_time_first(exam, @students) }
+  claim every loan in @loans { Int(loan.period) < @periods.size }
 
 pub fn Session.new(
   take periods: List<Period>,
@@ -61,6 +66,12 @@ pub fn Session.new(
 }
 
 pub fn Session.set_pins(edit self, take pins: Pins) { @pins = pins }
+
+pub fn Session.set_loans(edit self, loans: [Loan]) {
+  require loans.all(loan => Int(loan.period) < @periods.size)
+
+  @loans = Set.of(loans)
+}
 
 // Each period lies within its date, and ends before any later one starts.
 pub spec fn are_in_order(periods: [Period]) -> Bool {
