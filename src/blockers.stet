@@ -1,6 +1,6 @@
 // Says why an exam can't be added to a period, with the other exams where they are. It goes by the
 // finished room lists, and trusts nothing else that the search worked out.
-import ./openings { Openings }
+import ./openings { Openings, largest_site }
 import ./reasons {
   blocks, blocks_rooms, blocks_students, cuts_a_break, in_both, start_of, students_of,
 }
@@ -15,10 +15,10 @@ pub type Blocker =
   | overrun(other: ExamId, students: List<StudentId>)  // Their extra time joins two periods.
   | too_close_after(other: ExamId, students: List<StudentId>)  // Too short a break after theirs.
   | too_close_before(other: ExamId, students: List<StudentId>)  // Too short a break before theirs.
-  | too_big(seats: Int)  // Even empty, no site has more than this.
+  | too_big(seats: Int)  // Even empty and with nothing lent, no site has more than this.
   | too_few_seats(seats: Int)  // No site has more than this many free.
-  | outlasts_rooms  // Its ordinary length would run into their next use.
-  | rooms_needed_later  // Extra time would run into their next use.
+  | outlasts_rooms  // Its ordinary length would run into their next exam or loan.
+  | rooms_needed_later  // Extra time would run into their next exam or loan.
 
 // A placed exam that has these students in common with the unplaced one.
 data Neighbor { exam: ExamId, start: Int, students: List<StudentId> }
@@ -253,7 +253,7 @@ fn room_blocker(openings: Openings, exam: ExamId) -> Blocker? {
 
   session = openings.session
   needed = session.exams[exam].students.size
-  when_empty = Openings.new(session, [], openings.start).most_at_a_site(exam, stay: 0)
+  when_empty = largest_site(session)
   if when_empty < needed { return :too_big(when_empty) }
   at_the_start = openings.most_at_a_site(exam, stay: 0)
   if at_the_start < needed { return :too_few_seats(at_the_start) }

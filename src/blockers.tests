@@ -1,5 +1,5 @@
 import ./draft { Draft }
-import ./samples { afternoon, morning, sample, with_pins }
+import ./samples { afternoon, evening, morning, sample, with_loans, with_pins }
 import ./session { PeriodId }
 import ./timetable { Timetable }
 
@@ -58,4 +58,26 @@ test "a pin is the only reason against another period, and none against its own"
   given = with_pins(session, "Math,2027-05-10,13:00")
   expect blockers_of_second(given, wanted: 0) == [:pinned_elsewhere]
   expect blockers_of_second(given, wanted: 1) == [:too_short]
+}
+
+// What keeps the only exam out of each period.
+fn blockers_alone(session: Session) -> List<List<Blocker>> {
+  Timetable.new(session, []).unplaced[0].blockers
+}
+
+test "a lent room's seats aren't free in that period, and are in the others" {
+  given = sample([morning, afternoon, evening], "A,3,N;B,2,N", "Math,60,a b c")
+  expect blockers_alone(with_loans(given, "A,2027-05-10,13:00")) == [[], [:too_few_seats(2)], []]
+}
+
+test "a lent room still counts toward the largest site" {
+  given = sample([morning], "A,3,N;B,2,N", "Math,60,a b c d e f")
+  expect blockers_alone(with_loans(given, "A,2027-05-10,9:00")) == [[:too_big(5)]]
+}
+
+test "a room can be had until the minute that its loan starts" {
+  (minutes, grants, is_blocked) = each((160, "a,50", false), (161, "a,50", true), (180, "", false))
+  given = sample([morning, afternoon], "A,9,N", "Math,{minutes},a b", grants)
+  found = blockers_alone(with_loans(given, "A,2027-05-10,13:00"))[0]
+  if is_blocked { expect found == [:rooms_needed_later] } else { expect found.is_empty() }
 }

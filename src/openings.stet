@@ -1,5 +1,5 @@
 // What the finished room lists leave free for one more exam.
-import ./reasons { keeps_out, length_of, room_seats, start_of }
+import ./reasons { is_lent, keeps_out, length_of, room_seats, start_of }
 import ./session { ExamId, Session }
 import ./timetable { RoomList }
 
@@ -7,7 +7,7 @@ import ./timetable { RoomList }
 data Opening {
   seats: Int,
   lengths: List<Int>,  // Of the exams that start there then.
-  free_minutes: Int?,  // How long it is until a later period needs the room.
+  free_minutes: Int?,  // How long it is until a later exam or a loan needs the room.
 }
 
 pub type Openings {
@@ -50,6 +50,18 @@ pub fn Openings.most_at_a_site(self, exam: ExamId, stay: Int) -> Int {
   most
 }
 
+pub fn largest_site(session: Session) -> Int {
+  claim result == reasons.largest_site(session)
+
+  var most = 0
+  for site in 0..session.sites.size {
+    most =
+      max(most, session.rooms.filter(room => Int(room.site) == site).sum(room => Int(room.seats)))
+  }
+
+  most
+}
+
 fn Opening.seats_for(self, length: Int, stay: Int) -> Int {
   is_needed = @free_minutes is some(free) and free < stay
   if is_needed or @lengths.any(other => other != length) { 0 } else { @seats }
@@ -75,7 +87,8 @@ spec fn is_opening(
 fn opening_of(session: Session, lists: [RoomList], start: Int, room: Size) -> Opening {
   claim is_opening(session, lists, start, room, result)
 
-  var lengths = List<Int>(), free_minutes: Int? = none, taken = 0, is_busy = false
+  var free_minutes = minutes_until_lent(session, start, room)
+  var lengths = List<Int>(), taken = 0, is_busy = free_minutes == 0
   for at, list in lists {
     invariant taken
       == lists[..at]
@@ -86,9 +99,9 @@ fn opening_of(session: Session, lists: [RoomList], start: Int, room: Size) -> Op
         (is_busy
             or (free_minutes is some(free) and free < stay)
             or any other in lengths { other != length_of(session, exam) })
-          == any done in lists[..at] {
+          == (is_lent(session, room, start, stay) or any done in lists[..at] {
             Int(done.room) == room and keeps_out(session, done, exam, start, stay)
-          }
+          })
       }
     }
 
@@ -109,4 +122,18 @@ fn opening_of(session: Session, lists: [RoomList], start: Int, room: Size) -> Op
     lengths,
     free_minutes,
   }
+}
+
+fn minutes_until_lent(session: Session, start: Int, room: Size) -> Int? {
+  claim every stay: Int {
+    is_lent(session, room, start, stay) == (result is some(gap) and (gap == 0 or gap < stay))
+  }
+
+  var soonest: Int? = none
+  for loan in session.loans {
+    gap = loan.period.start - start
+    if Int(loan.room) == room and gap >= 0 { soonest = min(soonest else gap, gap) }
+  }
+
+  soonest
 }

@@ -124,7 +124,7 @@ pub spec fn blocks_rooms(
   blocker: Blocker,
 ) -> Bool {
   needed = students_of(session, exam).size
-  when_empty = most_seats(session, [], exam, start, 0)
+  when_empty = largest_site(session)
   at_the_start = most_seats(session, lists, exam, start, 0)
   to_the_end = most_seats(session, lists, exam, start, length_of(session, exam))
   if when_empty < needed { return blocker is :too_big(seats) and seats == when_empty }
@@ -149,6 +149,15 @@ pub spec fn lacks_time(
   any at, student in students_of(session, exam) {
     at + 1 > site_seats(session, lists, exam, start, time_allowed(session, exam, student), site)
   }
+}
+
+// The most seats that one site has, in use, lent or free.
+pub spec fn largest_site(session: Session) -> Int {
+  largest(range_list(0, session.sites.size).map(site => site_size(session, site)))
+}
+
+pub spec fn site_size(session: Session, site: Int) -> Int {
+  session.rooms.filter(room => Int(room.site) == site).sum(room => Int(room.seats))
 }
 
 // The most seats at one site that this exam could have from `start`, for `stay` minutes.
@@ -195,6 +204,7 @@ pub spec fn room_seats(
   stay: Int,
   room: Int,
 ) -> Int {
+  if is_lent(session, room, start, stay) { return 0 }
   if any list in lists {
     Int(list.room) == room and keeps_out(session, list, exam, start, stay)
   } {
@@ -204,6 +214,14 @@ pub spec fn room_seats(
   together =
     lists.filter(list => Int(list.room) == room and start_of(session, Int(list.period)) == start)
   (session.rooms.get(room)?.seats else 0) - together.sum(list => list.students.size)
+}
+
+// Whether others have the room from `start`, or would before `stay` minutes are up.
+pub spec fn is_lent(session: Session, room: Int, start: Int, stay: Int) -> Bool {
+  any loan in session.loans {
+    gap = start_of(session, Int(loan.period)) - start
+    Int(loan.room) == room and (gap == 0 or 0 < gap < stay)
+  }
 }
 
 pub spec fn keeps_out(

@@ -249,9 +249,19 @@ fn blocker_text(session: Session, exam: ExamId, period: Period, blocker: Blocker
     :too_big(seats) => "{needs}, and the largest site has {seats.with_commas()}"
     :too_few_seats(seats) =>
       "{needs}, and the most that it can get at one site is {seats.with_commas()}"
-    :outlasts_rooms => "it would run into later exams in the free rooms"
-    :rooms_needed_later => "its extra time would run into later exams in the free rooms"
+    :outlasts_rooms => "it would run into {later_uses(session, period, exam.minutes)}"
+    :rooms_needed_later => {
+      longest_stay = session.minutes_allowed(exam, exam.students[0])
+      "its extra time would run into {later_uses(session, period, longest_stay)}"
+    }
   }
+}
+
+// Loans are mentioned only if one starts before this many minutes are up.
+fn later_uses(session: Session, period: Period, stay: Int) -> Text {
+  exams = "later exams in the free rooms"
+  meets_a_loan = session.loans.any(loan => 0 < loan.period.start - period.start < stay)
+  if meets_a_loan { "{exams}, or into a period for which one is lent" } else { exams }
 }
 
 fn some_names(session: Session, students: [StudentId]) -> Text {
