@@ -163,7 +163,7 @@ fn Chain.prices(self, draft: Draft, exam: ExamId, may_displace: Bool) -> Prices 
   session = draft.session
   periods = session.periods
   var prices = Prices.filled_by(session.period_ids(), period => {
-    if session.allows(period, exam) { 0.0 } else { none }
+    if draft.fits_alone(period, exam) { 0.0 } else { none }
   })
 
   for link in draft.links[exam] {

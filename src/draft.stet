@@ -28,10 +28,15 @@ pub type Draft {
   pub readonly sittings: Sittings,
   pub readonly period_of: SideTable<ExamId, PeriodId?>,
   longest_stay: SideTable<PeriodId, Int>,  // The most minutes that anyone there writes for.
+  unlent_rooms: SideTable<PeriodId, Vacancies>,
+  fitting: SideTable<ExamId, SideTable<PeriodId, Bool>>,  // The answers of `fits_alone`.
 }
 
 pub fn Draft.new(session: Session, kept: Kept = Kept.new()) -> Draft {
   pinned_stake = stake_of_a_pinned_paper(session)
+  periods = session.period_ids()
+  unlent_rooms =
+    SideTable<PeriodId, Vacancies>.filled_by(periods, id => seating.unlent_rooms(session, id))
   Draft {
     session,
     links: conflicts.find_links(session),
@@ -42,6 +47,10 @@ pub fn Draft.new(session: Session, kept: Kept = Kept.new()) -> Draft {
     sittings: Sittings.filled(session.periods, []),
     period_of: SideTable<ExamId, PeriodId?>.filled(session.exams, none),
     longest_stay: SideTable<PeriodId, Int>.filled(session.periods, 0),
+    fitting: SideTable.filled_by(session.exam_ids(), exam => SideTable.filled_by(periods, id => {
+      session.allows(id, exam) and seating.find_seats(session, exam, unlent_rooms[id]) is not none
+    })),
+    unlent_rooms,
   }
 }
 
@@ -55,6 +64,14 @@ pub fn Draft.stake(self, exams: [ExamId]) -> Int { exams.sum(exam => @stakes[exa
 // Pinned exams choose their rooms first, and then the big ones.
 pub fn Draft.by_stake(self, exams: [ExamId]) -> List<ExamId> {
   exams.sorted_by(exam => (-@stakes[exam], Int(exam)))
+}
+
+// Whether the exam could have this period in an empty timetable.
+pub fn Draft.fits_alone(self, period: PeriodId, exam: ExamId) -> Bool { @fitting[exam][period] }
+
+// The exams that would fit an empty timetable. The others have no bearing on the search.
+pub fn Draft.placeable(self) -> List<ExamId> {
+  @session.exam_ids().filter(exam => @fitting[exam].items.has(true))
 }
 
 pub fn Draft.exams_in(self, period: PeriodId) -> List<ExamId> {
@@ -101,7 +118,7 @@ pub fn Draft.periods_in_reach(self, period: PeriodId, exams: [ExamId]) -> List<P
 
 // What the rooms can offer these exams.
 fn Draft.vacancies(self, period: PeriodId, exams: [ExamId]) -> Vacancies {
-  var vacancies = seating.empty_rooms(@session)
+  var vacancies = copy @unlent_rooms[period]
   for other in @periods_in_reach(period, exams) {
     for sitting in @sittings[other] {
       for part in sitting.parts {

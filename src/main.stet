@@ -32,6 +32,7 @@ data Options {
   only: List<Section>,               // print just this section
   csv: Bool,                         // print a row for each paper, in place of the report
   pins: cli.File?,                   // hold exams to the periods in this file: exam,date,start
+  lent: cli.File?,                   // lend rooms for the periods in this file: room,date,start
   keep: cli.File?,                   // change as little as possible of what --csv printed before
   hardest: Positive = 20,            // how many students with hard days to list
   break_minutes: BreakMinutes = 30,  // the fewest minutes between a student's papers
@@ -58,6 +59,10 @@ fn read_session(options: Options) -> Session {
   var session = input.parse(files, options.break_minutes)
   if options.pins is some(file) {
     session.set_pins(input.read_pins(session, file.text(), io.read_text(file.path())))
+  }
+
+  if options.lent is some(file) {
+    session.set_loans(input.read_loans(session, file.text(), io.read_text(file.path())))
   }
 
   session

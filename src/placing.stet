@@ -2,8 +2,7 @@
 import random { Rng }
 import ./annealing
 import ./draft { Draft, stake_of_a_pinned_paper }
-import ./seating
-import ./session { ExamId, PeriodId, Session }
+import ./session { ExamId, PeriodId }
 
 // The size of setback that's often accepted, as a share of the average exam's enrollment. These
 // were tuned on made-up sessions that were too crowded to place in full.
@@ -20,7 +19,7 @@ pub fn fill_gaps(edit draft: Draft) -> Bool {
   waiting = draft.unplaced()
   for exam in draft.by_stake(waiting) {
     for period in draft.session.period_ids() {
-      if not draft.session.allows(period, exam) { continue }
+      if not draft.fits_alone(period, exam) { continue }
       if draft.clashes(exam, period).is_empty() and draft.seat(period, [exam]) { break }
     }
   }
@@ -31,7 +30,7 @@ pub fn fill_gaps(edit draft: Draft) -> Bool {
 // Leaves out as few pinned papers as it can, and then as few others.
 pub fn make_room(edit draft: Draft, tries: Size, edit rng: Rng) {
   session = draft.session
-  exams = placeable(session)
+  exams = draft.placeable()
   pinned = exams.filter(exam => session.pins.has(exam))
   pinned_stake = stake_of_a_pinned_paper(session)
   if not pinned.is_empty() {
@@ -75,16 +74,6 @@ fn anneal(
   draft.restore(best)
 }
 
-// The exams that would fit an empty timetable. The others have no bearing on the search.
-pub fn placeable(session: Session) -> List<ExamId> {
-  session.exam_ids().filter(exam => fits_alone(session, exam))
-}
-
-fn fits_alone(session: Session, exam: ExamId) -> Bool {
-  session.period_ids().any(period => session.allows(period, exam))
-    and seating.find_seats(session, exam, seating.empty_rooms(session)) is not none
-}
-
 // Like `force`, but changes nothing if that would displace a stake of more than `budget`.
 fn try_to_force(
   edit draft: Draft,
@@ -93,7 +82,7 @@ fn try_to_force(
   budget: F64,
   edit rng: Rng,
 ) -> List<ExamId>? {
-  if not draft.session.allows(period, exam) { return none }
+  if not draft.fits_alone(period, exam) { return none }
   clashing = draft.clashes(exam, period)
   if F64(draft.stake(clashing)) > budget { return none }
   var at_stake = draft.periods_in_reach(period, [exam])

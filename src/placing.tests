@@ -1,5 +1,6 @@
 import ./planner
-import ./samples { afternoon, morning, sample }
+import ./samples { afternoon, morning, sample, with_loans }
+import ./session { Session }
 
 // The exams that are left out after `fill_gaps`, and after `make_room`.
 fn left_out(session: Session) -> (Text, Text) {
@@ -42,6 +43,12 @@ test "an exam that can never fit displaces nothing" {
   exams = "Huge,60,a b c;Endless,181,a;Art,60,a"
   expect left_out(sample([morning], "Hall,2,N", exams)) == ("Huge Endless", "Huge Endless")
   expect left_out(sample([], "", "Art,60,a")) == ("Art", "Art")
+}
+
+test "an exam moves aside for one whose extra time would run into a loan" {
+  periods = ["2027-05-09,9:00,12:00", morning, afternoon]
+  given = sample(periods, "Hall,9,N", "Art,60,a b;Law,180,a", "a,50")
+  expect left_out(with_loans(given, "Hall,2027-05-10,13:00")) == ("Law", "")
 }
 
 // An exam's row for `sample`, with students who take nothing else.

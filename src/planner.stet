@@ -31,7 +31,7 @@ pub fn plan(session: Session, seed: Int, effort: u32, kept: Kept = Kept.new()) -
   claim after placing.fill_gaps returned true { spreading.settle called }
 
   var draft = Draft.new(session, kept), rng = random.new(seed)
-  exams = placing.placeable(session)
+  exams = draft.placeable()
   _ = revising.send_home(edit draft)
   _ = placing.fill_gaps(edit draft)
 

@@ -3,7 +3,6 @@ import random { Rng }
 import ./annealing
 import ./chains { Chain }
 import ./draft { Draft }
-import ./placing
 import ./session { ExamId }
 
 // Puts each exam in its pinned or kept period if nothing blocks it there, with as many papers in
@@ -19,7 +18,7 @@ pub fn send_home(edit draft: Draft) -> Bool {
 
 fn go_home(edit draft: Draft, exam: ExamId) -> Bool {
   home = draft.session.pins.get(exam) else draft.homes[exam]?.period else return false
-  if not draft.session.allows(home, exam) or not draft.is_clear(exam, home) { return false }
+  if not draft.fits_alone(home, exam) or not draft.is_clear(exam, home) { return false }
 
   period = draft.period_of[exam] else {
     draft.put(home, draft.find_sitting(home, exam) else return false)
@@ -68,7 +67,7 @@ pub fn improve(edit draft: Draft, steps: Size, edit rng: Rng) {
 }
 
 fn anneal(edit draft: Draft, stage: Stage, steps: Int, edit rng: Rng) {
-  exams = placing.placeable(draft.session)
+  exams = draft.placeable()
   average_size = F64(exams.sum(exam => draft.session.exams[exam].students.size)) / F64(exams.size)
   var (loss, troubled) = troubles(draft, exams)
   var best = draft.sittings, least = loss, chain = Chain.new(draft)

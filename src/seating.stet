@@ -1,12 +1,12 @@
 // Finds seats for one exam in one period: in one room if it can, and else split among nearby ones.
 import random { Rng }
-import ./session { ExamId, RoomId, Session, SiteId }
+import ./session { ExamId, PeriodId, RoomId, Session, SiteId }
 
 // What one room still has to offer in a period.
 pub data Vacancy {
   seats: Int,
   exam_minutes: Int? = none,            // The length of the exams that are already there.
-  free_minutes: Int = Int.max_value(),  // How long it is until a later period needs the room.
+  free_minutes: Int = Int.max_value(),  // How long it is until a later exam or a loan needs it.
 }
 
 pub type Vacancies = SideTable<RoomId, Vacancy>
@@ -17,6 +17,20 @@ pub data Part { room: RoomId, seats: Int, minutes: Int }
 
 pub fn empty_rooms(session: Session) -> Vacancies {
   Vacancies.filled_by(session.rooms, room => Vacancy { seats: room.seats })
+}
+
+// What the rooms have to offer in a period while no exam is placed. Extra time may not run into a
+// later loan.
+pub fn unlent_rooms(session: Session, period: PeriodId) -> Vacancies {
+  var vacancies = empty_rooms(session)
+  for loan in session.loans {
+    edit vacancy = vacancies[loan.room]
+    gap = loan.period.start - period.start
+    if gap == 0 { vacancy.seats = 0 }
+    if gap > 0 { vacancy.free_minutes = min(vacancy.free_minutes, gap) }
+  }
+
+  vacancies
 }
 
 // Only exams of equal length may share a room.

@@ -135,7 +135,7 @@ pub fn Session.is_pinned_elsewhere(self, period: PeriodId, exam: ExamId) -> Bool
   @pins.get(exam) is some(pin) and pin != period
 }
 
-// Whether the exam could have this period, if no other were in the way.
+// Whether the exam could have this period, if it had seats and no other were in the way.
 pub fn Session.allows(self, period: PeriodId, exam: ExamId) -> Bool {
   @is_long_enough(period, exam) and not @is_pinned_elsewhere(period, exam)
 }
