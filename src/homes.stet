@@ -8,7 +8,7 @@ import ./session { ExamId, PeriodId, RoomId, Session, SiteId, StudentId }
 pub data Home {
   period: PeriodId,
   papers: Int,
-  // For each of the exam's students, unless they're new or the room has gone.
+  // For each of the exam's students, unless they're new, or the room has gone or is lent.
   rooms: List<RoomId?>,
   parts: List<Part>,     // What those students would take of their rooms.
   most_rooms_kept: Int,  // How many of them those rooms still have seats for.
@@ -30,12 +30,18 @@ pub fn find_homes(session: Session, kept: Kept) -> Homes {
 fn home_of(session: Session, kept: Kept, exam: ExamId) -> Home? {
   period = try session.period_at((try kept.starts.get(exam.key)).minute)
   if not session.allows(period, exam) { return none }
+  unlent = seating.unlent_rooms(session, period)
   var papers = 0, rooms = Choices()
   for student in exam.students {
     paper = kept.papers.get((student.key, exam.key))
     if paper is not none { papers += 1 }
+    listed = session.rooms.find_where(room => room.key == paper?.place.room.key)
     rooms.push(
-      session.rooms.find_where(room => room.key == paper?.place.room.key).map(at => RoomId(at))
+      if listed is some(at) and has_seat(session, exam, student, unlent[RoomId(at)], taken: 0) {
+        RoomId(at)
+      } else {
+        none
+      }
     )
   }
 

@@ -1,5 +1,5 @@
 import ./draft { Draft }
-import ./samples { morning, published, sample }
+import ./samples { afternoon, morning, published, sample, with_loans }
 import ./timetable
 
 // Each kept paper is written as its student, its exam and its room, and is in the morning.
@@ -49,6 +49,14 @@ test "new papers leave alone the seats of an exam that's seated later" {
 
 test "an exam that outgrows its site moves whole" {
   expect seat_again("A,1,N;B,2,S", "Law,60,a b", "a Law A") == "B: a b"
+}
+
+test "the search doesn't try to win back a seat that a loan has taken" {
+  (loan, expected) =
+    each(("B,2027-05-10,9:00", 3), ("A,2027-05-10,9:00", 0), ("A,2027-05-10,13:00", 2))
+  given = with_loans(sample([morning, afternoon], "A,9,N;B,9,N", "Law,180,a b c", "a,50"), loan)
+  home = home_of(given, kept_in(["a Law A", "b Law A", "c Law A"]), ExamId(0))
+  expect home?.papers == 3 and home?.most_rooms_kept == expected
 }
 
 type Few = Int where 0 <= it <= 3

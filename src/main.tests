@@ -679,3 +679,57 @@ test "a bad or missing file of loans prints no timetable" with scenarios {
   expect run(given, "in --lent {file}", lent: lent)
     == CommandResult { exit_code: 2, stderr: "timetable: {file}{message}\n" }
 }
+
+fn revise_for_a_loan(rooms: Str) -> CommandResult {
+  given = files([morning, tuesday, "2027-05-12,09:00,12:00"], rooms, "Law,120,Ada Bea;Art,120,Ada")
+  kept = """
+    student,exam,date,start,end,room
+    Ada,Law,2027-05-10,09:00,11:00,Hall
+    Ada,Art,2027-05-11,09:00,11:00,Hall
+    Bea,Law,2027-05-10,09:00,11:00,Hall
+    """
+  run(given, "{changes_only} --lent lent.csv", kept: kept, lent: hall_on_monday)
+}
+
+test "kept papers whose room is lent get another in their period" with scenarios {
+  expect revise_for_a_loan("Hall,10,North;Gym,10,South") == CommandResult {
+    stdout: """
+      CHANGES
+      Student  Exam  Was                         Now
+      Ada      Law   Mon 2027-05-10 09:00, Hall  Mon 2027-05-10 09:00, Gym
+      Bea      Law   Mon 2027-05-10 09:00, Hall  Mon 2027-05-10 09:00, Gym
+
+      """,
+  }
+}
+
+test "kept papers whose only room is lent get another period" with scenarios {
+  expect revise_for_a_loan("Hall,10,North") == CommandResult {
+    stdout: """
+      CHANGES
+      Student  Exam  Was                         Now
+      Ada      Law   Mon 2027-05-10 09:00, Hall  Wed 2027-05-12 09:00, Hall
+      Bea      Law   Mon 2027-05-10 09:00, Hall  Wed 2027-05-12 09:00, Hall
+
+      Law can't stay at Mon 2027-05-10 09:00
+        needs 2 seats, and the most that it can get at one site is 0
+
+      """,
+  }
+}
+
+test "a loan in the next period moves just the kept paper that would run into it" with scenarios {
+  given = law_then_art("Hall,10,North;Gym,10,North", "Law,180,Ada Bea", "Bea,50")
+  kept = "student,exam,date,start,room\nAda,Law,2027-05-10,9:00,Hall\nBea,Law,2027-05-10,9:00,Hall"
+  expect run(
+    given,
+    "{changes_only} --lent lent.csv",
+    kept: kept,
+    lent: "Hall,2027-05-10,13:00",
+  ).stdout == """
+    CHANGES
+    Student  Exam  Was                         Now
+    Bea      Law   Mon 2027-05-10 09:00, Hall  Mon 2027-05-10 09:00, Gym
+
+    """
+}
