@@ -3,7 +3,7 @@ import time
 import ./blockers { Blocker }
 import ./changes { changed_papers, departures }
 import ./kept { Kept, Place }
-import ./samples { published, sample, with_pins }
+import ./samples { published, sample, with_loans, with_pins }
 import ./session { BreakMinutes, ExamId, StudentId }
 
 type Few = Int where 1 <= it <= 4
@@ -47,12 +47,16 @@ table Rest  | minutes: BreakMinutes {
 data Hall { seats: Few, is_north: Bool }
 data Course { length: Length, takers: [Bool; 6] }
 
+type HallId = Int where 0 <= it <= 2
+data Lending { hall: HallId, slot: Slot }
+
 data World {
   is_closed: [Bool; 4],
   halls: [Hall; 3],
   courses: [Course; 5],
   grants: [Grant; 6],
   rest: Rest,
+  lendings: [Lending?; 4],
 }
 
 // One student in one seat, from `start` until `end`. Those are in hundredths of a minute, so that
@@ -62,6 +66,18 @@ data Stay { person: Int, course: Int, hall: Int, start: Int, end: Int }
 fn World.slots(self) -> List<Slot> { Slot.all.filter(slot => not @is_closed[Int(slot)]) }
 fn Course.people(self) -> List<Int> { [0, 1, 2, 3, 4, 5].filter(person => @takers[person]) }
 
+// A loan for a closed slot would be refused, so there's none.
+fn World.loans(self) -> List<Lending> {
+  @lendings.filter_map(lending => lending).filter(loan => @slots().has(loan.slot))
+}
+
+fn World.without_loans(self) -> World { World { ..self, lendings: [none; 4] } }
+
+// Has a test run both with and without the loans.
+fn World.each_way(self) -> World {
+  if each(false, true) { self } else { @without_loans() }
+}
+
 fn World.to_session(self, more_exams: Str = "") -> Session {
   rooms = List.filled_by(@halls.size, at => "{at},{@halls[at].seats},{@halls[at].is_north}")
   exams = List.filled_by(@courses.size, at => {
@@ -70,13 +86,15 @@ fn World.to_session(self, more_exams: Str = "") -> Session {
 
   enrolled = Set.of(@courses.flat_map(course => course.people()))
   grants = enrolled.map(person => "{person},{@grants[person].percent}")
-  sample(
+  loans = @loans().map(loan => "{loan.hall},{loan.slot.row.cut_last(',').0}")
+  given = sample(
     @slots().map(slot => slot.row),
     rooms.join(";"),
     "{exams.join(";")};{more_exams}",
     grants.join(";"),
     @rest.minutes,
   )
+  with_loans(given, loans.join(";"))
 }
 
 fn World.stay(self, person: Int, course: Int, hall: Int, slot: Slot) -> Stay {
@@ -91,10 +109,17 @@ fn World.is_too_close(self, a: Stay, b: Stay) -> Bool {
   a.person == b.person and max(a.start, b.start) - min(a.end, b.end) < @rest.minutes * 100
 }
 
+fn Lending.overlaps(self, stay: Stay) -> Bool {
+  @hall == stay.hall
+    and @slot.start * 100 < stay.end
+    and stay.start < (@slot.start + @slot.minutes) * 100
+}
+
 fn World.has_room_for(self, stays: [Stay], added: Stay) -> Bool {
   neighbors = stays.filter(stay => stay.hall == added.hall and stay.overlaps(added))
   classmates = stays.filter(stay => stay.course == added.course)
   neighbors.size < @halls[added.hall].seats
+    and not @loans().any(loan => loan.overlaps(added))
     and (neighbors + classmates).all(stay => stay.start == added.start)
     and neighbors.all(stay => @courses[stay.course].length == @courses[added.course].length)
     and classmates.all(stay => @halls[stay.hall].is_north == @halls[added.hall].is_north)
@@ -133,7 +158,7 @@ fn World.most_seats(self, stays: [Stay], first: Stay, end: Int) -> Int {
 fn World.room_obstacle(self, stays: [Stay], wanted: [Stay]) -> Text? {
   if @can_seat(stays, wanted) { return none }
   first = wanted[0]
-  when_empty = @most_seats([], first, end: first.start + 1)
+  when_empty = @without_loans().most_seats([], first, end: first.start + 1)
   if when_empty < wanted.size { return "too big for {when_empty}" }
   free = @most_seats(stays, first, end: first.start + 1)
   if free < wanted.size { return "only {free} free" }
@@ -269,7 +294,11 @@ fn expect_sound(world: World, pins: Pins, given: Session, planned: Timetable) ->
   stays
 }
 
-test "a plan keeps the rules, and its blockers are exactly the real ones" (world: World, seed: u8) {
+test "a plan keeps the rules, and its blockers are exactly the real ones" (
+  generated: World,
+  seed: u8,
+) {
+  world = generated.each_way()
   given = world.to_session()
   _ = expect_sound(world, no_pins, given, plan(given, seed, effort: 20))
 }
@@ -317,7 +346,8 @@ fn World.can_beat(
   can_place or @can_beat(limit - @stake(pins, course), pins, chosen, course + 1)
 }
 
-test "no other plan leaves out fewer papers" (world: World, seed: u8) {
+test "no other plan leaves out fewer papers" (generated: World, seed: u8) {
+  world = generated.each_way()
   given = world.to_session()
   planned = plan(given, seed, effort: 2000)
   left_out = planned.unplaced.sum(entry => given.exams[entry.exam].students.size)
@@ -325,10 +355,11 @@ test "no other plan leaves out fewer papers" (world: World, seed: u8) {
 }
 
 test "a plan keeps its pins, and none leaves out fewer pinned papers, or then fewer others" (
-  world: World,
+  generated: World,
   wanted: Pins,
   seed: u8,
 ) {
+  world = generated.each_way()
   pins = world.usable(wanted)
   if pins == no_pins { return }  // That's the test above.
   given = world.to_pinned_session(pins)
@@ -369,10 +400,11 @@ table Misfit | row: Str {
 }
 
 test "an exam that could never be placed changes nobody's seat" (
-  world: World,
+  generated: World,
   misfit: Misfit,
   seed: u8,
 ) {
+  world = generated.each_way()
   expect plan(world.to_session(misfit.row), seed, effort: 20).lists
     == plan(world.to_session(), seed, effort: 20).lists
 }
@@ -472,12 +504,13 @@ fn World.can_revise(
 }
 
 test "no other revision leaves out less, or then moves fewer papers, or then changes fewer rooms" (
-  world: World,
+  generated: World,
   wanted: Pins,
   is_pinned: Bool,
   past: Past,
   seed: u8,
 ) {
+  world = generated.each_way()
   pins = if is_pinned { world.usable(wanted) } else { no_pins }
   given = world.to_pinned_session(pins)
   stays = expect_sound(world, pins, given, plan(given, seed, effort: 2000, to_kept(past)))
@@ -504,13 +537,14 @@ fn World.differences(self, past: Past, stays: [Stay]) -> List<Text> {
 }
 
 test "at any effort, no paper moves without need, and every change is told" (
-  world: World,
+  generated: World,
   wanted: Pins,
   is_pinned: Bool,
   past: Past,
   seed: u8,
   effort: Effort,
 ) {
+  world = generated.each_way()
   pins = if is_pinned { world.usable(wanted) } else { no_pins }
   (given, kept) = (world.to_pinned_session(pins), to_kept(past))
   planned = plan(given, seed, u32(effort), kept)
@@ -547,7 +581,7 @@ test "any timetable that seats every paper within the rules and pins comes back 
   effort: Effort,
 ) {
   // Just those are enrolled whose kept seats suit the ones before. The rest have withdrawn.
-  var world = generated, stays = List<Stay>(), pins = no_pins
+  var world = generated.each_way(), stays = List<Stay>(), pins = no_pins
   for course, was in past {
     world.courses[course].takers = [false; 6]
     if not world.slots().has(was.slot) { continue }
