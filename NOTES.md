@@ -44,6 +44,8 @@
   filled.
 - A first run, with or without pins, that would leave out an exam which fits an empty timetable
   searches on as a revision does. It never leaves out more for that, and takes up to twice as long.
+  A session of a few dozen exams or fewer may take longer than that, by a tenth of a second or two
+  at the default effort, since a shorter search misses plans that a revision finds.
 - Names match whatever their case, the spaces around them, the kind or number of spaces between their
   words, and any invisible characters. A repeated enrollment counts once.
 - Blank rows are skipped. Any other row needs a cell for each heading. Only a heading that isn't read

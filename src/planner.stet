@@ -1,5 +1,5 @@
 // Runs the stages of the search, and lets no timetable out until it has been audited.
-import random
+import random { Rng }
 import ./audit
 import ./changes
 import ./draft { Draft }
@@ -32,27 +32,29 @@ pub fn plan(session: Session, seed: Int, effort: u32, kept: Kept = Kept.new()) -
 
   var draft = Draft.new(session, kept), rng = random.new(seed)
   exams = draft.placeable()
+  is_first_run = kept.papers.is_empty()
   _ = revising.send_home(edit draft)
   _ = placing.fill_gaps(edit draft)
 
   // This stirs up the whole timetable, so it's no way to revise one.
-  if kept.papers.is_empty() {
+  if is_first_run {
     placing.make_room(edit draft, exams.size * effort * placings_per_swap, edit rng)
   }
 
-  if not kept.papers.is_empty() or not session.pins.is_empty() {
-    revising.improve(edit draft, max(exams.size, fewest_exams) * effort / swaps_per_step, edit rng)
+  steps = max(exams.size, fewest_exams) * effort / swaps_per_step
+  if not is_first_run or not session.pins.is_empty() {
+    revising.improve(edit draft, steps, edit rng)
   }
 
   swaps = exams.count(exam => not draft.is_home(exam)) * effort
-  settling_swaps = swaps / 10
-  spreading.spread(edit draft, swaps, edit rng)
-  spreading.settle(edit draft, settling_swaps, edit rng)
+  spread_out(edit draft, swaps, edit rng)
 
-  // Swaps can open gaps. Once none is filled, whatever is unplaced is blocked from every period,
-  // and whatever has left its kept period is blocked from that.
-  while revising.send_home(edit draft) or placing.fill_gaps(edit draft) {
-    spreading.settle(edit draft, settling_swaps, edit rng)
+  // Spreading may have made room for the rest, so only now is it known whether to search on. If
+  // that places more, half as many swaps follow, to keep the run under twice as long.
+  if is_first_run and exams.any(exam => draft.period_of[exam] is none) {
+    left_out = draft.stake(draft.unplaced())
+    revising.improve(edit draft, steps, edit rng)
+    if draft.stake(draft.unplaced()) < left_out { spread_out(edit draft, swaps / 2, edit rng) }
   }
 
   finished = Timetable.new(session, timetable.room_lists(draft))
@@ -62,4 +64,16 @@ pub fn plan(session: Session, seed: Int, effort: u32, kept: Kept = Kept.new()) -
   }
 
   finished
+}
+
+fn spread_out(edit draft: Draft, swaps: Size, edit rng: Rng) {
+  settling_swaps = swaps / 10
+  spreading.spread(edit draft, swaps, edit rng)
+  spreading.settle(edit draft, settling_swaps, edit rng)
+
+  // Swaps can open gaps. Once none is filled, whatever is unplaced is blocked from every period,
+  // and whatever has left its kept period is blocked from that.
+  while revising.send_home(edit draft) or placing.fill_gaps(edit draft) {
+    spreading.settle(edit draft, settling_swaps, edit rng)
+  }
 }

@@ -361,7 +361,6 @@ test "a plan keeps its pins, and none leaves out fewer pinned papers, or then fe
 ) {
   world = generated.each_way()
   pins = world.usable(wanted)
-  if pins == no_pins { return }  // That's the test above.
   given = world.to_pinned_session(pins)
   planned = plan(given, seed, effort: 2000)
   _ = expect_sound(world, pins, given, planned)
@@ -369,18 +368,19 @@ test "a plan keeps its pins, and none leaves out fewer pinned papers, or then fe
   expect world.can_beat(left_out + 1, pins) and not world.can_beat(left_out, pins)
 }
 
-// With most seeds, a plan with no pins and nothing kept leaves out C here.
-test "a plan that's easily missed is found with a pin, or in a revision" {
+// With most seeds, C is left out here unless the search goes on by chains.
+test "a plan that's easily missed is found in a first run, with a pin, or in a revision" {
   exams = "A,180,a c d f;B,180,a c;C,180,b d;D,180,d e f"
   rooms = "P,2,N;Q,1,N;R,2,N"
   session = sample(Slot.all.map(slot => slot.row), rooms, exams, "a,151;b,900;e,83;f,151", 31)
   seed = each(0..6)
+  expect plan(session, seed, effort: 2000).unplaced.is_empty()
   expect plan(with_pins(session, "C,2027-05-10,14:30"), seed, effort: 2000).unplaced.is_empty()
   expect plan(session, seed, effort: 2000, published("a,A,2027-05-10,9:00,P")).unplaced.is_empty()
 }
 
-// A plan with no pins and nothing kept leaves out C here.
-test "a revision finds room that depends on where two long stays sit" {
+// C is left out here unless the search goes on by chains.
+test "a first run or a revision finds room that depends on where two long stays sit" {
   periods = [Slot.noon.row, Slot.afternoon.row]
   given = sample(
     periods,
@@ -389,7 +389,7 @@ test "a revision finds room that depends on where two long stays sit" {
     "b,151;e,50;f,900",
     30,
   )
-  kept = published("a,A,2027-05-10,12:00,P")
+  kept = published(each("", "a,A,2027-05-10,12:00,P"))
   expect plan(given, seed: each(0..6), effort: 2000, kept).unplaced.is_empty()
 }
 
