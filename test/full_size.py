@@ -22,6 +22,11 @@ def run(folder, *options):
     return done.returncode, done.stdout
 
 
+def write_loans(lent):
+    with open("lent.csv", "w", newline="") as file:
+        csv.writer(file).writerows([("room", "date", "start"), *lent])
+
+
 def figure(report, label):
     return int(re.search(label + r" +([\d,]+)", report)[1].replace(",", ""))
 
@@ -82,18 +87,29 @@ def check_figures(folder, report, listed):
     assert section(report, "STUDENTS WITH THE HARDEST DAYS") == list(hardest.values())[:listed]
 
 
-def check_report(folder, report, listed=20, rest=30):
+def loan_spans(folder, lent):
+    """Turns each loan's room, date and start into its room, first minute and end."""
+    ends = {(date, start): moment(date, end) for date, start, end in rows(folder, "periods")}
+    return [(room, moment(date, start), ends[date, start]) for room, date, start in lent]
+
+
+def check_report(folder, report, listed=20, rest=30, lent=()):
     rooms = {room: (int(seats), site) for room, seats, site in rows(folder, "rooms")}
     lengths = {exam: int(minutes) for exam, minutes in rows(folder, "exams")}
     grants = {student: int(percent) for student, percent in rows(folder, "extra_time")}
     periods = rows(folder, "periods")
     period_ends = {(date, start): moment(date, end) for date, start, end in periods}
+    loans = loan_spans(folder, lent)
 
     busy, places, parts, seated = defaultdict(list), defaultdict(set), Counter(), []
     for date, start, room, seats in room_lists(report):
         assert len(seats) <= rooms[room][0], f"{room} is overfull"
         assert len({lengths[exam] for _, exam, _ in seats}) == 1, f"{room} mixes lengths"
-        busy[room, date].append((start, max(end for _, _, end in seats)))
+        last_end = max(end for _, _, end in seats)
+        busy[room, date].append((start, last_end))
+        for since, until in (loan[1:] for loan in loans if loan[0] == room):
+            is_apart = moment(date, last_end) <= since or until <= moment(date, start)
+            assert is_apart, f"{room} is used while it's lent"
         for student, exam, end in seats:
             allowed = -(-lengths[exam] * (100 + grants.get(student, 0)) // 100)
             assert minute(end) - minute(start) == allowed, f"{student} has the wrong time"
@@ -116,7 +132,7 @@ def check_report(folder, report, listed=20, rest=30):
     enrollments = rows(folder, "enrollments")
     assert sorted(seated) == sorted(row for row in enrollments if row[1] not in unplaced)
     assert len(unplaced) == figure(report, "Exams not placed")
-    judge = Judge(rooms, lengths, grants, enrollments, room_lists(report), rest)
+    judge = Judge(rooms, lengths, grants, enrollments, room_lists(report), rest, loans)
     for student, papers in judge.papers.items():
         spans = sorted(paper[1:] for paper in papers)
         assert all(a[1] + rest <= b[0] for a, b in zip(spans, spans[1:])), f"{student} has no break"

@@ -19,8 +19,9 @@ def names(students):
 class Judge:
     """Knows the files and the printed room lists. Nothing on those lists passes midnight."""
 
-    def __init__(self, rooms, lengths, grants, enrollments, room_lists, rest):
+    def __init__(self, rooms, lengths, grants, enrollments, room_lists, rest, loans=()):
         self.rooms, self.lengths, self.grants, self.rest = rooms, lengths, grants, rest
+        self.loans = loans  # The room, start and end of each.
         self.students, self.papers, self.uses = (defaultdict(list) for _ in range(3))
         for student, exam in sorted(enrollments, key=lambda row: (-grants.get(row[0], 0), row[0])):
             self.students[exam].append(student)
@@ -65,7 +66,10 @@ class Judge:
     def free_seats(self, exam, start, stay):
         """The seats at each site that the exam could have for this many minutes."""
         free = Counter()
+        lent = {room for room, since, until in self.loans if since < start + stay and start < until}
         for room, (seats, site) in self.rooms.items():
+            if room in lent:
+                continue
             uses = [u for u in self.uses[room] if u.start < start + stay and start < u.end]
             if all(use.start == start and use.length == self.lengths[exam] for use in uses):
                 free[site] += seats - sum(use.seats for use in uses)
@@ -74,6 +78,11 @@ class Judge:
     def room_reasons(self, exam, start):
         def most(at, stay):
             return max(self.free_seats(exam, at, stay).values(), default=0)
+
+        def later_uses(stay):
+            is_lent = any(start < since < start + stay for _, since, _ in self.loans)
+            loans = ", or into a period for which one is lent" if is_lent else ""
+            return f"later exams in the free rooms{loans}"
 
         size = len(self.students[exam])
         needs = f"needs {size:,} seat{'s' * (size > 1)}"
@@ -89,6 +98,6 @@ class Judge:
         elif most(start, 1) < size:
             yield f"{needs}, and the most that it can get at one site is {most(start, 1):,}"
         elif most(start, self.lengths[exam]) < size:
-            yield "it would run into later exams in the free rooms"
+            yield f"it would run into {later_uses(self.lengths[exam])}"
         elif not sites:
-            yield "its extra time would run into later exams in the free rooms"
+            yield f"its extra time would run into {later_uses(max(stays))}"

@@ -4,10 +4,10 @@ import csv
 import os
 import random
 import re
-from collections import defaultdict
+from collections import Counter, defaultdict
 from datetime import date as Date
 
-from full_size import check_report, room_lists, rows, run
+from full_size import check_report, loan_spans, room_lists, rows, run, write_loans
 from reasons import Judge, moment
 from university import write_session
 
@@ -38,7 +38,7 @@ def place_text(place):
     return "{:%a} {} {}, {}".format(Date.fromisoformat(place[0]), *place) if place else "none"
 
 
-def reasons_to_leave(lists, students, exam, date, start, pins):
+def reasons_to_leave(lists, students, exam, date, start, pins, lent):
     ends = {(date, start): moment(date, end) for date, start, end in rows("in", "periods")}
     if (date, start) not in ends:
         return ["the period is no longer listed"]
@@ -52,11 +52,12 @@ def reasons_to_leave(lists, students, exam, date, start, pins):
         [(student, exam) for student in students],
         [one for one in others if one[0] == date and one[3]],
         rest=30,
+        loans=loan_spans("in", lent),
     )
     return "\n".join(judge.reasons(exam, moment(date, start), ends[date, start])).splitlines()
 
 
-def check_changes(report, was, pins):
+def check_changes(report, was, pins, lent):
     """Works out the section again. Returns the papers that left their periods, and their rooms."""
     now, lists = places_in_report(report), list(room_lists(report))
     table, *blocks = report.split("CHANGES\n")[1].split("\n\nEXAMS THAT")[0].split("\n\n")
@@ -74,19 +75,19 @@ def check_changes(report, was, pins):
         heading, *lines = block.splitlines()
         assert heading == f"{exam} can't stay at {Date.fromisoformat(date):%a} {date} {start}"
         students = [student for student, other in now if other == exam]
-        expected = reasons_to_leave(lists, students, exam, date, start, pins)
+        expected = reasons_to_leave(lists, students, exam, date, start, pins, lent)
         assert lines and sorted(line.strip() for line in lines) == sorted(expected), block
 
     both = [(was[paper], now[paper]) for paper in was if paper in now]
     return sum(a[:2] != b[:2] for a, b in both), sum(a[:2] == b[:2] and a != b for a, b in both)
 
 
-def revise(was, pins, *options):
+def revise(was, pins, *options, lent=()):
     code, report, seconds = timed("in", "--keep", "published.csv", *options)
     assert code == 0, "an exam was left out"
     assert seconds <= afresh, f"revising took {seconds} s, and planning {afresh} s"
-    check_report("in", report)
-    return check_changes(report, was, pins)
+    check_report("in", report, lent=lent)
+    return check_changes(report, was, pins, lent)
 
 
 write_session("in", students=6000, subjects=25)
@@ -102,6 +103,14 @@ exams_at, sizes = defaultdict(set), defaultdict(int)
 for (_, exam), place in was.items():
     exams_at[place[:2]].add(exam)
     sizes[exam] += 1
+
+# The largest hall is lent for its busiest afternoon.
+in_hall = Counter(place[:2] for place in was.values() if place[2] == "Hall0")
+afternoon = max((period for period in in_hall if period[1] == "13:00"), key=in_hall.get)
+lent = [("Hall0", *afternoon)]
+write_loans(lent)
+moved, reseated = revise(was, {}, "--lent", "lent.csv", lent=lent)
+assert in_hall[afternoon] <= moved + reseated <= in_hall[afternoon] * 2, (moved, reseated)
 
 # Each of 24 late students joins an exam that clashes with one of theirs, and 12 withdraw from one.
 rng = random.Random(1)
