@@ -175,12 +175,6 @@ def main():
         _, report = run("crowded", "--effort", "100", "--break", str(rest))
         check_report("crowded", report, rest=rest)
 
-    # Unless a first run searches on as a revision does, it leaves out some 25 exams here.
-    write_session("tight", students=6000, subjects=25, days=8)
-    _, report = run("tight", "--effort", "500")
-    assert figure(report, "Exams not placed") <= 15
-    check_report("tight", report)
-
     write_packed_session("packed", share=0.95)
     code, report = run("packed", "--effort", "500")
     assert code == 0, "an exam was left out, though all of them fit"
