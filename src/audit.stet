@@ -10,7 +10,7 @@ pub fn passes(session: Session, timetable: Timetable) -> Bool {
   lists = timetable.lists
   if not lists.all(list => has_real_ids(session, list)) { return false }
   if lists.any(list => breaks_its_pin(session, list)) { return false }
-  if lists.any(list => session.loans.any(loan => breaks_loan(session, list, loan))) { return false }
+  if lists.any(list => breaks_a_loan(session, list)) { return false }
   for list in lists {
     if list.students.is_empty() { return false }
     if not session.is_long_enough(list.period, list.exam) { return false }
@@ -53,6 +53,13 @@ fn breaks_its_pin(session: Session, list: RoomList) -> Bool {
   claim result == not rules.keeps_its_pin(session, list)
 
   session.is_pinned_elsewhere(list.period, list.exam)
+}
+
+fn breaks_a_loan(session: Session, list: RoomList) -> Bool {
+  proved require rules.has_real_ids(session, list)
+  claim result == not rules.respects_loans(session, list)
+
+  session.loans.any(loan => breaks_loan(session, list, loan))
 }
 
 fn breaks_loan(session: Session, list: RoomList, loan: Loan) -> Bool {

@@ -4,7 +4,7 @@ import ./kept { Kept, PaperKey }
 import ./notice { keeps_away, moves_only_if_blocked }
 import ./reasons { blocks }
 import ./rules { keeps_the_rules }
-import ./session { ExamId, Session, StudentId, sits }
+import ./session { ExamId, Loan, Session, StudentId, sits }
 import ./timetable { RoomList, Timetable }
 
 // Nobody is kept from one of their exams by another, or goes without their break between the two.
@@ -58,6 +58,22 @@ pub proof fn just_the_enrolled_are_seated(session: Session, timetable: Timetable
 
 proof fn sizes_add_up(parts: [RoomList]) {
   claim parts.flat_map(part => part.students).size == parts.sum(part => part.students.size)
+}
+
+// Those who borrow a room have it to themselves, from their period's start to its end. This goes by
+// the end times that the room lists print.
+pub proof fn borrowers_are_never_disturbed(
+  session: Session,
+  timetable: Timetable,
+  loan: Loan,
+  list: RoomList,
+  student: StudentId,
+) {
+  require keeps_the_rules(session, timetable), session.loans.has(loan)
+  require timetable.lists.has(list), list.room == loan.room, list.students.has(student)
+  claim list.period != loan.period
+  claim session.finish(list.exam, list.period, student) <= session.periods[loan.period].start
+    or session.periods[loan.period].end <= session.periods[list.period].start
 }
 
 // Extra time is never blamed where there is none.

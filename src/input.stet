@@ -230,6 +230,9 @@ fn read_listed_period(session: Session, sheet: Sheet) -> PeriodId {
 // `file` is the name to give in a refusal.
 pub fn read_loans(session: Session, file: Str, text: Str) -> List<Loan> {
   claim if succeeds { result.size == Sheet.next_row.calls.size - 1 }
+  claim if succeeds {
+    every loan in result { Int(loan.period) < session.periods.size }
+  }
 
   var sheet = Sheet.open(file, text, ["room", "date", "start"]), loans = List<Loan>()
   while sheet.next_row() {

@@ -10,9 +10,7 @@ pub spec fn keeps_the_rules(session: Session, timetable: Timetable) -> Bool {
       list.students.size > 0 and fits_period(session, list) and fits_room(session, lists, list)
     })
     and (every list in lists { keeps_its_pin(session, list) })
-    and (every list in lists {
-      every loan in session.loans { respects_loan(session, list, loan) }
-    })
+    and (every list in lists { respects_loans(session, list) })
     and (every i, a in lists {
       every j, b in lists { i == j or can_coexist(session, a, b) }
     })
@@ -33,6 +31,10 @@ pub spec fn fits_period(session: Session, list: RoomList) -> Bool {
 
 pub spec fn keeps_its_pin(session: Session, list: RoomList) -> Bool {
   if session.pins.get(list.exam) is some(pin) { list.period == pin } else { true }
+}
+
+pub spec fn respects_loans(session: Session, list: RoomList) -> Bool {
+  every loan in session.loans { respects_loan(session, list, loan) }
 }
 
 // A lent room has no exam in that period, and nobody is still entitled to be writing there from an

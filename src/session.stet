@@ -68,7 +68,8 @@ pub fn Session.new(
 pub fn Session.set_pins(edit self, take pins: Pins) { @pins = pins }
 
 pub fn Session.set_loans(edit self, loans: [Loan]) {
-  require loans.all(loan => Int(loan.period) < @periods.size)
+  proved require every loan in loans { Int(loan.period) < @periods.size }
+  claim every loan: Loan { @loans.has(loan) == loans.has(loan) }
 
   @loans = Set.of(loans)
 }
