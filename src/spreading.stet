@@ -124,8 +124,8 @@ fn random_swap(draft: Draft, penalties: Penalties, loose: [ExamId], edit rng: Rn
 }
 
 // Grows the group to take in every exam of the two periods that shares a student with it. Returns
-// none if the swap would move an exam from its pinned or kept period, or put one in a period that
-// it doesn't fit or too close to a student's next or last paper.
+// none if the swap would move an exam from its pinned or kept period, or put one in too short a
+// period or too close to a student's next or last paper.
 fn linked_swap(
   draft: Draft,
   penalties: Penalties,
@@ -144,7 +144,7 @@ fn linked_swap(
       (second, first)
     }
 
-    if draft.is_home(exam) or not draft.fits_alone(target, exam) { return none }
+    if draft.is_home(exam) or not draft.session.allows(target, exam) { return none }
     for link in draft.links[exam] {
       var other = draft.period_of[link.other] else continue
       if other == target {
