@@ -4,7 +4,8 @@ A command that places exams in periods and rooms from actual enrollments. It spl
 nearby rooms, lets exams of equal length share one, and then swaps linked groups of exams to spread
 out each student's papers. It prints a summary, any exams that it couldn't place with what blocks
 each period, the timetable, the students with the hardest days, and the room lists. It can also hold
-exams to promised dates, and revise a published timetable with as few changes as it can.
+exams to promised dates, work around rooms that are lent out, and revise a published timetable with
+as few changes as it can.
 
 ## Running it
 
@@ -40,16 +41,19 @@ or an ignored column, because two ditto marks (`"`) look just the same and would
 | `--only NAME` | Print just `summary`, `changes` (with `--keep`), `unplaced`, `timetable`, `hardest` or `rooms`. It can be repeated. |
 | `--csv` | Print a row for each seated paper in place of the report, under `student,exam,date,start,end,room`. It can't be used with `--only`. |
 | `--pins FILE` | Read `exam,date,start`. Each of those exams gets that period, or goes unplaced. |
+| `--lent FILE` | Read `room,date,start`. No exam gets that room in that period. Give it on every run. |
 | `--keep FILE` | Read what `--csv` printed, change as little of it as possible, and say what changed. |
 | `--hardest N` | List this many students with hard days. The default is 20. |
 | `--break N` | Give each student at least this many minutes, from 0 to 1440, between the end of one paper, with their extra time, and the start of the next. The default is 30. |
 | `--effort N` | Search for longer or shorter, in swaps for each exam. The default is 2000. |
-| `--seed N` | Try for another timetable. The same files, pins, kept papers, break, effort and seed give the same one. |
+| `--seed N` | Try for another timetable. The same files, pins, loans, kept papers, break, effort and seed give the same one. |
 
 The exit code is 0 if every exam was placed, 1 if some weren't, 2 for bad input or options, and 3 if
 the output couldn't be written. With 6,000 students, 500 exams, 12 halls and 30 periods, a run takes
-10 to 15 seconds. An overcrowded session of 50,000 students and 2,000 exams takes about four minutes,
-and so do 1,000 exams whose students mix at random. A lower `--effort` is quicker.
+10 to 15 seconds. A first run that would leave exams out searches on as a revision does, and takes up
+to twice as long for that. An overcrowded session of 50,000 students and 2,000 exams takes about six
+minutes, and 1,000 exams whose students mix at random take several too. A lower `--effort` is
+quicker.
 
 The search isn't exhaustive. What blocks an exam is true of the timetable as printed, but more
 effort or another seed may find one with room for it. In tests it nearly always matches the best
@@ -84,7 +88,8 @@ The last of those says whom to tell:
       clashes with Music for Lena
 
 Keep revised.csv next time. Never write over the file that's being kept, since the shell empties it
-before it's read. Give the same `--pins` and `--break` on every run, as the kept file holds neither.
+before it's read. Give the same `--pins`, `--lent` and `--break` on every run, as the kept file holds
+none of them.
 
 The search aims at these, each outranking any amount of the next:
 
@@ -95,9 +100,30 @@ The search aims at these, each outranking any amount of the next:
 5. Spread out the exams that are new or had to move.
 
 So if the kept timetable left exams out, a revision may move many papers to place one more, even
-though nothing has changed. It often can, so revise such a timetable before you publish it. Revising
-6,000 students after a few dozen changes takes about half as long as planning them afresh, or less.
-If a hall or a period has gone, another seed may disturb some 10% fewer papers.
+though nothing has changed. The first run has made that search once, but another may still gain, so
+revise such a timetable before you publish it. Revising 6,000 students after a few dozen changes
+takes about half as long as planning them afresh, or less. If a hall or a period has gone, another
+seed may disturb some 10% fewer papers.
+
+## Lending a room
+
+Each row of the `--lent` file gives a room to other people for one period, from its start to its end.
+No exam gets the room then, even a pinned one, and nobody's extra time runs into it from an earlier
+period. The room is still on offer in other periods. An unlisted room or period is refused, and a
+repeated row counts once.
+
+    printf 'room,date,start\nGym,2027-05-10,16:00\n' > lent.csv
+    tmp/main example --keep published.csv --lent lent.csv --only changes
+
+Kept papers that lose their room are seated again by the five aims above:
+
+    CHANGES
+    Student  Exam   Was                        Now
+    Ada      Latin  Mon 2027-05-10 16:00, Gym  Mon 2027-05-10 16:00, Library
+    Kai      Latin  Mon 2027-05-10 16:00, Gym  Mon 2027-05-10 16:00, Library
+
+**Give `--lent` on every run,** with or without `--keep`. The loans are recorded nowhere else, so a
+run without it may put an exam in a lent room.
 
 ## How far to trust it
 
@@ -112,12 +138,15 @@ which [src/rules.stet](src/rules.stet) states:
 - No room is overfull. Only exams of equal length and start share one, and no later exam starts in a
   room while someone is still writing there.
 - Each exam fits its period, and a pinned exam is in no other period.
+- No exam is in a room in a period for which it's lent, and nobody is still writing there when that
+  period starts.
 - Each exam that has students is either seated, or listed with at least one reason for every period.
   So no exam is left out while a period has room for it as things stand.
 
 It's proved to follow from those rules that no two exams that a student is enrolled in overlap or
-cut into their break, and that a placed exam has one seat for each of its students and none for
-anyone else ([src/harms.stet](src/harms.stet)).
+cut into their break, that a placed exam has one seat for each of its students and none for anyone
+else, and that nobody writes in a room at any time during its loan
+([src/harms.stet](src/harms.stet)).
 
 A revision is also checked on every run, with a panic if it fails: a kept exam has left a period
 that's still listed only if something blocks it there in the new timetable. It's proved that the
@@ -135,12 +164,12 @@ check lets nothing else through ([src/notice.stet](src/notice.stet)).
   students with no repeats, and those with the most extra time come first
   ([src/session.stet](src/session.stet)).
 - Just the exams with no seats are listed as unplaced, once each. Each reason against a period is
-  true of the room lists, with the right kind, students and seat figure. Every exam that would
-  overlap or leave too short a break is named, and so is the first thing that's wrong with the rooms
-  ([src/reasons.stet](src/reasons.stet)). Extra time is never blamed where there is none. The rooms
-  are judged by counting seats, and it's only tested that this agrees with trying every seating.
-  The order of the reasons is only tested too. Against a period that it isn't pinned to, a pinned
-  exam has just that reason.
+  true of the room lists and loans, with the right kind, students and seat figure. Every exam that
+  would overlap or leave too short a break is named, and so is the first thing that's wrong with the
+  rooms ([src/reasons.stet](src/reasons.stet)). Extra time is never blamed where there is none. The
+  rooms are judged by counting seats, and it's only tested that this agrees with trying every
+  seating. The order of the reasons is only tested too, and so is when their words mention a loan.
+  Against a period that it isn't pinned to, a pinned exam has just that reason.
 - The list of changes has every paper whose start or room differs from the kept papers, with where
   it was and where it is, and no other paper. Just the kept exams that have students and have left
   their periods are explained, by the same proved reasons with the exam itself taken out
@@ -155,20 +184,21 @@ that panics.
 **Only tested.**
 
 - That the search passes the audit, and how few papers it leaves out. Generated sessions of five
-  exams are compared with the best plan that brute force can find. At full size there's no such
-  comparison, apart from one session that's built to fit.
+  exams, with and without loans, are compared with the best plan that brute force can find. At full
+  size there's only one session that's built to fit, and a loose bound on a crowded one.
 - That a kept timetable which still seats every paper within the rules and pins comes back unchanged,
   on generated timetables with any seed and a range of efforts, and at full size.
 - How few papers a revision moves, and how few get another room. Generated revisions of five exams,
-  with and without pins, are compared with brute force on aims 1 to 4. At any effort, no exam in its
-  period could keep more rooms with the others where they are. At full size there are only loose
-  bounds, and a check that revising is no slower than planning afresh.
+  with and without pins and loans, are compared with brute force on aims 1 to 4. At any effort, no
+  exam in its period could keep more rooms with the others where they are. At full size there are
+  only loose bounds, and a check that revising is no slower than planning afresh.
 - That an exam which could never be placed changes nobody's seat.
 - How well it spreads exams, and that spreading costs none its place. In small sessions with full
   halls, no two exams of one size could trade seats and spare someone a hard day.
 - The summary's counts and the hardest days, against a model on generated timetables.
-- Reading dates, times, numbers, sites, pins and kept papers, refusing bad input, and naming exams
-  with no students.
+- Reading dates, times, numbers, sites, pins, loans and kept papers, refusing bad input, and naming
+  exams with no students.
+- That a file of loans with just the headings changes nothing.
 - That every filled line of a file is read as a row, or else the file is refused with its line.
 - Reading the options, and the exit codes.
 - The printed text. At full size, a script checks the room lists against the input files, and works
