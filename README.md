@@ -127,6 +127,11 @@ run without it may put an exam in a lent room.
 
 ## How far to trust it
 
+The checks and proofs below start from the values that were read, and end before the timetable is put
+into words. Reading the options and files, matching names however they're typed, and printing are only
+tested. So a loan or a pin that isn't read isn't protected, and a student whose name is read as two
+names may get two exams at once. The proofs say nothing of a run that panics.
+
 **Checked on every run.** A timetable is audited before it's printed, and the program stops with a
 panic if the audit fails. The audit is proved to accept exactly the timetables that keep these rules,
 which [src/rules.stet](src/rules.stet) states:
@@ -137,55 +142,55 @@ which [src/rules.stet](src/rules.stet) states:
   seats add up to its enrollment, and everyone who is enrolled has one.
 - No room is overfull. Only exams of equal length and start share one, and no later exam starts in a
   room while someone is still writing there.
-- Each exam fits its period, and a pinned exam is in no other period.
+- Each exam fits its period, not counting extra time. A pinned exam is in no other period.
 - No exam is in a room in a period for which it's lent, and nobody is still writing there when that
   period starts.
 - Each exam that has students is either seated, or listed with at least one reason for every period.
-  So no exam is left out while a period has room for it as things stand.
+  The reasons take every other exam as fixed, so moving others might still make room for it.
 
-It's proved to follow from those rules that no two exams that a student is enrolled in overlap or
-cut into their break, that a placed exam has one seat for each of its students and none for anyone
-else, and that nobody writes in a room at any time during its loan
-([src/harms.stet](src/harms.stet)).
+Three things are proved to follow from those rules ([src/harms.stet](src/harms.stet)):
+
+- No two exams that a student is enrolled in overlap or cut into their break.
+- A placed exam has one seat for each of its students, and none for anyone else.
+- Nobody writes in a room at any time during its loan.
 
 A revision is also checked on every run, with a panic if it fails: a kept exam has left a period
 that's still listed only if something blocks it there in the new timetable. It's proved that the
-check lets nothing else through ([src/notice.stet](src/notice.stet)).
+check lets nothing else through ([src/notice.stet](src/notice.stet)). That doesn't show that the move
+was needed, since the revision may itself have moved the blocking exam there. Nor does it cover a
+needless change of room.
 
 **Proved for every input.**
 
 - Every enrollment that was read puts that student on that exam, and nobody else is on it. Each exam
   has its listed length, and each student has just the extra time that they were granted. No grant
-  goes unused ([src/roster.stet](src/roster.stet)), no row that's read is dropped, and every listed
-  exam is either planned or set aside as empty ([src/input.stet](src/input.stet)). The proof starts
-  from the rows' values: reading every row, taking the right cells and matching names however
-  they're typed are only tested.
-- In every session, the periods are in order and don't overlap, a student's exams mirror an exam's
-  students with no repeats, and those with the most extra time come first
-  ([src/session.stet](src/session.stet)).
+  goes unused ([src/roster.stet](src/roster.stet)).
+- Every listed exam is either planned or set aside as empty. No row that's read from the five files,
+  the loans or the kept papers is dropped ([src/input.stet](src/input.stet)). For pins, that's only
+  tested.
+- The periods are in order and don't overlap. Each enrollment counts once, and the lists of each
+  student's exams and each exam's students agree ([src/session.stet](src/session.stet)).
 - Just the exams with no seats are listed as unplaced, once each. Each reason against a period is
   true of the room lists and loans, with the right kind, students and seat figure. Every exam that
   would overlap or leave too short a break is named, and so is the first thing that's wrong with the
-  rooms ([src/reasons.stet](src/reasons.stet)). Extra time is never blamed where there is none. The
-  rooms are judged by counting seats, and it's only tested that this agrees with trying every
-  seating. The order of the reasons is only tested too, and so is when their words mention a loan.
-  Against a period that it isn't pinned to, a pinned exam has just that reason.
+  rooms ([src/reasons.stet](src/reasons.stet)). The exception is a pinned exam, whose only reason
+  against any other period is its pin. Extra time is never blamed where there is none. The rooms are
+  judged by counting seats, and it's only tested that this agrees with trying every seating. The
+  order of the reasons is only tested too, and so is when their words mention a loan.
 - The list of changes has every paper whose start or room differs from the kept papers, with where
-  it was and where it is, and no other paper. Just the kept exams that have students and have left
-  their periods are explained, by the same proved reasons with the exam itself taken out
-  ([src/notice.stet](src/notice.stet)). No kept row that's read is dropped.
+  it was and where it is, and no other paper. Each kept exam that still has students and has left its
+  period is explained, and no other is. Either the period has gone, or the reasons are the proved
+  ones above, with the exam itself taken out ([src/notice.stet](src/notice.stet)).
 - Extra time is never rounded down, and is rounded up by less than a minute.
-- Whenever seats are found for an exam, they add up to its enrollment, in different rooms at one
-  site.
-
-The proofs end at the timetable and the changes that are put into words, and say nothing of a run
-that panics.
+- An exam's seats add up to its enrollment, in different rooms at one site. This is proved where it's
+  seated afresh. Where a revision keeps some of its rooms, it's checked on every run, by the audit.
 
 **Only tested.**
 
 - That the search passes the audit, and how few papers it leaves out. Generated sessions of five
   exams, with and without loans, are compared with the best plan that brute force can find. At full
-  size there's only one session that's built to fit, and a loose bound on a crowded one.
+  size there's only one session that's built to fit, and a loose bound on a crowded one. A revision
+  can leave out exams that a run without `--keep` would place ([REVIEWS.md](REVIEWS.md)).
 - That a kept timetable which still seats every paper within the rules and pins comes back unchanged,
   on generated timetables with any seed and a range of efforts, and at full size.
 - How few papers a revision moves, and how few get another room. Generated revisions of five exams,
