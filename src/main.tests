@@ -733,3 +733,24 @@ test "a loan in the next period moves just the kept paper that would run into it
 
     """
 }
+
+test "an option that takes a value is refused if it's given twice" with scenarios {
+  (option, first, second) = each(
+    ("--lent", "lent.csv", "more.csv"),
+    ("--pins", "pins.csv", "more.csv"),
+    ("--keep", "published.csv", "published.csv"),
+    ("--hardest", "1", "2"),
+    ("--break", "30", "0"),
+    ("--effort", "1", "2"),
+    ("--seed", "1", "1"),
+  )
+  arguments = "in {option} {first} --only timetable {option}{each(" ", "=")}{second}"
+  result = run(split_and_shared(), arguments, lent: hall_on_monday)
+  expect result.exit_code == 2 and result.stdout == ""
+  expect result.stderr.contains("{option} was given twice")
+}
+
+test "--only may be repeated, and so may --csv, which takes no value" with scenarios {
+  option = each("--only rooms", "--csv")
+  expect run(split_and_shared(), "in {option} {option}") == run(split_and_shared(), "in {option}")
+}
