@@ -28,6 +28,7 @@
 12. No exam is seated in a room in a period for which it's lent, even if it's pinned or kept there.
     Nobody is still writing in the room when that period starts, counting extra time.
 13. A file of loans with just the headings changes nothing.
+14. No file that the registrar names is ignored without a word.
 
 ## Other rules
 - Only an exam's ordinary length has to fit in its period. Extra time may run past the end, and the

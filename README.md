@@ -48,6 +48,9 @@ or an ignored column, because two ditto marks (`"`) look just the same and would
 | `--effort N` | Search for longer or shorter, in swaps for each exam. The default is 2000. |
 | `--seed N` | Try for another timetable. The same files, pins, loans, kept papers, break, effort and seed give the same one. |
 
+Apart from `--only`, an option that takes a value is refused if it's given twice. So put all the
+loans in one file, and all the pins in another.
+
 The exit code is 0 if every exam was placed, 1 if some weren't, 2 for bad input or options, and 3 if
 the output couldn't be written. With 6,000 students, 500 exams, 12 halls and 30 periods, a run takes
 10 to 15 seconds. A first run that would leave exams out searches on as a revision does, and takes up

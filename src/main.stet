@@ -101,7 +101,7 @@ fn complain(exit_code: u8, message: Str) -> u8 {
 }
 
 fn main() -> u8 {
-  options = cli.read<Options>("timetable") catch e { return cli.report(e) }
+  options = cli.read<Options>("timetable", reject_repeats: true) catch e { return cli.report(e) }
   (given, kept) = (read_session(options), read_kept(options)) catch e {
     return complain(exit_bad_input, match e {
       Mistake(mistake) => "{mistake.file}, line {mistake.line}: {mistake.message}"
