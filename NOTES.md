@@ -1,9 +1,7 @@
 # Notes
 
 ## Open questions
-- May extra time run on in a room once it's lent? A loan lasts "from its start to its end", so we
-  took it that it may not. That can cost an exam its room in the period before, though the ticket
-  also says that the room is "still on offer in other periods".
+None.
 
 ## Rules that must always hold
 1. No student has overlapping exams, counting any extra time they are granted.
