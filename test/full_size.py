@@ -22,6 +22,12 @@ def run(folder, *options):
     return done.returncode, done.stdout
 
 
+def timed(*arguments):
+    before = os.times().children_user
+    code, printed = run(*arguments)
+    return code, printed, os.times().children_user - before
+
+
 def write_loans(lent):
     with open("lent.csv", "w", newline="") as file:
         csv.writer(file).writerows([("room", "date", "start"), *lent])

@@ -1,21 +1,14 @@
 #!/usr/bin/env python3
 """Publishes a full-size session, revises it, and checks what changed against the CSV files."""
 import csv
-import os
 import random
 import re
 from collections import Counter, defaultdict
 from datetime import date as Date
 
-from full_size import check_report, loan_spans, room_lists, rows, run, write_loans
+from full_size import check_report, loan_spans, room_lists, rows, run, timed, write_loans
 from reasons import Judge, moment
 from university import write_session
-
-
-def timed(*arguments):
-    before = os.times().children_user
-    code, printed = run(*arguments)
-    return code, printed, os.times().children_user - before
 
 
 def rewrite(name, change):

@@ -1,0 +1,11 @@
+#!/usr/bin/env python3
+"""Like lost_period.py, with every hall lent for the last five periods of ten days."""
+from full_size import rows
+from lost_period import publish, revise
+
+publish(days=10)
+last_five = [period[:2] for period in rows("in", "periods")[-5:]]
+
+# Some 5,000 papers lose their period, and starting afresh moves over 27,000.
+moved = revise(lent=[(room, *period) for room, *_ in rows("in", "rooms") for period in last_five])
+assert moved <= 16000, moved
