@@ -2,7 +2,9 @@
 import time
 import ./blockers { Blocker }
 import ./changes { changed_papers, departures }
+import ./input
 import ./kept { Kept, Place }
+import ./report
 import ./samples { published, sample, with_loans, with_pins }
 import ./session { BreakMinutes, ExamId, StudentId }
 
@@ -599,4 +601,44 @@ test "any timetable that seats every paper within the rules and pins comes back 
   given = world.to_pinned_session(pins)
   planned = plan(given, seed, u32(effort), to_kept(past))
   expect Set.of(expect_sound(world, pins, given, planned)) == Set.of(stays)
+}
+
+// The pinned papers that are left out, and then the others.
+fn papers_left_out(session: Session, planned: Timetable) -> (Int, Int) {
+  var pinned = 0, others = 0
+  for entry in planned.unplaced {
+    papers = session.exams[entry.exam].students.size
+    if session.pins.has(entry.exam) { pinned += papers } else { others += papers }
+  }
+
+  (pinned, others)
+}
+
+// Up to 24 exams in three days, which is too many for the search to be sure of the best plan.
+fn tight_session(edit rng: Rng) -> Session {
+  starts = [10, 11, 12].flat_map(day => ["09", "13", "17"].map(hour => "2027-05-{day},{hour}:00"))
+  lengths = [90, 120, 180]
+  people = List.filled_by(40, at => "{at}")
+  exams = List.filled_by(rng.between(12, 24), at => {
+    "{at},{lengths[rng.below(3)]},{rng.sample(people, 2 + rng.below(7)).join(" ")}"
+  })
+
+  periods = starts.map(start => "{start},{number(start[11..13]) + 3}:00")
+  pins = List.filled_by(rng.below(5), exam => "{exam},{starts[rng.below(9)]}")
+  loans = List.filled_by(rng.below(5), _ => "{rng.below(2)},{starts[rng.below(9)]}")
+  given = sample(periods.map(row => row[..]), "0,6,N;1,9,N", exams.join(";"), break_minutes: 90)
+  with_loans(with_pins(given, pins.join(";")), loans.join(";"))
+}
+
+test "a revision never leaves out more than a first run, whatever was kept and at any effort" (
+  drawn: u16,
+  seed: u8,
+  effort: Effort,
+) {
+  var rng = random.new(drawn)
+  (before, given) = (tight_session(edit rng), tight_session(edit rng))
+  source = if each(false, true) { before } else { given }
+  kept = input.read_kept("kept.csv", report.as_csv(source, plan(source, drawn, effort: 5)))
+  expect papers_left_out(given, plan(given, seed, u32(effort), kept))
+    <= papers_left_out(given, plan(given, seed, u32(effort)))
 }
