@@ -27,6 +27,8 @@ None.
     Nobody is still writing in the room when that period starts, counting extra time.
 13. A file of loans with just the headings changes nothing.
 14. No file that the registrar names is ignored without a word.
+15. A revision never leaves out more than a first run with the same files and options, counting pinned
+    papers first and then the others.
 
 ## Other rules
 - Only an exam's ordinary length has to fit in its period. Extra time may run past the end, and the
@@ -45,6 +47,9 @@ None.
   searches on as a revision does. It never leaves out more for that, and takes up to twice as long.
   A session of a few dozen exams or fewer may take longer than that, by a tenth of a second or two
   at the default effort, since a shorter search misses plans that a revision finds.
+- A revision that would leave out an exam which fits an empty timetable also makes the first run, and
+  takes up to three times as long as that. If that run leaves out less, the revision searches on until
+  it has caught up. Failing that, it starts from that run's timetable, and most papers may move.
 - Names match whatever their case, the spaces around them, the kind or number of spaces between their
   words, and any invisible characters. A repeated enrollment counts once.
 - Blank rows are skipped. Any other row needs a cell for each heading. Only a heading that isn't read

@@ -108,6 +108,12 @@ revise such a timetable before you publish it. Revising 6,000 students after a f
 takes about half as long as planning them afresh, or less. If a hall or a period has gone, another
 seed may disturb some 10% fewer papers.
 
+A revision never leaves out more than the same command without `--keep`, by aims 1 and 2. If it would
+leave exams out, it makes that first run too, and searches on until it has done as well. That takes up
+to three times as long as the first run. As a last resort it starts from the first run's timetable,
+and then most papers move. That's likeliest when a session which was already overcrowded loses a
+period, and another seed may avoid it.
+
 ## Lending a room
 
 Each row of the `--lent` file gives a room to other people for one period, from its start to its end.
@@ -192,14 +198,15 @@ needless change of room.
 
 - That the search passes the audit, and how few papers it leaves out. Generated sessions of five
   exams, with and without loans, are compared with the best plan that brute force can find. At full
-  size there's only one session that's built to fit, and a loose bound on a crowded one. A revision
-  can leave out exams that a run without `--keep` would place ([REVIEWS.md](REVIEWS.md)).
+  size there's only one session that's built to fit, and a loose bound on a crowded one.
+- That a revision never leaves out more than a first run, on generated sessions of up to 24 exams with
+  pins and loans, and on two tight ones at full size, which also bound its time and its moves.
 - That a kept timetable which still seats every paper within the rules and pins comes back unchanged,
   on generated timetables with any seed and a range of efforts, and at full size.
 - How few papers a revision moves, and how few get another room. Generated revisions of five exams,
   with and without pins and loans, are compared with brute force on aims 1 to 4. At any effort, no
   exam in its period could keep more rooms with the others where they are. At full size there are
-  only loose bounds, and a check that revising is no slower than planning afresh.
+  only loose bounds, and a check that one with periods to spare is no slower than planning afresh.
 - That an exam which could never be placed changes nobody's seat.
 - How well it spreads exams, and that spreading costs none its place. In small sessions with full
   halls, no two exams of one size could trade seats and spare someone a hard day.

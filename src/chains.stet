@@ -33,6 +33,7 @@ data Origin { exam: ExamId, period: PeriodId?, sitting: Sitting? }
 pub type Limit = (Int, Int)
 
 pub type Chain {
+  loyalty: F64,  // What a kept paper counts for in a price, from 0 to 1.
   origins: List<Origin> = [],
   waiting: List<ExamId> = [],
   settled: List<ExamId> = [],  // These have had their turn, and can't be displaced again.
@@ -44,8 +45,8 @@ pub type Chain {
   pub readonly steps: Int = 0,  // How many exams have had a turn, over all runs.
 }
 
-pub fn Chain.new(draft: Draft) -> Chain {
-  Chain { detours: SideTable<ExamId, F64>.filled(draft.session.exams, 0.0) }
+pub fn Chain.new(draft: Draft, loyalty: F64) -> Chain {
+  Chain { loyalty, detours: SideTable<ExamId, F64>.filled(draft.session.exams, 0.0) }
 }
 
 // Places `first` again, with all that follows from that. `troubled` are the exams that may gain by
@@ -137,7 +138,7 @@ fn Chain.place(edit self, edit draft: Draft, exam: ExamId, may_displace: Bool, e
   if may_displace { @learn_detour(draft, exam, prices) }
   is_first = @settled.is_empty()
   insists = is_first and rng.chance(odds_of_insisting)
-  for period in cheapest_first(draft, exam, prices, insists, edit rng) {
+  for period in @cheapest_first(draft, exam, prices, insists, edit rng) {
     clashing = draft.clashes(exam, period)
     for other in clashing { @lift(edit draft, other) }
     var found = find_sitting(draft, exam, period, edit rng)
@@ -189,7 +190,7 @@ fn Chain.price_of_displacing(self, draft: Draft, exam: ExamId, other: ExamId) ->
   if @settled.has(other) or (session.pins.has(other) and not session.pins.has(exam)) { return none }
   papers = if draft.homes[other] is some(home) and draft.is_home(other) { home.papers } else { 0 }
   size = session.exams[other].students.size
-  F64(papers) + F64(size) * price_of_size + @detours[other] * price_of_detour
+  F64(papers) * @loyalty + F64(size) * price_of_size + @detours[other] * price_of_detour
 }
 
 fn Chain.learn_detour(edit self, draft: Draft, exam: ExamId, prices: Prices) {
@@ -203,7 +204,8 @@ fn Chain.learn_detour(edit self, draft: Draft, exam: ExamId, prices: Prices) {
 }
 
 // The periods that aren't barred. The prices are blurred, so that no two chains are alike.
-fn cheapest_first(
+fn Chain.cheapest_first(
+  self,
   draft: Draft,
   exam: ExamId,
   prices: Prices,
@@ -215,7 +217,11 @@ fn cheapest_first(
   for period in draft.session.period_ids() {
     var price = prices[period] else continue
     if draft.homes[exam] is some(home) {
-      if home.period != period { price += F64(home.papers) + 0.5 } else if insists { price = -1.0 }
+      if home.period != period {
+        price += F64(home.papers) * @loyalty + 0.5
+      } else if insists {
+        price = -1.0
+      }
     }
 
     blurred = price * (1.0 + rng.float() / 2.0) + rng.float() / 10.0

@@ -91,6 +91,11 @@ pub fn Draft.unplaced(self) -> List<ExamId> {
   @session.exam_ids().filter(exam => @period_of[exam] is none)
 }
 
+// The stake of the exams that are left out, though they would fit an empty timetable.
+pub fn Draft.stake_left_out(self) -> Int {
+  @stake(@placeable().filter(exam => @period_of[exam] is none))
+}
+
 // The placed exams that one of this exam's students would be writing at the same time, or within
 // the break.
 pub fn Draft.clashes(self, exam: ExamId, period: PeriodId) -> List<ExamId> {

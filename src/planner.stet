@@ -30,31 +30,11 @@ pub fn plan(session: Session, seed: Int, effort: u32, kept: Kept = Kept.new()) -
   // No exam is left in the first period that would take it, with no try at a kinder one.
   claim after placing.fill_gaps returned true { spreading.settle called }
 
-  var draft = Draft.new(session, kept), rng = random.new(seed)
-  exams = draft.placeable()
-  is_first_run = kept.papers.is_empty()
-  _ = revising.send_home(edit draft)
-  _ = placing.fill_gaps(edit draft)
-
-  // This stirs up the whole timetable, so it's no way to revise one.
-  if is_first_run {
-    placing.make_room(edit draft, exams.size * effort * placings_per_swap, edit rng)
-  }
-
-  steps = max(exams.size, fewest_exams) * effort / swaps_per_step
-  if not is_first_run or not session.pins.is_empty() {
-    revising.improve(edit draft, steps, edit rng)
-  }
-
-  swaps = exams.count(exam => not draft.is_home(exam)) * effort
-  spread_out(edit draft, swaps, edit rng)
-
-  // Spreading may have made room for the rest, so only now is it known whether to search on. If
-  // that places more, half as many swaps follow, to keep the run under twice as long.
-  if is_first_run and exams.any(exam => draft.period_of[exam] is none) {
-    left_out = draft.stake(draft.unplaced())
-    revising.improve(edit draft, steps, edit rng)
-    if draft.stake(draft.unplaced()) < left_out { spread_out(edit draft, swaps / 2, edit rng) }
+  var draft = Draft.new(session, kept)
+  if kept.papers.is_empty() {
+    first_run(edit draft, seed, effort)
+  } else {
+    revise(edit draft, seed, effort)
   }
 
   finished = Timetable.new(session, timetable.room_lists(draft))
@@ -66,7 +46,51 @@ pub fn plan(session: Session, seed: Int, effort: u32, kept: Kept = Kept.new()) -
   finished
 }
 
-fn spread_out(edit draft: Draft, swaps: Size, edit rng: Rng) {
+fn first_run(edit draft: Draft, seed: Int, effort: u32) {
+  var rng = random.new(seed)
+  exams = draft.placeable()
+  _ = revising.send_home(edit draft)
+  _ = placing.fill_gaps(edit draft)
+  placing.make_room(edit draft, exams.size * effort * placings_per_swap, edit rng)
+  steps = chain_steps(draft, effort)
+  if not draft.session.pins.is_empty() { revising.improve(edit draft, steps, edit rng) }
+  spread_out(edit draft, effort, edit rng)
+
+  // Spreading may have made room for the rest, so only now is it known whether to search on. If
+  // that places more, half as many swaps follow, to keep the run under twice as long.
+  left_out = draft.stake_left_out()
+  if left_out > 0 {
+    revising.improve(edit draft, steps, edit rng)
+    if draft.stake_left_out() < left_out { spread_out(edit draft, effort / 2, edit rng) }
+  }
+}
+
+// Never leaves out more than a first run with this seed and effort.
+fn revise(edit draft: Draft, seed: Int, effort: u32) {
+  var rng = random.new(seed)
+  _ = revising.send_home(edit draft)
+  _ = placing.fill_gaps(edit draft)
+  revising.improve(edit draft, chain_steps(draft, effort), edit rng)
+  spread_out(edit draft, effort, edit rng)
+  if draft.stake_left_out() == 0 { return }
+
+  // Only making that run can show what it leaves out.
+  var afresh = Draft.new(draft.session)
+  first_run(edit afresh, seed, effort)
+  if draft.stake_left_out() <= afresh.stake_left_out() { return }
+
+  // A small session gets no extra steps here, to keep within three times as long as that run.
+  steps = draft.placeable().size * effort / swaps_per_step
+  revising.catch_up(edit draft, afresh, steps, edit rng)
+  spread_out(edit draft, effort / 2, edit rng)
+}
+
+fn chain_steps(draft: Draft, effort: u32) -> Size {
+  max(draft.placeable().size, fewest_exams) * effort / swaps_per_step
+}
+
+fn spread_out(edit draft: Draft, effort: u32, edit rng: Rng) {
+  swaps = draft.placeable().count(exam => not draft.is_home(exam)) * effort
   settling_swaps = swaps / 10
   spreading.spread(edit draft, swaps, edit rng)
   spreading.settle(edit draft, settling_swaps, edit rng)

@@ -45,13 +45,25 @@ data Loss {
 
 Loss is Ordered
 
-// The first stage works on the exams that are left out, and is the only one that may leave out more
-// on the way. The temperatures are setbacks in papers, as shares of the average exam's enrollment.
-table Stage | share: Int | first_temperature: F64 | last_temperature: F64 {
-  placing   | 40         | 1.0                    | 0.03
-  returning | 40         | 0.7                    | 0.1
-  polishing | 20         | 0.02                   | 0.002
+// Which exams a stage starts its chains from. `largest_left_out` draws them in proportion to their
+// size. By stake, a pin that can't be met would get nearly every chain.
+type Starts = left_out | largest_left_out | troubled
+
+// A stage that works on the exams that are left out may leave out more on the way. `share` is its
+// steps, in percent, and `loyalty` scales what it makes of moving a kept paper. The temperatures
+// are setbacks in papers, as shares of the average exam's enrollment.
+table Stage | starts: Starts | share: Int | loyalty: F64 | first_temperature: F64
+    | last_temperature: F64 {
+  placing   | :left_out         | 40  | 1.0 | 1.0  | 0.03
+  returning | :troubled         | 40  | 1.0 | 0.7  | 0.1
+  polishing | :troubled         | 20  | 1.0 | 0.02 | 0.002
+  nudging   | :largest_left_out | 30  | 0.3 | 1.0  | 0.2
+  pushing   | :largest_left_out | 60  | 0.1 | 1.6  | 0.3
+  shoving   | :largest_left_out | 50  | 0.0 | 2.5  | 0.3
+  forcing   | :largest_left_out | 170 | 0.0 | 3.0  | 0.3
 }
+
+fn Stage.is_placing(self) -> Bool { @starts != :troubled }
 
 // In a setback, these weigh a moved paper against one that's left out, and a change of room against
 // a move. The draft that's kept is the best by `Loss`, whatever they are.
@@ -61,24 +73,43 @@ const weight_of_a_room = 0.1
 // Looks for the draft with the least loss, by chains that give about this many exams a turn. It
 // starts chains only where there's trouble, so the rest of the timetable stays as it is.
 pub fn improve(edit draft: Draft, steps: Size, edit rng: Rng) {
-  for stage in Stage.all {
-    anneal(edit draft, stage, steps * stage.share / 100, edit rng)
-  }
+  anneal(edit draft, :placing, steps, edit rng)
+  undo_needless_changes(edit draft, steps, edit rng)
 }
 
-fn anneal(edit draft: Draft, stage: Stage, steps: Int, edit rng: Rng) {
+// Leaves out no more than `afresh` does, which was planned with nothing kept. It makes ever freer
+// with the kept papers until it gets there, and as a last resort it starts from `afresh`.
+pub fn catch_up(edit draft: Draft, afresh: Draft, steps: Size, edit rng: Rng) {
+  goal = afresh.stake_left_out()
+
+  // A first run that leaves exams out takes longer, so there's more time to match it.
+  last: Stage = if goal == 0 { :shoving } else { :forcing }
+  for stage in [Stage.nudging, :pushing, last] { anneal(edit draft, stage, steps, edit rng, goal) }
+  if draft.stake_left_out() > goal { draft.restore(afresh.sittings) }
+  _ = send_home(edit draft)
+  undo_needless_changes(edit draft, steps, edit rng)
+}
+
+fn undo_needless_changes(edit draft: Draft, steps: Size, edit rng: Rng) {
+  anneal(edit draft, :returning, steps, edit rng)
+  anneal(edit draft, :polishing, steps, edit rng)
+}
+
+// A stage that places exams stops early once the stake that's left out is down to `goal`.
+fn anneal(edit draft: Draft, stage: Stage, all_steps: Size, edit rng: Rng, goal: Int = 0) {
+  steps = all_steps * stage.share / 100
   exams = draft.placeable()
   average_size = F64(exams.sum(exam => draft.session.exams[exam].students.size)) / F64(exams.size)
   var (loss, troubled) = troubles(draft, exams)
-  var best = draft.sittings, least = loss, chain = Chain.new(draft)
+  var best = draft.sittings, least = loss, chain = Chain.new(draft, stage.loyalty)
   while chain.steps < steps {
-    starts = troubled.filter(exam => stage != :placing or draft.period_of[exam] is none)
-    first = rng.choice(starts) else break
+    if stage.is_placing() and least.stake <= goal { break }
+    first = draw_start(draft, stage.starts, troubled, edit rng) else break
     temperature =
       annealing.temperature(stage.first_temperature, stage.last_temperature, chain.steps, steps)
     tolerance = annealing.tolerance(temperature * average_size, edit rng)
     papers = tolerance.to_int() else panic("a tolerance is finite")
-    limit = if stage is :placing { (papers, Int.max_value()) } else { (0, papers) }
+    limit = if stage.is_placing() { (papers, Int.max_value()) } else { (0, papers) }
     if chain.run(edit draft, first, troubled, limit, edit rng) {
       (after, now_troubled) = troubles(draft, exams)
       if after < least or setback(stage, loss, after) <= tolerance {
@@ -94,11 +125,23 @@ fn anneal(edit draft: Draft, stage: Stage, steps: Int, edit rng: Rng) {
   draft.restore(best)
 }
 
+fn draw_start(draft: Draft, starts: Starts, troubled: [ExamId], edit rng: Rng) -> ExamId? {
+  left_out = troubled.filter(exam => draft.period_of[exam] is none)
+  match starts {
+    :left_out => rng.choice(left_out)
+    :largest_left_out => {
+      sizes = left_out.map(exam => F64(draft.session.exams[exam].students.size))
+      left_out[try rng.weighted(sizes)]
+    }
+    :troubled => rng.choice(troubled)
+  }
+}
+
 fn setback(stage: Stage, before: Loss, after: Loss) -> F64 {
   disturbance =
     F64(after.moved - before.moved) + F64(after.reseated - before.reseated) * weight_of_a_room
-  if stage is :placing {
-    return F64(after.stake - before.stake) + disturbance * weight_of_a_move
+  if stage.is_placing() {
+    return F64(after.stake - before.stake) + disturbance * weight_of_a_move * stage.loyalty
   }
 
   if after <= before { 0.0 } else { disturbance }
