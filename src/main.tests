@@ -799,3 +799,22 @@ test "a revision of 30 exams that has lost a period places them all" with scenar
   expect run(given, "in --keep published.csv --only unplaced", kept: kept, effort: 2000)
     == CommandResult { stdout: "EXAMS THAT COULDN'T BE PLACED\nNone.\n" }
 }
+
+fn no_name(place: Str, column: Str, mark: Str) -> CommandResult {
+  CommandResult {
+    exit_code: 2,
+    stderr: "timetable: {place}: {column} must be a name with a letter or digit, not \"{mark}\"\n",
+  }
+}
+
+test "a ditto mark that a spreadsheet saved isn't taken for a student" with scenarios {
+  var given = files([morning, afternoon], "Hall,100,Main", "Law,120,Ada;Art,120,")
+  given.enrollments.add(`"""",Art`)
+  expect run(given) == no_name("enrollments.csv, line 3", "student", `"`)
+}
+
+test "dittoed sites aren't taken for one site" with scenarios {
+  rooms = "Hall,2,North;Gym,2,”;Lab,2,South;Studio,2,”"
+  expect run(files([morning, afternoon], rooms, "Law,120,Ada Bea Cy"))
+    == no_name("rooms.csv, line 3", "site", "”")
+}
