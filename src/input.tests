@@ -196,3 +196,73 @@ test "every enrollment and grant reaches the right student and exam" (
   untaken = Course.all.filter(course => not rows.any(row => row.course == course))
   expect found.empty_exams.join(" ") == untaken.map(course => course.name).join(" ")
 }
+
+// Unicode counts the modifiers and the filler as letters, though they aren't read as any.
+table Sign       | spelled: Str | is_letter_or_digit: Bool {
+  quote          | `"`          | false
+  curly_quote    | "”"          | false
+  low_quote      | "„"          | false
+  apostrophe     | "'"          | false
+  comma          | ","          | false
+  dash           | "—"          | false
+  arrow          | "↑"          | false
+  ditto          | "\u{3003}"   | false
+  modifier_prime | "\u{2ba}"    | false
+  modifier_quote | "\u{2ee}"    | false
+  repeat_mark    | "々"         | false
+  accented_dot   | ".\u{301}"   | false
+  filled_dot     | ".\u{3164}"  | false
+  latin          | "q"          | true
+  cyrillic       | "Ж"          | true
+  han            | "李"         | true
+  digit          | "7"          | true
+  arabic_digit   | "\u{663}"    | true
+  roman_numeral  | "Ⅳ"          | true
+  circled_digit  | "②"          | true
+}
+
+// Each cell of any file that holds a name. `?` stands for it in the file's second row.
+table NameCell  | file: Str         | row: Str {
+  room          | "rooms.csv"       | "?,5,North"
+  site          | "rooms.csv"       | "Gym,5,?"
+  exam          | "exams.csv"       | "?,60,"
+  student       | "enrollments.csv" | "?,Law"
+  enrolled_exam | "enrollments.csv" | "Ada,?"
+  granted       | "extra_time.csv"  | "?,25"
+  pinned_exam   | "pins.csv"        | "?,2027-05-10,9:00"
+  lent_room     | "lent.csv"        | "?,2027-05-10,9:00"
+  kept_student  | "kept.csv"        | "?,Law,2027-05-10,9:00,Hall"
+  kept_exam     | "kept.csv"        | "Ada,?,2027-05-10,9:00,Hall"
+  kept_room     | "kept.csv"        | "Bea,Law,2027-05-10,9:00,?"
+}
+
+fn read_with(cell: NameCell, name: Str) {
+  row = cell.row.replace("?", "\"{name.replace(`"`, `""`)}\"")
+  var given = files([morning], "Hall,9,North", "Law,60,Ada", "Ada,25")
+  match cell {
+    :room | :site => given.rooms.add("\n{row}")
+    :exam => given.exams.add("\n{row}")
+    :student | :enrolled_exam => given.enrollments.add(row)
+    :granted => given.extra_time.add("\n{row}")
+    :pinned_exam => _ = with_pins(parse(given, 0), "Law,2027-05-10,9:00;{row}")
+    :lent_room => _ = with_loans(parse(given, 0), "Hall,2027-05-10,9:00;{row}")
+    :kept_student | :kept_exam | :kept_room => _ = published("Ada,Law,2027-05-10,9:00,Hall;{row}")
+  }
+
+  _ = parse(given, 0)
+}
+
+test "in any file, a name is refused as a mere mark just if it has no letter or digit" (
+  first: Sign,
+  second: Sign?,
+) {
+  cell = each(NameCell.all)
+  is_name = first.is_letter_or_digit or second?.is_letter_or_digit == true
+  read_with(cell, "{first.spelled}{second?.spelled else ""}") catch e {
+    expect (e.file, e.line) == (cell.file, 3)
+    expect e.message.contains(if is_name { " isn't in " } else { " with a letter or digit" })
+    return
+  }
+
+  expect is_name
+}
