@@ -29,6 +29,7 @@ None.
 14. No file that the registrar names is ignored without a word.
 15. A revision never leaves out more than a first run with the same files and options, counting pinned
     papers first and then the others.
+16. A ditto mark is never taken for a name, in any file.
 
 ## Other rules
 - Only an exam's ordinary length has to fit in its period. Extra time may run past the end, and the
@@ -52,6 +53,8 @@ None.
   it has caught up. Failing that, it starts from that run's timetable, and most papers may move.
 - Names match whatever their case, the spaces around them, the kind or number of spaces between their
   words, and any invisible characters. A repeated enrollment counts once.
+- Any numeral, such as `Ⅳ` or `②`, is enough for a name. What Unicode calls a modifier letter, such as
+  `ʺ` or `々`, isn't, since it may be a ditto mark.
 - Blank rows are skipped. Any other row needs a cell for each heading. Only a heading that isn't read
   may be repeated. A quote mark with no partner is refused as a quote that isn't closed.
 - A room, an exam or a grant of extra time that's listed twice is refused. So is an enrollment in an

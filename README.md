@@ -28,6 +28,9 @@ The folder holds five comma-separated UTF-8 files, as [example/](example) does. 
 ignored. Each row has to be on one line: a cell with a line break in it is refused, even in a heading
 or an ignored column, because two ditto marks (`"`) look just the same and would hide rows.
 
+The name of a student, exam, room or site needs a letter or digit, of any script, so a ditto mark in
+its place is refused. But a word such as `ditto` is taken for a name.
+
 | File | Headings | Notes |
 |-|-|-|
 | periods.csv | date, start, end | An exam has to fit in its period. Extra time may run past the end. |

@@ -82,7 +82,18 @@ pub fn Sheet.name(self, column: Str) -> Name {
     fail @mistake("{column} has a control character in it")
   }
 
+  // A name of nothing but marks may be a ditto.
+  if not key.chars.any(char => is_letter_or_digit(char)) {
+    fail @bad_cell(column, "a name with a letter or digit")
+  }
+
   Name { key, text }
+}
+
+// Modifier letters don't count, since some of them are ditto marks, or look just like one.
+fn is_letter_or_digit(char: Char) -> Bool {
+  unicode.category(char) is :uppercase_letter | :lowercase_letter | :titlecase_letter
+    | :other_letter | :decimal_number | :letter_number | :other_number
 }
 
 pub fn Sheet.number(self, column: Str, least: Int) -> Int {
