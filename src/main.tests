@@ -818,3 +818,26 @@ test "dittoed sites aren't taken for one site" with scenarios {
   expect run(files([morning, afternoon], rooms, "Law,120,Ada Bea Cy"))
     == no_name("rooms.csv, line 3", "site", "”")
 }
+
+test "a student is one person with either kind of i or apostrophe" with scenarios {
+  given = files(
+    [morning, afternoon],
+    "Hall,100,Main",
+    "Law,120,Işık İpek O'Neil;Art,120,IŞIK ipek O’Neil",
+  )
+  expect run(given, "in --only summary") == CommandResult {
+    stdout: """
+      SUMMARY
+      Students                              3
+      Exams placed                          2
+      Exams not placed                      0
+      Student days with two or more papers  3
+        with two or more back to back       3
+        with three or more back to back     0
+
+      """,
+  }
+
+  names = run(given, "in --csv").stdout.lines()[1..].map(row => copy row.cut(',').0)
+  expect Set.of(names).keys().join(" ") == "Işık O'Neil İpek"
+}
