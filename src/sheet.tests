@@ -86,6 +86,48 @@ test "two names match just if they read the same" (a: [Stroke; 2], b: [Stroke; 2
   expect (rooms[0] == rooms[1]) == read_the_same
 }
 
+test "every letter matches its capital and its small form, however it's encoded" {
+  for code in 0..0x20000 {
+    char = Char.of(u32(code)) else continue
+    if not unicode.is_upper(char) and not unicode.is_lower(char) { continue }
+    letter = "{char}"
+    for other in [unicode.upper(letter), unicode.lower(letter), unicode.nfd(letter)] {
+      expect (letter, key_of(other)) == (letter, key_of(letter))
+    }
+  }
+}
+
+// The spellings in each group are one letter or mark, and no two groups are.
+const look_alikes = [
+  "i I \u{131} \u{130} I\u{307} i\u{307}",
+  "\u{ed} \u{cd} i\u{301} \u{131}\u{301} \u{130}\u{301}",
+  "\u{1ecb} \u{131}\u{323} \u{130}\u{323}",
+  "\u{ef} \u{cf}",
+  "\u{456} \u{406}",
+  "l L",
+  "1",
+  "z Z",
+  "\u{17c} Z\u{307}",
+  "' \u{2018} \u{2019}",
+  "\u{2bc}",
+  "\u{b4}",
+  "`",
+]
+
+test "look-alikes match just if they're the same letter or mark, wherever they stand" {
+  pattern = each("?Neil", "O?Neil", "Ali?", "Mi?i ?")
+  for a, group in look_alikes {
+    for b, other_group in look_alikes {
+      for one in group.words() {
+        for other in other_group.words() {
+          is_match = key_of(pattern.replace("?", one)) == key_of(pattern.replace("?", other))
+          expect (one, other, is_match) == (one, other, a == b)
+        }
+      }
+    }
+  }
+}
+
 test "a name with nothing to see is blank" (gap: Gap, unseen: Unseen) {
   expect complaint("room,seats\n{gap.spelled}{unseen.spelled},1") == "2: room is blank"
 }
