@@ -1,7 +1,9 @@
 # Notes
 
 ## Open questions
-None.
+- A timetable that was published while `O'Neil` and `O’Neil` were two students may give both a seat
+  for one exam. Should `--keep` accept it? They're now one student, so we refuse it as a paper that's
+  given twice, with its line, and don't choose which seat to drop. Deleting either row mends it.
 
 ## Rules that must always hold
 1. No student has overlapping exams, counting any extra time they are granted.

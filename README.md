@@ -31,6 +31,10 @@ or an ignored column, because two ditto marks (`"`) look just the same and would
 The name of a student, exam, room or site needs a letter or digit, of any script, so a ditto mark in
 its place is refused. But a word such as `ditto` is taken for a name.
 
+Names match whatever their case. `i`, `I`, `ı` and `İ` count as one letter, and `'`, `‘` and `’` as one
+mark. Other look-alikes stay apart, and names that differ only in these ways are one student, so ids
+are safer.
+
 | File | Headings | Notes |
 |-|-|-|
 | periods.csv | date, start, end | An exam has to fit in its period. Extra time may run past the end. |

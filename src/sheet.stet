@@ -11,10 +11,21 @@ pub data Mistake { file: Text, line: Int, message: Text }
 // Two names stand for the same thing if they have the same key.
 pub data Name { text: Text, key: Text }
 
-// Case, the width of a gap and characters that can't be seen make no difference to a key.
+// Case, the width of a gap, characters that can't be seen, the dot of an i and the curl of an
+// apostrophe make no difference to a key.
 pub fn key_of(text: Str) -> Text {
   visible = unicode.split_where(text, char => unicode.is_default_ignorable(char)).join("")
-  unicode.name_key(unicode.words(visible).join(" "))
+  key = unicode.name_key(unicode.words(visible).join(" "))
+  if key.is_ascii() { return key }
+  unicode.nfc(unicode.graphemes(unicode.nfd(key)).map(sign => plain_form(sign)).join(""))
+}
+
+// An i is the same with or without its dot, since Turkish pairs ı with I, and i with İ. `sign` is
+// one character in lower case, followed by its accents.
+fn plain_form(sign: Str) -> Text {
+  dot_above = "\u{307}"
+  plain = sign.replace("ı", "i").replace("‘", "'").replace("’", "'")
+  if plain.starts_with("i") { plain.replace(dot_above, "") } else { plain }
 }
 
 pub type Sheet { file: Str, reader: csv.Reader, headings: List<Text> = [] }
