@@ -1,4 +1,5 @@
 // These tests run the real main on a simulated machine.
+import random
 import server/scenarios { CommandResult, run_command }
 import ./samples { afternoon, files, morning, tuesday }
 
@@ -756,6 +757,12 @@ test "--only may be repeated, and so may --csv, which takes no value" with scena
   expect run(split_and_shared(), "in {option} {option}") == run(split_and_shared(), "in {option}")
 }
 
+fn three_a_day(days: Size) -> List<Text> {
+  List.filled_by(days, at => 10 + at).flat_map(day => {
+    ["09:00,12:00", "13:00,16:00", "16:30,18:30"].map(times => "2027-05-{day},{times}")
+  })
+}
+
 // Each exam's length, and the day in May, the start and the room that were published for it.
 const thirty_exams = """
   120,12,13:00,H1 90,10,16:30,H1 120,11,16:30,H1 120,10,13:00,H1 120,11,13:00,H0
@@ -778,10 +785,7 @@ const their_students = """
   """
 
 test "a revision of 30 exams that has lost a period places them all" with scenarios {
-  periods = [10, 11, 12].flat_map(day => {
-    ["09:00,12:00", "13:00,16:00", "16:30,18:30"].map(times => "2027-05-{day},{times}")
-  })
-
+  periods = three_a_day(days: 3)
   var given = files(periods[..3] + periods[4..], "H0,10,Main;H1,15,Main", "")
   given.extra_time.add("u29,25\nu34,25\nu36,25\nu37,25")
   exams = thirty_exams.words().map(exam => exam.split(',').list())
@@ -840,4 +844,40 @@ test "a student is one person with either kind of i or apostrophe" with scenario
 
   names = run(given, "in --csv").stdout.lines()[1..].map(row => copy row.cut(',').0)
   expect Set.of(names).keys().join(" ") == "Işık O'Neil İpek"
+}
+
+// Ada's extra time keeps Art from the evening while Law is in the afternoon, and Law is too long
+// for the evening. So the two have to move at once, to different periods.
+test "nobody sits two papers back to back if both can move to spare them" with scenarios {
+  exams = each("Art,120,Ada Bea;Law,180,Ada Bea", "Law,180,Bea Ada;Art,120,Bea Ada")
+  given = files(three_a_day(days: 1), "Hall,100,Main", exams, "Ada,25")
+  expect run(given, "in --only timetable --seed {each(1..=3)}", effort: 2000) == CommandResult {
+    stdout: """
+      TIMETABLE
+      Start                 End    Exam  Room  Seats  Notes
+      Mon 2027-05-10 09:00  12:00  Law   Hall  2      extra time until 12:45
+      Mon 2027-05-10 16:30  18:30  Art   Hall  2      extra time until 19:00
+
+      """,
+  }
+}
+
+test "ten exams in five days are never back to back, in any order of rows" with scenarios {
+  var exams = List.filled_by(10, at => "E{at},{120 + at % 2 * 60},Ada Bea Cy")
+  shuffle = each(0..6)
+  var rng = random.new(shuffle)
+  if shuffle > 0 { rng.shuffle(edit exams) }
+  given = files(three_a_day(days: 5), "Hall,100,Main", exams.join(";"), "Ada,25")
+  expect run(given, "in --only summary", effort: 2000) == CommandResult {
+    stdout: """
+      SUMMARY
+      Students                               3
+      Exams placed                          10
+      Exams not placed                       0
+      Student days with two or more papers  15
+        with two or more back to back        0
+        with three or more back to back      0
+
+      """,
+  }
 }
