@@ -79,6 +79,7 @@
 - Spreading never costs an exam its place, and leaves alone an exam that's in its kept period. It
   avoids three papers in a row most, then two in a row, two in a day, and papers on nearby days. It
   also avoids needless splits. src/penalty.stet has the weights.
+- Where either of two exams of one size could be left out, the spread doesn't decide which.
 - `--csv` has a row for each seated paper, by student's name and then time, with the student's own
   end. Only a cell with a comma or a quote mark is quoted.
 - A pin, a loan or a kept paper names its period by date and start, so a period whose end changes is

@@ -19,8 +19,8 @@ The last of those prints:
     Start                 End    Exam      Room        Seats    Notes
     Mon 2027-05-10 09:00  12:00  Calculus  Great Hall  8 of 10  extra time until 13:30
     Mon 2027-05-10 09:00  12:00  Calculus  Library     2 of 10
-    Mon 2027-05-10 16:00  17:30  Latin     Gym         2
-    Mon 2027-05-10 16:00  17:30  Music     Library     2        extra time until 17:53
+    Mon 2027-05-10 16:00  17:30  Latin     Library     2        shared room
+    Mon 2027-05-10 16:00  17:30  Music     Library     2        shared room, extra time until 17:53
     Tue 2027-05-11 09:00  11:00  History   Library     4
     Tue 2027-05-11 09:00  11:00  Physics   Gym         5        extra time until 12:00
 
@@ -69,7 +69,8 @@ The search isn't exhaustive. What blocks an exam is true of the timetable as pri
 effort or another seed may find one with room for it. In tests it nearly always matches the best
 possible plan for five exams, and places over 500 that fill 95% of the seats. Where they would fit
 only by filling every seat, it left out about 1% of the papers, and a better spread can be missed
-there too.
+there too. Of 8,000 random sessions of up to six exams with rooms to spare, 8 (0.1%) missed the best
+spread of the exams that were placed ([test/spread.py](test/spread.py)).
 
 ## Publishing, and then revising
 
@@ -89,10 +90,10 @@ When enrollments, rooms or periods change, edit the folder's files and run it ag
 The last of those says whom to tell:
 
     CHANGES
-    Student  Exam   Was                        Now
-    Ada      Latin  Mon 2027-05-10 16:00, Gym  Mon 2027-05-10 13:00, Library
-    Kai      Latin  Mon 2027-05-10 16:00, Gym  Mon 2027-05-10 13:00, Library
-    Lena     Latin  none                       Mon 2027-05-10 13:00, Library
+    Student  Exam   Was                            Now
+    Ada      Latin  Mon 2027-05-10 16:00, Library  Mon 2027-05-10 13:00, Library
+    Kai      Latin  Mon 2027-05-10 16:00, Library  Mon 2027-05-10 13:00, Library
+    Lena     Latin  none                           Mon 2027-05-10 13:00, Library
 
     Latin can't stay at Mon 2027-05-10 16:00
       clashes with Music for Lena
@@ -128,15 +129,17 @@ No exam gets the room then, even a pinned one, and nobody's extra time runs into
 period. The room is still on offer in other periods. An unlisted room or period is refused, and a
 repeated row counts once.
 
-    printf 'room,date,start\nGym,2027-05-10,16:00\n' > lent.csv
+    printf 'room,date,start\nLibrary,2027-05-10,16:00\n' > lent.csv
     tmp/main example --keep published.csv --lent lent.csv --only changes
 
 Kept papers that lose their room are seated again by the five aims above:
 
     CHANGES
-    Student  Exam   Was                        Now
-    Ada      Latin  Mon 2027-05-10 16:00, Gym  Mon 2027-05-10 16:00, Library
-    Kai      Latin  Mon 2027-05-10 16:00, Gym  Mon 2027-05-10 16:00, Library
+    Student  Exam   Was                            Now
+    Ada      Latin  Mon 2027-05-10 16:00, Library  Mon 2027-05-10 16:00, Gym
+    Bea      Music  Mon 2027-05-10 16:00, Library  Mon 2027-05-10 16:00, Gym
+    Kai      Latin  Mon 2027-05-10 16:00, Library  Mon 2027-05-10 16:00, Gym
+    Lena     Music  Mon 2027-05-10 16:00, Library  Mon 2027-05-10 16:00, Gym
 
 **Give `--lent` on every run,** with or without `--keep`. The loans are recorded nowhere else, so a
 run without it may put an exam in a lent room.
@@ -215,8 +218,9 @@ needless change of room.
   exam in its period could keep more rooms with the others where they are. At full size there are
   only loose bounds, and a check that one with periods to spare is no slower than planning afresh.
 - That an exam which could never be placed changes nobody's seat.
-- How well it spreads exams, and that spreading costs none its place. In small sessions with full
-  halls, no two exams of one size could trade seats and spare someone a hard day.
+- How well it spreads exams, and that spreading costs none its place. Small sessions with rooms to
+  spare are compared with brute force. In small ones with full halls, no two exams of one size could
+  trade seats and spare someone a hard day.
 - The summary's counts and the hardest days, against a model on generated timetables.
 - Reading dates, times, numbers, sites, pins, loans and kept papers, refusing bad input, and naming
   exams with no students.

@@ -50,9 +50,9 @@ pub fn Penalties.of_period(self, draft: Draft, period: PeriodId) -> Int {
   extra_rooms * split_penalty + third_papers_in_a_row(draft, period) * run_penalty
 }
 
-// The periods for which `of_period` may change when these two do.
-pub fn periods_affected(session: Session, a: PeriodId, b: PeriodId) -> List<PeriodId> {
-  session.period_ids().filter(id => 0 <= Int(id) - Int(a) <= 2 or 0 <= Int(id) - Int(b) <= 2)
+// The periods for which `of_period` may change when these do.
+pub fn periods_affected(session: Session, changed: [PeriodId]) -> List<PeriodId> {
+  session.period_ids().filter(id => changed.any(other => 0 <= Int(id) - Int(other) <= 2))
 }
 
 fn third_papers_in_a_row(draft: Draft, period: PeriodId) -> Int {

@@ -1,11 +1,12 @@
 // Spreads out each student's papers by swapping linked groups of exams between two periods. In the
-// literature, this is simulated annealing over Kempe chains. An exam that's in its kept period is
-// left alone, seats and all.
+// literature, this is simulated annealing over Kempe chains. Some swaps take in more periods. An
+// exam that's in its kept period is left alone, seats and all.
 import random { Rng }
 import ./annealing
 import ./draft { Draft, largest_first }
 import ./penalty { Penalties, periods_affected }
 import ./session { ExamId, PeriodId }
+import ./shunting { Move }
 
 // The temperature is the size of setback that's often accepted. It falls in this many stages.
 const stages = 100
@@ -19,12 +20,13 @@ const only_gains = -1.0
 type Reseating = just_the_group | afresh | at_random
 const reseatings: [Reseating; 5] = [:just_the_group, :just_the_group, :afresh, :afresh, :at_random]
 
-// Each exam of `group` leaves one of the two periods for the other. If the two are the same, the
-// group is empty, and the swap can only change rooms.
+// A trade between two periods can't get past an exam in a third, so some swaps are shunts.
+const odds_of_shunting = 0.1
+
+// `periods` are those that the moves leave or go to. With no moves, a swap can only change rooms.
 data Swap {
-  first: PeriodId,
-  second: PeriodId,
-  group: List<ExamId>,
+  periods: List<PeriodId>,
+  moves: List<Move>,
   pair_change: Int,
   reseating: Reseating = :just_the_group,
 }
@@ -109,7 +111,11 @@ fn random_swap(draft: Draft, penalties: Penalties, loose: [ExamId], edit rng: Rn
   target = PeriodId(rng.below(draft.session.periods.size))
   reseating = reseatings[rng.below(reseatings.size)]
   if target == source {
-    return Swap { first: source, second: source, group: [], pair_change: 0, reseating }
+    return Swap { periods: [source], moves: [], pair_change: 0, reseating }
+  }
+
+  if rng.chance(odds_of_shunting) {
+    return Swap { ..try shunt_swap(draft, penalties, exam, target, edit rng), reseating }
   }
 
   // A full period can only take an exam in exchange for others, even if they aren't linked.
@@ -159,7 +165,37 @@ fn linked_swap(
     }
   }
 
-  Swap { first, second, group, pair_change }
+  moves = group.map(exam => Move {
+    exam,
+    to: if draft.period_of[exam] == first { second } else { first },
+  })
+
+  Swap { periods: [first, second], moves, pair_change }
+}
+
+fn shunt_swap(
+  draft: Draft,
+  penalties: Penalties,
+  exam: ExamId,
+  target: PeriodId,
+  edit rng: Rng,
+) -> Swap? {
+  moves = try shunting.find_moves(draft, Move { exam, to: target }, edit rng)
+  var period_of = copy draft.period_of, periods = List<PeriodId>(), pair_change = 0
+  for move in moves {
+    source = period_of[move.exam] else panic("only placed exams are shunted")
+    for link in draft.links[move.exam] {
+      other = period_of[link.other] else continue
+      pair_change += link.students
+        * (penalties.of_pair(move.to, other) - penalties.of_pair(source, other))
+    }
+
+    period_of[move.exam] = move.to
+    periods.push_unique(source)
+    periods.push_unique(move.to)
+  }
+
+  Swap { periods, moves, pair_change }
 }
 
 // Makes the swap if everyone gets a seat and the penalty rises by no more than `tolerance`. Returns
@@ -172,16 +208,15 @@ fn try_swap(
   tolerance: F64,
   edit rng: Rng,
 ) -> Int {
-  affected = periods_affected(draft.session, swap.first, swap.second)
+  periods = swap.periods
+  affected = periods_affected(draft.session, periods)
 
   // Most swaps are too costly even at their best, and those needn't be seated.
   least_change = swap.pair_change - affected.sum(period => scores[period])
   if F64(least_change) > tolerance { return 0 }
 
-  var periods: List<PeriodId> = [swap.first]
-  periods.push_unique(swap.second)
   saved = periods.map(period => draft.sittings[period])
-  if reseat(edit draft, periods, swap, edit rng) {
+  if reseat(edit draft, swap, edit rng) {
     new_scores = affected.map(period => penalties.of_period(draft, period))
     change = least_change + new_scores.sum()
     if F64(change) <= tolerance {
@@ -195,14 +230,15 @@ fn try_swap(
   0
 }
 
-// Moves each exam of the group to its other period. Returns whether every exam still has seats.
-fn reseat(edit draft: Draft, periods: [PeriodId], swap: Swap, edit rng: Rng) -> Bool {
-  Swap { group, reseating, .. } = swap
-  var waiting = periods.map(period => group.filter(exam => draft.period_of[exam] != period))
+// Makes the swap's moves. Returns whether every exam still has seats.
+fn reseat(edit draft: Draft, swap: Swap, edit rng: Rng) -> Bool {
+  Swap { periods, moves, reseating, .. } = swap
+  var waiting =
+    periods.map(period => moves.filter(move => move.to == period).map(move => move.exam))
   for at, period in periods {
     for sitting in take draft.clear(period) {
       exam = sitting.exam
-      if group.has(exam) { continue }
+      if moves.any(move => move.exam == exam) { continue }
       if reseating is :just_the_group or draft.homes[exam]?.period == period {
         draft.put(period, sitting)
       } else {

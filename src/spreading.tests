@@ -44,7 +44,7 @@ test "a swap takes along the whole linked group, and nothing else" {
   var draft = Draft.new(given)
   _ = placing.fill_gaps(edit draft)
   swap = linked_swap(draft, Penalties.new(given), PeriodId(0), PeriodId(1), [ExamId(0)])
-  expect swap?.group == [ExamId(0), ExamId(1), ExamId(2)]
+  expect swap?.moves.map(move => move.exam) == [ExamId(0), ExamId(1), ExamId(2)]
 }
 
 test "a swap changes the penalty by just what it reports" (seed: u8) {
