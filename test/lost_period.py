@@ -1,9 +1,8 @@
 #!/usr/bin/env python3
 """Checks that a tight, full-size revision places all that a first run does, and moves far less."""
-import csv
 from pathlib import Path
 
-from full_size import check_report, room_lists, run, timed, write_loans
+from full_size import check_report, room_lists, rows, run, timed, write_loans
 from university import write_session
 
 
@@ -23,8 +22,8 @@ def revise(lent=()):
     assert code == 0, "the revision left out an exam that a first run places"
     assert seconds <= 3 * afresh, f"revising took {seconds} s, and planning {afresh} s"
     check_report("in", report, lent=lent)
-    was = {tuple(row[:4]) for row in csv.reader(Path("published.csv").read_text().splitlines()[1:])}
-    now = {(*seat[:2], date, start) for date, start, _, seats in room_lists(report) for seat in seats}
+    was = {paper[:4] for paper in rows(".", "published")}
+    now = {(*seat[:2], *start) for *start, _, seats in room_lists(report) for seat in seats}
     return len(was - now)
 
 
