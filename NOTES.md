@@ -53,6 +53,7 @@
 - A revision that would leave out an exam which fits an empty timetable also makes the first run, and
   takes up to three times as long as that. If that run leaves out less, the revision searches on until
   it has caught up. Failing that, it starts from that run's timetable, and most papers may move.
+  Like a small first run, a small revision may take a tenth of a second or two beyond its limit.
 - Names match whatever their case, the spaces around them, the kind or number of spaces between their
   words, and any invisible characters. A repeated enrollment counts once.
 - Any numeral, such as `Ⅳ` or `②`, is enough for a name. What Unicode calls a modifier letter, such as

@@ -119,8 +119,8 @@ seed may disturb some 10% fewer papers.
 A revision never leaves out more than the same command without `--keep`, by aims 1 and 2. If it would
 leave exams out, it makes that first run too, and searches on until it has done as well. That takes up
 to three times as long as the first run. As a last resort it starts from the first run's timetable,
-and then most papers move. That's likeliest when a session which was already overcrowded loses a
-period, and another seed may avoid it.
+and then most papers move. That can happen when the exams barely fit, or don't all fit, and another
+seed or more effort may avoid it.
 
 ## Lending a room
 
