@@ -1,7 +1,33 @@
 // These tests run the real main on a simulated machine.
 import random
 import server/scenarios { CommandResult, run_command }
-import ./samples { afternoon, files, morning, tuesday }
+import ./samples { afternoon, evening, files, morning, tuesday }
+
+data File { path: Text, text: Text }
+
+// A session's five files, in the folder "in".
+fn folder(given: input.Files) -> List<File> {
+  [
+    File { path: "in/periods.csv", text: given.periods },
+    File { path: "in/rooms.csv", text: given.rooms },
+    File { path: "in/exams.csv", text: given.exams },
+    File { path: "in/enrollments.csv", text: given.enrollments },
+    File { path: "in/extra_time.csv", text: given.extra_time },
+  ]
+}
+
+// Runs the command on a machine that has just these files.
+fn run_on(disk: [File], arguments: Str = "in", effort: Int = 50) -> CommandResult {
+  var result = CommandResult {}
+  scenarios.run(
+    main,
+    autostart: false,
+    files: disk.map(file => (file.path[..], file.text.bytes)),
+    () => { result = run_command("{arguments} --effort {effort}") },
+  )
+
+  result
+}
 
 fn run(
   given: input.Files,
@@ -11,24 +37,12 @@ fn run(
   lent: Str = "",
   effort: Int = 50,
 ) -> CommandResult {
-  var result = CommandResult {}
-  scenarios.run(
-    main,
-    autostart: false,
-    files: [
-      ("in/periods.csv", given.periods.bytes),
-      ("in/rooms.csv", given.rooms.bytes),
-      ("in/exams.csv", given.exams.bytes),
-      ("in/enrollments.csv", given.enrollments.bytes),
-      ("in/extra_time.csv", given.extra_time.bytes),
-      ("pins.csv", "exam,date,start\n{pins.replace(";", "\n")}".bytes),
-      ("published.csv", kept.bytes),
-      ("lent.csv", "room,date,start\n{lent.replace(";", "\n")}".bytes),
-    ],
-    () => { result = run_command("{arguments} --effort {effort}") },
-  )
-
-  result
+  beside = [
+    File { path: "pins.csv", text: "exam,date,start\n{pins.replace(";", "\n")}" },
+    File { path: "published.csv", text: kept },
+    File { path: "lent.csv", text: "room,date,start\n{lent.replace(";", "\n")}" },
+  ]
+  run_on(folder(given) + beside, arguments, effort)
 }
 
 fn split_and_shared() -> input.Files {
@@ -301,24 +315,12 @@ test "quoted cells on one line are read, and so are Windows line endings" with s
 
 test "a misnamed extra_time.csv is refused, and not taken to mean that nobody has any"
     with scenarios {
-  given = split_and_shared()
-  scenarios.run(
-    main,
-    autostart: false,
-    files: [
-      ("in/periods.csv", given.periods.bytes),
-      ("in/rooms.csv", given.rooms.bytes),
-      ("in/exams.csv", given.exams.bytes),
-      ("in/enrollments.csv", given.enrollments.bytes),
-      ("in/extra-time.csv", given.extra_time.bytes),
-    ],
-    () => {
-      expect run_command("in") == CommandResult {
-        exit_code: 2,
-        stderr: "timetable: in/extra_time.csv: no such file or folder\n",
-      }
-    },
-  )
+  var disk = folder(split_and_shared())
+  for edit file in disk { file.path = file.path.replace("extra_time", "extra-time") }
+  expect run_on(disk) == CommandResult {
+    exit_code: 2,
+    stderr: "timetable: in/extra_time.csv: no such file or folder\n",
+  }
 }
 
 test "--csv has a row for each paper, by student and then time" with scenarios {
@@ -879,5 +881,139 @@ test "ten exams in five days are never back to back, in any order of rows" with 
         with three or more back to back      0
 
       """,
+  }
+}
+
+test "the whole report" with scenarios {
+  rooms = "Hall,3,North;Annex,1,North;Gym,2,South"
+  var given = files([morning], rooms, "Law,90,Ada Bea Chen Dev;Latin,60,", "Bea,25")
+  given.enrollments.add(" ada ,LAW\n")
+  expect run(given, effort: 2000) == CommandResult {
+    stdout: """
+      SUMMARY
+      Students                              4
+      Exams placed                          1
+      Exams not placed                      0
+      Student days with two or more papers  0
+        with two or more back to back       0
+        with three or more back to back     0
+      Left out because nobody is enrolled: Latin
+
+      EXAMS THAT COULDN'T BE PLACED
+      None.
+
+      TIMETABLE
+      Start                 End    Exam  Room   Seats   Notes
+      Mon 2027-05-10 09:00  10:30  Law   Hall   3 of 4  extra time until 10:53
+      Mon 2027-05-10 09:00  10:30  Law   Annex  1 of 4
+
+      STUDENTS WITH THE HARDEST DAYS
+      Nobody has more than one paper in a day.
+
+      ROOM LISTS
+
+      Mon 2027-05-10 09:00, Hall (North), 3 of 3 seats
+      Seat  Student  Exam  End
+         1  Ada      Law   10:30
+         2  Bea      Law   10:53 (+25%)
+         3  Chen     Law   10:30
+
+      Mon 2027-05-10 09:00, Annex (North), 1 of 1 seat
+      Seat  Student  Exam  End
+         1  Dev      Law   10:30
+
+      """,
+  }
+}
+
+test "--hardest lists that many students, from the hardest day down" with scenarios {
+  exams = "Law,120,Ada Bea Chen;Art,60,Bea Chen;Music,180,Ada Chen"
+  given = files([morning, afternoon, evening], "Hall,10,North", exams)
+  pins = "Law,2027-05-10,09:00;Art,2027-05-10,13:00;Music,2027-05-10,17:00"
+  expect run(given, "in --pins pins.csv --only hardest --hardest 2", pins) == CommandResult {
+    stdout: """
+      STUDENTS WITH THE HARDEST DAYS
+      Student  Day             Papers  In a row  Minutes  Exams
+      Chen     Mon 2027-05-10       3         3      360  09:00 Law, 13:00 Art, 17:00 Music
+      Bea      Mon 2027-05-10       2         2      180  09:00 Law, 13:00 Art
+
+      """,
+  }
+}
+
+test "times are on the 24-hour clock, so 1:00 is at night" with scenarios {
+  given = files(["2027-05-10,1:00,3:00"], "Hall,4,North", "Law,120,Ada;Art,120,Chen Bea")
+  expect run(given, "in --only rooms") == CommandResult {
+    stdout: """
+      ROOM LISTS
+
+      Mon 2027-05-10 01:00, Hall (North), 3 of 4 seats
+      Seat  Student  Exam  End
+         1  Bea      Art   03:00
+         2  Chen     Art   03:00
+         3  Ada      Law   03:00
+
+      """,
+  }
+}
+
+test "an exam goes unplaced sooner than be split between sites" with scenarios {
+  given = files([morning], "Hall,2,North;Gym,2,South", "Law,120,Ada Bea Chen")
+  expect run(given, "in --only unplaced") == CommandResult {
+    exit_code: 1,
+    stdout: """
+      EXAMS THAT COULDN'T BE PLACED
+
+      Law (3 students, 120 minutes)
+        Mon 2027-05-10 09:00
+          needs 3 seats, and the largest site has 2
+
+      """,
+    stderr: "timetable: 1 exam couldn't be placed\n",
+  }
+}
+
+test "a loan is for one period, whatever an end column says" with scenarios {
+  given = files([morning, afternoon], "Hall,10,North", "Law,120,Ada")
+  lent = File { path: "lent.csv", text: "room,date,start,end\nHall,2027-05-10,09:00,16:00\n" }
+  expect run_on(folder(given) + [lent], "in --lent lent.csv --csv") == CommandResult {
+    stdout: """
+      student,exam,date,start,end,room
+      Ada,Law,2027-05-10,13:00,15:00,Hall
+
+      """,
+  }
+}
+
+test "a paper that wasn't kept is new, and a later end is no change" with scenarios {
+  given = files([morning, afternoon], "Hall,10,North", "Law,180,Ada Bea")
+  kept = "student,exam,date,start,end,room\nAda,Law,2027-05-10,13:00,15:00,Hall"
+  expect run(given, changes_only, kept: kept) == CommandResult {
+    stdout: """
+      CHANGES
+      Student  Exam  Was   Now
+      Bea      Law   none  Mon 2027-05-10 13:00, Hall
+
+      """,
+  }
+}
+
+test "a kept paper is refused if it's given under two spellings of one name" with scenarios {
+  given = files([morning], "Hall,10,North", "Law,120,O'Neil")
+  kept = """
+    student,exam,date,start,end,room
+    O'Neil,Law,2027-05-10,09:00,11:00,Hall
+    O’Neil,Law,2027-05-10,09:00,11:00,Hall
+    """
+  expect run(given, "in --keep published.csv", kept: kept) == CommandResult {
+    exit_code: 2,
+    stderr: "timetable: published.csv, line 3: exam Law is listed twice for student O’Neil\n",
+  }
+}
+
+test "a grant for a student with no enrollments is refused" with scenarios {
+  expect run(files([morning], "Hall,10,North", "Law,120,Ada", "Adda,25")) == CommandResult {
+    exit_code: 2,
+    stderr: "timetable: extra_time.csv, line 2: student Adda isn't in enrollments.csv\n",
   }
 }

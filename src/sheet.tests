@@ -36,7 +36,7 @@ test "a mistake names its line" {
 }
 
 test "a name can't disturb the terminal or start a line" {
-  control = each("\u{1b}", "\t")
+  control = each("\u{1b}", "\t", "\u{200e}", "\u{2028}")
   expect complaint("room,seats\n\"A{control}B\",1") == "2: room has a control character in it"
   expect complaint("room,seats\n\"A\nB\",1") == "2: {runs_over}"
 }
