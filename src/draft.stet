@@ -78,7 +78,7 @@ pub fn Draft.exams_in(self, period: PeriodId) -> List<ExamId> {
   @sittings[period].map(sitting => sitting.exam)
 }
 
-// Whether the exam is in its kept period.
+// Whether the exam is in its kept period. A pin alone gives it no home.
 pub fn Draft.is_home(self, exam: ExamId) -> Bool {
   @homes[exam] is some(home) and @period_of[exam] == home.period
 }

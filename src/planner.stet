@@ -6,6 +6,7 @@ import ./draft { Draft }
 import ./kept { Kept }
 import ./notice
 import ./placing
+import ./promises
 import ./reasons
 import ./revising
 import ./rules
@@ -49,7 +50,7 @@ pub fn plan(session: Session, seed: Int, effort: u32, kept: Kept = Kept.new()) -
 fn first_run(edit draft: Draft, seed: Int, effort: u32) {
   var rng = random.new(seed)
   exams = draft.placeable()
-  _ = revising.send_home(edit draft)
+  _ = promises.honor_all(edit draft)
   _ = placing.fill_gaps(edit draft)
   placing.make_room(edit draft, exams.size * effort * placings_per_swap, edit rng)
   steps = chain_steps(draft, effort)
@@ -68,7 +69,7 @@ fn first_run(edit draft: Draft, seed: Int, effort: u32) {
 // Never leaves out more than a first run with this seed and effort.
 fn revise(edit draft: Draft, seed: Int, effort: u32) {
   var rng = random.new(seed)
-  _ = revising.send_home(edit draft)
+  _ = promises.honor_all(edit draft)
   _ = placing.fill_gaps(edit draft)
   revising.improve(edit draft, chain_steps(draft, effort), edit rng)
   spread_out(edit draft, effort, edit rng)
@@ -97,7 +98,7 @@ fn spread_out(edit draft: Draft, effort: u32, edit rng: Rng) {
 
   // Swaps can open gaps. Once none is filled, whatever is unplaced is blocked from every period,
   // and whatever has left its kept period is blocked from that.
-  while revising.send_home(edit draft) or placing.fill_gaps(edit draft) {
+  while promises.honor_all(edit draft) or placing.fill_gaps(edit draft) {
     spreading.settle(edit draft, settling_swaps, edit rng)
   }
 }

@@ -4,37 +4,7 @@ import ./annealing
 import ./chains { Chain }
 import ./draft { Draft }
 import ./session { ExamId }
-
-// Puts each exam in its pinned or kept period if nothing blocks it there, with as many papers in
-// their kept rooms as there can be. It moves nothing else. Returns whether anything changed.
-pub fn send_home(edit draft: Draft) -> Bool {
-  var has_changed = false
-  for exam in draft.by_stake(draft.session.exam_ids()) {
-    if go_home(edit draft, exam) { has_changed = true }
-  }
-
-  has_changed
-}
-
-fn go_home(edit draft: Draft, exam: ExamId) -> Bool {
-  home = draft.session.pins.get(exam) else draft.homes[exam]?.period else return false
-  if not draft.fits_alone(home, exam) or not draft.is_clear(exam, home) { return false }
-
-  period = draft.period_of[exam] else {
-    draft.put(home, draft.find_sitting(home, exam) else return false)
-    return true
-  }
-
-  before = draft.remove(exam)
-  if draft.find_sitting(home, exam) is some(sitting)
-      and (period != home or sitting.rooms_kept > before.rooms_kept) {
-    draft.put(home, sitting)
-    return true
-  }
-
-  draft.put(period, before)
-  false
-}
+import ./promises
 
 // What's wrong with a draft. Each count outranks any amount of the next.
 data Loss {
@@ -86,7 +56,7 @@ pub fn catch_up(edit draft: Draft, afresh: Draft, steps: Size, edit rng: Rng) {
   last: Stage = if goal == 0 { :shoving } else { :forcing }
   for stage in [Stage.nudging, :pushing, last] { anneal(edit draft, stage, steps, edit rng, goal) }
   if draft.stake_left_out() > goal { draft.restore(afresh.sittings) }
-  _ = send_home(edit draft)
+  _ = promises.honor_all(edit draft)
   undo_needless_changes(edit draft, steps, edit rng)
 }
 
