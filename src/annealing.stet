@@ -1,4 +1,5 @@
-// Both searches escape dead ends by accepting setbacks, large ones at first and then smaller.
+// Placing, repairing and spreading all escape dead ends by accepting setbacks, large ones at first
+// and then smaller.
 import random { Rng }
 
 // Falls by the same factor at each step, from `first` toward `last`.

@@ -1,5 +1,5 @@
-// One move of the search for a revised timetable: an exam is placed again, then each that it
-// displaces, and so on until none is waiting. In the literature, this is an ejection chain.
+// One move of the search in repairing.stet: an exam is placed again, then each that it displaces,
+// and so on until none is waiting. In the literature, this is an ejection chain.
 import random { Rng }
 import ./draft { Draft, Sitting }
 import ./homes { Offer }

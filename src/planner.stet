@@ -1,4 +1,8 @@
-// Runs the stages of the search, and lets no timetable out until it has been audited.
+// Runs the searches, and lets no timetable out until it has been audited. There are three:
+//
+// - `placing` forces exams in. It ignores kept papers, so only a first run uses it.
+// - `repairing` moves chains of exams, to leave out less and then to disturb fewer kept papers.
+// - `spreading` swaps the placed exams, to ease the students' days.
 import random { Rng }
 import ./audit
 import ./changes
@@ -8,7 +12,7 @@ import ./notice
 import ./placing
 import ./promises
 import ./reasons
-import ./revising
+import ./repairing
 import ./rules
 import ./session { Session }
 import ./spreading
@@ -17,8 +21,8 @@ import ./timetable { Timetable }
 // Trying to place an exam is quicker than trying a swap, so it gets more tries.
 const placings_per_swap = 4
 
-// A step of a chain is slower than a swap, so it gets fewer. Even a few exams can be revised in a
-// great many ways, so a small session gets as many steps as one of this size.
+// A step of a chain is slower than a swap, so it gets fewer. Even a few exams can be rearranged in
+// a great many ways, so a small session gets as many steps as one of this size.
 const swaps_per_step = 4
 const fewest_exams = 100
 
@@ -54,14 +58,14 @@ fn first_run(edit draft: Draft, seed: Int, effort: u32) {
   _ = placing.fill_gaps(edit draft)
   placing.make_room(edit draft, exams.size * effort * placings_per_swap, edit rng)
   steps = chain_steps(draft, effort)
-  if not draft.session.pins.is_empty() { revising.improve(edit draft, steps, edit rng) }
+  if not draft.session.pins.is_empty() { repairing.repair(edit draft, steps, edit rng) }
   spread_out(edit draft, effort, edit rng)
 
   // Spreading may have made room for the rest, so only now is it known whether to search on. If
   // that places more, half as many swaps follow, to keep the run under twice as long.
   left_out = draft.stake_left_out()
   if left_out > 0 {
-    revising.improve(edit draft, steps, edit rng)
+    repairing.repair(edit draft, steps, edit rng)
     if draft.stake_left_out() < left_out { spread_out(edit draft, effort / 2, edit rng) }
   }
 }
@@ -71,7 +75,7 @@ fn revise(edit draft: Draft, seed: Int, effort: u32) {
   var rng = random.new(seed)
   _ = promises.honor_all(edit draft)
   _ = placing.fill_gaps(edit draft)
-  revising.improve(edit draft, chain_steps(draft, effort), edit rng)
+  repairing.repair(edit draft, chain_steps(draft, effort), edit rng)
   spread_out(edit draft, effort, edit rng)
   if draft.stake_left_out() == 0 { return }
 
@@ -82,7 +86,7 @@ fn revise(edit draft: Draft, seed: Int, effort: u32) {
 
   // A small session gets no extra steps here, to keep within three times as long as that run.
   steps = draft.placeable().size * effort / swaps_per_step
-  revising.catch_up(edit draft, afresh, steps, edit rng)
+  repairing.catch_up(edit draft, afresh, steps, edit rng)
   spread_out(edit draft, effort / 2, edit rng)
 }
 
