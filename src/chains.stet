@@ -28,9 +28,21 @@ const longest_detour = 10.0
 // Where an exam was before the chain began.
 data Origin { exam: ExamId, period: PeriodId?, sitting: Sitting? }
 
-// The most that a chain may add to the stake that's left out, or else to the papers that have
-// moved.
-pub type Limit = (Int, Int)
+// What a chain adds to the stake that's left out, and to the kept papers that are out of their
+// periods. A gain is negative.
+data Cost { stake: Int, moved: Int }
+
+// The most that a chain may cost.
+pub type Limit =
+  | stake(Int)  // It may leave out this much more, and move any number of papers.
+  | moved(Int)  // It may leave out no more, and move this many papers unless it leaves out less.
+
+fn Limit.allows(self, cost: Cost) -> Bool {
+  match self {
+    :stake(most) => cost.stake <= most
+    :moved(most) => cost.stake < 0 or (cost.stake == 0 and cost.moved <= most)
+  }
+}
 
 pub type Chain {
   loyalty: F64,  // What a kept paper counts for in a price, from 0 to 1.
@@ -71,7 +83,7 @@ pub fn Chain.run(
     @settled.push(next)
     @steps += 1
     @recall(edit draft, next, troubled)
-    if @least_cost(draft) > limit { return false }
+    if not limit.allows(@least_cost(draft)) { return false }
     if not rng.chance(odds_of_going_on) { may_displace = false }
     next = @waiting.max_by(exam => F64(draft.stakes[exam]) * rng.float()) else return true
   }
@@ -118,7 +130,7 @@ fn Chain.recall(edit self, edit draft: Draft, exam: ExamId, troubled: [ExamId]) 
 }
 
 // What the chain would cost if every exam that's waiting got the period that it wants.
-fn Chain.least_cost(self, draft: Draft) -> Limit {
+fn Chain.least_cost(self, draft: Draft) -> Cost {
   var stake = 0, moved = 0
   for origin in @origins {
     exam = origin.exam
@@ -130,7 +142,7 @@ fn Chain.least_cost(self, draft: Draft) -> Limit {
     if not draft.is_home(exam) and not is_waiting { moved += home.papers }
   }
 
-  (stake, moved)
+  Cost { stake, moved }
 }
 
 fn Chain.place(edit self, edit draft: Draft, exam: ExamId, may_displace: Bool, edit rng: Rng) {

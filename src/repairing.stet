@@ -2,7 +2,7 @@
 // papers. Every revision uses it, and so does a first run that has pins or would leave exams out.
 import random { Rng }
 import ./annealing
-import ./chains { Chain }
+import ./chains { Chain, Limit }
 import ./draft { Draft }
 import ./promises
 import ./session { ExamId }
@@ -86,7 +86,7 @@ fn run_stage(edit draft: Draft, stage: Stage, all_steps: Size, edit rng: Rng, go
       annealing.temperature(stage.first_temperature, stage.last_temperature, chain.steps, steps)
     tolerance = annealing.tolerance(temperature * average_size, edit rng)
     papers = tolerance.to_int() else panic("a tolerance is finite")
-    limit = if stage.is_rescue() { (papers, Int.max_value()) } else { (0, papers) }
+    limit: Limit = if stage.is_rescue() { :stake(papers) } else { :moved(papers) }
     if chain.run(edit draft, first, troubled, limit, edit rng) {
       (after, now_troubled) = troubles(draft, exams)
       if after < least or setback(stage, loss, after) <= tolerance {
