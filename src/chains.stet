@@ -1,9 +1,9 @@
 // One move of the search in repairing.stet: an exam is placed again, then each that it displaces,
 // and so on until none is waiting. In the literature, this is an ejection chain.
 import random { Rng }
-import ./draft { Draft, Sitting }
+import ./draft { Draft }
 import ./homes { Offer }
-import ./seating
+import ./seating { Sitting }
 import ./session { ExamId, PeriodId, RoomId, SiteId }
 
 // These were tuned on made-up revisions. With no odds of 0 or 1, any plan can come up.
@@ -15,6 +15,10 @@ const odds_of_taking_rooms = 0.7  // It takes rooms from others, where it could 
 const odds_of_home_site = 0.6     // It takes them at its kept site first.
 const odds_of_making_do = 0.2     // It stops taking them, though more could keep their rooms.
 const odds_of_odd_seats = 0.15    // It passes over its best seats.
+
+// An exam that passes over its best seats looks among a random few first.
+const odds_of_a_spare_few = 0.5   // They're drawn from the spare seats, and not from all free ones.
+const odds_of_just_the_few = 0.3  // It passes over its kept seats too, unless they're among them.
 
 // A period's price counts each displaced exam's kept papers, and these shares of its size and
 // detour.
@@ -153,12 +157,12 @@ fn Chain.place(edit self, edit draft: Draft, exam: ExamId, may_displace: Bool, e
   for period in @cheapest_first(draft, exam, prices, insists, edit rng) {
     clashing = draft.clashes(exam, period)
     for other in clashing { @lift(edit draft, other) }
-    var found = find_sitting(draft, exam, period, edit rng)
+    var found = draw_sitting(draft, exam, period, edit rng)
     takes_rooms = is_first or not clashing.is_empty() or rng.chance(odds_of_taking_rooms)
     if may_displace and takes_rooms and not is_content(draft, exam, period, found) {
       for rival in @rivals(draft, exam, period, edit rng) {
         @lift(edit draft, rival)
-        found = find_sitting(draft, exam, period, edit rng)
+        found = draw_sitting(draft, exam, period, edit rng)
         if is_content(draft, exam, period, found) { break }
         if found is not none and rng.chance(odds_of_making_do) { break }
       }
@@ -244,12 +248,13 @@ fn Chain.cheapest_first(
 }
 
 // Like `Draft.find_sitting`, but now and then it passes over some seats, and even kept ones.
-fn find_sitting(draft: Draft, exam: ExamId, period: PeriodId, edit rng: Rng) -> Sitting? {
+fn draw_sitting(draft: Draft, exam: ExamId, period: PeriodId, edit rng: Rng) -> Sitting? {
   if not rng.chance(odds_of_odd_seats) { return draft.find_sitting(period, exam) }
   Offer { free, spare } = draft.offer(period, exam)
-  few = seating.hide_some_seats(if rng.chance(0.5) { spare } else { free }, edit rng)
-  offer = Offer { free: if rng.chance(0.3) { few } else { free }, spare: few }
-  homes.find_sitting(draft.session, exam, draft.homes[exam], period, offer)
+  drawn_from = if rng.chance(odds_of_a_spare_few) { spare } else { free }
+  few = seating.hide_some_seats(drawn_from, edit rng)
+  offer = Offer { free: if rng.chance(odds_of_just_the_few) { few } else { free }, spare: few }
+  homes.closest_sitting(draft.session, exam, draft.homes[exam], period, offer)
     else draft.find_sitting(period, exam)
 }
 

@@ -3,20 +3,11 @@ import random { Rng }
 import ./conflicts { Links }
 import ./homes { Homes, Offer }
 import ./kept { Kept }
-import ./seating { Part, Vacancies }
-import ./session { ExamId, PeriodId, Session, StudentId }
+import ./seating { Part, Sitting, Vacancies }
+import ./session { ExamId, PeriodId, Session }
 
 // Seating every exam of a busy period at random would almost never pack it well.
 const exams_to_disturb = 3.0
-
-// An exam with its rooms. It belongs to one period, so all its parts start together.
-pub data Sitting {
-  exam: ExamId,
-  parts: List<Part>,
-  // The order that the parts take them in, if not the exam's own.
-  students: List<StudentId>? = none,
-  rooms_kept: Int = 0,  // The papers that were given their kept rooms.
-}
 
 pub type Sittings = SideTable<PeriodId, List<Sitting>>
 
@@ -158,7 +149,7 @@ pub fn Draft.offer(self, period: PeriodId, exam: ExamId) -> Offer {
 
 // The seats that disturb the kept papers least, if there are any.
 pub fn Draft.find_sitting(self, period: PeriodId, exam: ExamId) -> Sitting? {
-  homes.find_sitting(@session, exam, @homes[exam], period, @offer(period, exam))
+  homes.closest_sitting(@session, exam, @homes[exam], period, @offer(period, exam))
 }
 
 // Seats these exams in turn, beside those that are already there. It leaves out any that finds no

@@ -1,7 +1,6 @@
 // Where each exam was published, and how to seat it there again with the fewest changes of room.
-import ./draft { Sitting }
 import ./kept { Kept }
-import ./seating { Part, Vacancies, Vacancy, is_better }
+import ./seating { Part, Sitting, Vacancies, Vacancy, is_better }
 import ./session { ExamId, PeriodId, RoomId, Session, SiteId, StudentId }
 
 // An exam's kept period, which is still listed and allows it. Withdrawn papers are left out.
@@ -66,7 +65,7 @@ fn parts_of(session: Session, exam: ExamId, rooms: Choices) -> List<Part> {
 
 // Finds seats whenever there are any. At the exam's home, it keeps as many papers in their rooms as
 // it can. The other papers take spare seats if they can.
-pub fn find_sitting(
+pub fn closest_sitting(
   session: Session,
   exam: ExamId,
   home: Home?,

@@ -99,7 +99,7 @@ test "seats are found whenever there are any, and no others keep more rooms" (
   }
 
   law = ExamId(0)
-  found = find_sitting(given, law, home_of(given, kept, law), PeriodId(0), Offer { free, spare })
+  found = closest_sitting(given, law, home_of(given, kept, law), PeriodId(0), Offer { free, spare })
   expect found?.rooms_kept == [true, false].filter_map(site => most_kept(halls, people, site)).max()
 
   var draft = Draft.new(given), rooms_kept = 0

@@ -1,6 +1,6 @@
 // Finds seats for one exam in one period: in one room if it can, and else split among nearby ones.
 import random { Rng }
-import ./session { ExamId, PeriodId, RoomId, Session, SiteId }
+import ./session { ExamId, PeriodId, RoomId, Session, SiteId, StudentId }
 
 // What one room still has to offer in a period.
 pub data Vacancy {
@@ -14,6 +14,15 @@ pub type Vacancies = SideTable<RoomId, Vacancy>
 // The share of an exam that sits in one room. `minutes` is how long the room is needed, with extra
 // time.
 pub data Part { room: RoomId, seats: Int, minutes: Int }
+
+// An exam with its rooms. It belongs to one period, so all its parts start together.
+pub data Sitting {
+  exam: ExamId,
+  parts: List<Part>,
+  // The order that the parts take them in, if not the exam's own.
+  students: List<StudentId>? = none,
+  rooms_kept: Int = 0,  // The papers that were given their kept rooms.
+}
 
 pub fn empty_rooms(session: Session) -> Vacancies {
   Vacancies.filled_by(session.rooms, room => Vacancy { seats: room.seats })

@@ -1,8 +1,9 @@
 // A finished timetable, in the form that's audited and printed.
 import ./blockers { Blocker, find_blockers }
-import ./draft { Draft, Sitting }
+import ./draft { Draft }
 import ./openings { Openings }
 import ./reasons
+import ./seating { Sitting }
 import ./session { ExamId, PeriodId, RoomId, Session, StudentId }
 
 // The students who sit one exam in one room.
