@@ -6,7 +6,7 @@ import ./timetable { Timetable }
 // Seats the first exam in `taken`, and asks what keeps the second out of `wanted`.
 fn blockers_of_second(session: Session, taken: Int = 0, wanted: Int = 0) -> List<Blocker> {
   var draft = Draft.new(session)
-  expect draft.seat(PeriodId(taken), [ExamId(0)])
+  expect draft.seat(PeriodId(taken), ExamId(0))
   Timetable.new(session, timetable.room_lists(draft)).unplaced[0].blockers[wanted]
 }
 

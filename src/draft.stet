@@ -9,6 +9,10 @@ import ./session { ExamId, PeriodId, Session }
 // Seating every exam of a busy period at random would almost never pack it well.
 const exams_to_disturb = 3.0
 
+// How a period's exams choose their seats. In turn, each takes the best that are left. At random, a
+// few of them go out of turn, and a few pass over their best rooms.
+pub type Packing = in_turn | at_random
+
 pub type Sittings = SideTable<PeriodId, List<Sitting>>
 
 pub type Draft {
@@ -52,9 +56,16 @@ pub fn stake_of_a_pinned_paper(session: Session) -> Int {
 
 pub fn Draft.stake(self, exams: [ExamId]) -> Int { exams.sum(exam => @stakes[exam]) }
 
-// Pinned exams choose their rooms first, and then the big ones.
+// The order for seating exams when any that finds no seats is left out. Those that would cost most
+// choose first, which is the pinned ones and then the big ones.
 pub fn Draft.by_stake(self, exams: [ExamId]) -> List<ExamId> {
   exams.sorted_by(exam => (-@stakes[exam], Int(exam)))
+}
+
+// The order for seating exams when it's all or none, as in a swap. No pin is at risk then, so all
+// that matters is that rooms fill best when the big exams choose first.
+pub fn Draft.largest_first(self, exams: [ExamId]) -> List<ExamId> {
+  exams.sorted_by(exam => (-@session.exams[exam].students.size, Int(exam)))
 }
 
 // Whether the exam could have this period in an empty timetable.
@@ -152,51 +163,49 @@ pub fn Draft.find_sitting(self, period: PeriodId, exam: ExamId) -> Sitting? {
   homes.closest_sitting(@session, exam, @homes[exam], period, @offer(period, exam))
 }
 
-// Seats these exams in turn, beside those that are already there. It leaves out any that finds no
-// seats, and returns whether all did. The caller sees to clashes and to the period's length.
-pub fn Draft.seat(edit self, period: PeriodId, exams: [ExamId]) -> Bool {
-  require exams.all(exam => @period_of[exam] is none)
+// Gives the exam the best seats that are free, and returns whether there were any. The caller sees
+// to clashes and to the period's length.
+pub fn Draft.seat(edit self, period: PeriodId, exam: ExamId) -> Bool {
+  require @period_of[exam] is none
 
-  var vacancies = @vacancies(period, exams)
-  for exam in exams {
-    parts = seating.find_seats(@session, exam, vacancies) else continue
-    @add(period, Sitting { exam, parts }, edit vacancies)
-  }
-
-  exams.all(exam => @period_of[exam] is not none)
+  parts = seating.find_seats(@session, exam, @vacancies(period, [exam])) else return false
+  @put(period, Sitting { exam, parts })
+  true
 }
 
-// Like `seat`, but a few of the exams go out of turn, and a few pass over their best rooms.
-pub fn Draft.seat_at_random(
+// Seats several exams beside those that are already there. It leaves out any that finds no seats,
+// and returns whether all did. The caller sees to clashes and to the period's length.
+pub fn Draft.pack(
   edit self,
   period: PeriodId,
   take exams: List<ExamId>,
+  packing: Packing,
   edit rng: Rng,
 ) -> Bool {
   require exams.all(exam => @period_of[exam] is none)
 
-  odds = exams_to_disturb / F64(exams.size)
   for at in 0..exams.size {
-    if rng.chance(odds) { exams.swap(at, rng.below(exams.size)) }
+    if packing.disturbs(exams.size, edit rng) { exams.swap(at, rng.below(exams.size)) }
   }
 
   var vacancies = @vacancies(period, exams)
   for exam in exams {
     var found: List<Part>? = none
-    if rng.chance(odds) {
+    if packing.disturbs(exams.size, edit rng) {
       found = seating.find_seats(@session, exam, seating.hide_some_seats(vacancies, edit rng))
     }
 
     parts = found else seating.find_seats(@session, exam, vacancies) else continue
-    @add(period, Sitting { exam, parts }, edit vacancies)
+    for part in parts { vacancies[part.room].fill(part.seats, exam.minutes) }
+    @put(period, Sitting { exam, parts })
   }
 
   exams.all(exam => @period_of[exam] is not none)
 }
 
-fn Draft.add(edit self, period: PeriodId, take sitting: Sitting, edit vacancies: Vacancies) {
-  for part in sitting.parts { vacancies[part.room].fill(part.seats, sitting.exam.minutes) }
-  @put(period, sitting)
+// Whether to disturb the next of this many exams.
+fn Packing.disturbs(self, exams: Int, edit rng: Rng) -> Bool {
+  self is :at_random and rng.chance(exams_to_disturb / F64(exams))
 }
 
 // The caller sees to it that the seats are free.
@@ -243,9 +252,4 @@ pub fn Draft.restore(edit self, saved: Sittings) {
   periods = @session.period_ids()
   for period in periods { _ = @clear(period) }
   for period in periods { @put_back(period, saved[period]) }
-}
-
-// Rooms fill best when the big exams choose first.
-pub fn largest_first(session: Session, exams: [ExamId]) -> List<ExamId> {
-  exams.sorted_by(exam => (-exam.students.size, Int(exam)))
 }

@@ -10,7 +10,7 @@ test "exams clash in one period, and in the next if extra time runs into it" {
   )
   given = sample([morning, afternoon, evening], "A,9,N", "Math,180,ann bo;Art,60,ann", grant)
   var draft = Draft.new(given)
-  expect draft.seat(PeriodId(0), [exam_named(given, "Math")])
+  expect draft.seat(PeriodId(0), exam_named(given, "Math"))
   art = exam_named(given, "Art")
   expect given.period_ids().map(period => not draft.clashes(art, period).is_empty()) == expected
 }
@@ -19,7 +19,7 @@ test "an exam clashes with a later one that its extra time would run into" {
   given = sample([morning, afternoon], "A,9,N", "Math,180,ann;Art,60,ann", "ann,50")
   var draft = Draft.new(given)
   art = exam_named(given, "Art")
-  expect draft.seat(PeriodId(1), [art])
+  expect draft.seat(PeriodId(1), art)
   expect draft.clashes(exam_named(given, "Math"), PeriodId(0)) == [art]
 }
 
@@ -27,19 +27,19 @@ test "a room is busy until its last student finishes, whichever exam is seated f
   given = sample([morning, afternoon], "A,9,N", "Math,180,ann;Art,180,bo", "ann,50")
   (first, second) = each((0, 1), (1, 0))
   var draft = Draft.new(given)
-  expect draft.seat(PeriodId(first), [ExamId(first)])
-  expect not draft.seat(PeriodId(second), [ExamId(second)])
+  expect draft.seat(PeriodId(first), ExamId(first))
+  expect not draft.seat(PeriodId(second), ExamId(second))
   _ = draft.clear(PeriodId(first))
-  expect draft.seat(PeriodId(second), [ExamId(second)])
+  expect draft.seat(PeriodId(second), ExamId(second))
 }
 
 test "a student and a room are free from the minute that extra time ends" {
   given = sample([morning, afternoon], "A,9,N", "Math,160,ann;Art,60,ann", "ann,50")
   (first, second) = each((0, 1), (1, 0))
   var draft = Draft.new(given)
-  expect draft.seat(PeriodId(first), [ExamId(first)])
+  expect draft.seat(PeriodId(first), ExamId(first))
   expect draft.clashes(ExamId(second), PeriodId(second)).is_empty()
-  expect draft.seat(PeriodId(second), [ExamId(second)])
+  expect draft.seat(PeriodId(second), ExamId(second))
 }
 
 test "a long stay only links the periods that it runs through" {
@@ -48,7 +48,7 @@ test "a long stay only links the periods that it runs through" {
   var draft = Draft.new(given)
   expect draft.periods_in_reach(first, [math, art]) == given.period_ids()
   expect draft.periods_in_reach(first, [art]) == [first]
-  expect draft.seat(first, [math])
+  expect draft.seat(first, math)
   expect draft.periods_in_reach(last, [art]) == [first, last]
   cleared = draft.clear(first)
   expect draft.periods_in_reach(last, [art]) == [last]
@@ -59,10 +59,10 @@ test "a long stay only links the periods that it runs through" {
 test "a draft goes back to a saved state" {
   given = sample([morning, afternoon], "A,9,N", "Math,60,ann;Art,60,bo")
   var draft = Draft.new(given)
-  expect draft.seat(PeriodId(0), [ExamId(0)])
+  expect draft.seat(PeriodId(0), ExamId(0))
   saved = copy draft.sittings
   _ = draft.clear(PeriodId(0))
-  expect draft.seat(PeriodId(1), given.exam_ids())
+  for exam in given.exam_ids() { expect draft.seat(PeriodId(1), exam) }
   draft.restore(saved)
   expect draft.period_of[ExamId(0)] == PeriodId(0) and draft.unplaced() == [ExamId(1)]
   expect draft.exams_in(PeriodId(1)).is_empty()

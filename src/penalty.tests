@@ -3,7 +3,7 @@ import ./samples { afternoon, evening, morning, sample, tuesday }
 // The total when each exam, in turn, is seated in the period at that position.
 fn total_for(session: Session, periods: [Int]) -> Int {
   var draft = Draft.new(session)
-  for exam, period in periods { expect draft.seat(PeriodId(period), [ExamId(exam)]) }
+  for exam, period in periods { expect draft.seat(PeriodId(period), ExamId(exam)) }
   Penalties.new(session).total(draft)
 }
 

@@ -1,7 +1,7 @@
 // Gets as many exams as it can into the timetable, with no thought for how tiring it is.
 import random { Rng }
 import ./annealing
-import ./draft { Draft, stake_of_a_pinned_paper }
+import ./draft { Draft, Packing, stake_of_a_pinned_paper }
 import ./session { ExamId, PeriodId }
 
 // The size of setback that's often accepted, as a share of the average exam's enrollment. These
@@ -20,7 +20,7 @@ pub fn fill_gaps(edit draft: Draft) -> Bool {
   for exam in draft.by_stake(waiting) {
     for period in draft.session.period_ids() {
       if not draft.fits_alone(period, exam) { continue }
-      if draft.clashes(exam, period).is_empty() and draft.seat(period, [exam]) { break }
+      if draft.clashes(exam, period).is_empty() and draft.seat(period, exam) { break }
     }
   }
 
@@ -108,22 +108,14 @@ fn force(edit draft: Draft, exam: ExamId, period: PeriodId, edit rng: Rng) -> Li
   // A student's break can reach periods whose rooms aren't affected.
   further_off = clashing.filter(other => draft.period_of[other] is not none)
   for other in further_off { _ = draft.remove(other) }
-  is_random = rng.chance(random_seating_share)
-  seat(edit draft, period, [exam], is_random, edit rng)
-  if draft.period_of[exam] is none { panic("an exam that fits alone has seats in empty rooms") }
+  packing: Packing = if rng.chance(random_seating_share) { :at_random } else { :in_turn }
+  is_seated = draft.pack(period, [exam], packing, edit rng)
+  if not is_seated { panic("an exam that fits alone has seats in empty rooms") }
   for (id, exams) in before {
-    seat(edit draft, id, exams.filter(other => not clashing.has(other)), is_random, edit rng)
+    staying = exams.filter(other => not clashing.has(other))
+    _ = draft.pack(id, draft.by_stake(staying), packing, edit rng)
   }
 
   before.flat_map(((_, exams)) => exams.filter(other => draft.period_of[other] is none))
     + further_off
-}
-
-fn seat(edit draft: Draft, period: PeriodId, exams: [ExamId], is_random: Bool, edit rng: Rng) {
-  in_turn = draft.by_stake(exams)
-  if is_random {
-    _ = draft.seat_at_random(period, in_turn, edit rng)
-  } else {
-    _ = draft.seat(period, in_turn)
-  }
 }

@@ -3,7 +3,7 @@
 // exam that's in its kept period is left alone, seats and all.
 import random { Rng }
 import ./annealing
-import ./draft { Draft, largest_first }
+import ./draft { Draft, Packing }
 import ./penalty { Penalties, periods_affected }
 import ./session { ExamId, PeriodId }
 import ./shunting { Move }
@@ -17,7 +17,12 @@ const only_gains = -1.0
 
 // How a swap gives out the rooms. Starting afresh usually packs them best, but a tightly packed
 // period can seldom be packed again that way, and no exam could then leave it.
-type Reseating = just_the_group | afresh | at_random
+table Reseating  | packing: Packing {
+  just_the_group | :in_turn
+  afresh         | :in_turn
+  at_random      | :at_random
+}
+
 const reseatings: [Reseating; 5] = [:just_the_group, :just_the_group, :afresh, :afresh, :at_random]
 
 // A trade between two periods can't get past an exam in a third, so some swaps are shunts.
@@ -248,14 +253,8 @@ fn reseat(edit draft: Draft, swap: Swap, edit rng: Rng) -> Bool {
   }
 
   for at, period in periods {
-    in_turn = largest_first(draft.session, waiting[at])
-    is_seated = if reseating is :at_random {
-      draft.seat_at_random(period, in_turn, edit rng)
-    } else {
-      draft.seat(period, in_turn)
-    }
-
-    if not is_seated { return false }
+    exams = draft.largest_first(waiting[at])
+    if not draft.pack(period, exams, reseating.packing, edit rng) { return false }
   }
 
   true
