@@ -13,7 +13,10 @@ const exams_to_disturb = 3.0
 // few of them go out of turn, and a few pass over their best rooms.
 pub type Packing = in_turn | at_random
 
-pub type Sittings = SideTable<PeriodId, List<Sitting>>
+type Sittings = SideTable<PeriodId, List<Sitting>>
+
+// What some periods held at one time.
+pub type Snapshot { periods: List<(PeriodId, List<Sitting>)> }
 
 pub type Draft {
   pub readonly session: read Session,
@@ -230,7 +233,7 @@ pub fn Draft.clear(edit self, period: PeriodId) -> List<Sitting> {
 }
 
 // Undoes `clear`, for all or some of what it returned.
-pub fn Draft.put_back(edit self, period: PeriodId, take sittings: List<Sitting>) {
+fn Draft.put_back(edit self, period: PeriodId, take sittings: List<Sitting>) {
   require @sittings[period].is_empty()
 
   for sitting in sittings { @record(period, sitting) }
@@ -247,9 +250,15 @@ pub fn Draft.remove(edit self, exam: ExamId) -> Sitting {
   removed
 }
 
-// Goes back to an earlier copy of `sittings`.
-pub fn Draft.restore(edit self, saved: Sittings) {
-  periods = @session.period_ids()
-  for period in periods { _ = @clear(period) }
-  for period in periods { @put_back(period, saved[period]) }
+pub fn Draft.save(self, periods: [PeriodId]) -> Snapshot {
+  Snapshot { periods: periods.map(period => (period, @sittings[period])) }
+}
+
+pub fn Draft.save_all(self) -> Snapshot { @save(@session.period_ids()) }
+
+// Puts the saved periods back as they were. No exam may have moved from one of them to a period
+// that wasn't saved.
+pub fn Draft.restore(edit self, take saved: Snapshot) {
+  for (period, _) in saved.periods { _ = @clear(period) }
+  for (period, sittings) in take saved.periods { @put_back(period, sittings) }
 }

@@ -60,10 +60,23 @@ test "a draft goes back to a saved state" {
   given = sample([morning, afternoon], "A,9,N", "Math,60,ann;Art,60,bo")
   var draft = Draft.new(given)
   expect draft.seat(PeriodId(0), ExamId(0))
-  saved = copy draft.sittings
+  saved = draft.save_all()
   _ = draft.clear(PeriodId(0))
   for exam in given.exam_ids() { expect draft.seat(PeriodId(1), exam) }
   draft.restore(saved)
   expect draft.period_of[ExamId(0)] == PeriodId(0) and draft.unplaced() == [ExamId(1)]
   expect draft.exams_in(PeriodId(1)).is_empty()
+}
+
+test "restoring some periods undoes a trade between them, and leaves the rest alone" {
+  given = sample([morning, afternoon, evening], "A,9,N", "Math,60,ann;Art,60,bo;Law,60,cy")
+  (math, art, law) = (ExamId(0), ExamId(1), ExamId(2))
+  (first, second, third) = (PeriodId(0), PeriodId(1), PeriodId(2))
+  var draft = Draft.new(given)
+  expect draft.seat(first, math) and draft.seat(second, art)
+  saved = draft.save([first, second])
+  for period in [first, second] { _ = draft.clear(period) }
+  expect draft.seat(first, art) and draft.seat(second, math) and draft.seat(third, law)
+  draft.restore(saved)
+  expect given.exam_ids().filter_map(exam => draft.period_of[exam]) == [first, second, third]
 }

@@ -53,7 +53,7 @@ fn anneal(
   edit rng: Rng,
 ) {
   var waiting = exams.filter(exam => draft.period_of[exam] is none)
-  var best = draft.sittings, least = draft.stake(waiting)
+  var best = draft.save_all(), least = draft.stake(waiting)
   papers = exams.sum(exam => draft.session.exams[exam].students.size)
   average_stake = F64(papers * paper_stake) / F64(exams.size)
   for done in 0..tries {
@@ -66,7 +66,7 @@ fn anneal(
     waiting.retain(other => other != exam)
     waiting.append(displaced.filter(other => exams.has(other)))
     if draft.stake(waiting) < least {
-      best = draft.sittings
+      best = draft.save_all()
       least = draft.stake(waiting)
     }
   }
@@ -87,14 +87,10 @@ fn try_to_force(
   if F64(draft.stake(clashing)) > budget { return none }
   var at_stake = draft.periods_in_reach(period, [exam])
   for id in clashing.filter_map(other => draft.period_of[other]) { at_stake.push_unique(id) }
-  saved = at_stake.map(id => (id, draft.sittings[id]))
+  saved = draft.save(at_stake)
   displaced = force(edit draft, exam, period, edit rng)
   if F64(draft.stake(displaced)) <= budget { return displaced }
-  for (id, sittings) in take saved {
-    _ = draft.clear(id)
-    draft.put_back(id, sittings)
-  }
-
+  draft.restore(saved)
   none
 }
 

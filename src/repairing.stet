@@ -62,7 +62,7 @@ pub fn catch_up(edit draft: Draft, afresh: Draft, steps: Size, edit rng: Rng) {
     run_stage(edit draft, stage, steps, edit rng, goal)
   }
 
-  if draft.stake_left_out() > goal { draft.restore(afresh.sittings) }
+  if draft.stake_left_out() > goal { draft.restore(afresh.save_all()) }
   _ = promises.honor_all(edit draft)
   clean_up(edit draft, steps, edit rng)
 }
@@ -78,7 +78,7 @@ fn run_stage(edit draft: Draft, stage: Stage, all_steps: Size, edit rng: Rng, go
   exams = draft.placeable()
   average_size = F64(exams.sum(exam => draft.session.exams[exam].students.size)) / F64(exams.size)
   var (loss, troubled) = troubles(draft, exams)
-  var best = draft.sittings, least = loss, chain = Chain.new(draft, stage.loyalty)
+  var best = draft.save_all(), least = loss, chain = Chain.new(draft, stage.loyalty)
   while chain.steps < steps {
     if stage.is_rescue() and least.stake <= goal { break }
     first = draw_start(draft, stage.starts, troubled, edit rng) else break
@@ -91,7 +91,7 @@ fn run_stage(edit draft: Draft, stage: Stage, all_steps: Size, edit rng: Rng, go
       (after, now_troubled) = troubles(draft, exams)
       if after < least or setback(stage, loss, after) <= tolerance {
         (loss, troubled) = (after, now_troubled)
-        if loss < least { (best, least) = (draft.sittings, loss) }
+        if loss < least { (best, least) = (draft.save_all(), loss) }
         continue
       }
     }

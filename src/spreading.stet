@@ -43,7 +43,7 @@ type PeriodScores = SideTable<PeriodId, Int>
 pub fn spread(edit draft: Draft, swaps: Size, edit rng: Rng) {
   loose = loose_exams(draft)
   penalties = Penalties.new(draft.session)
-  var total = penalties.total(draft), best = draft.sittings, lowest = total
+  var total = penalties.total(draft), best = draft.save_all(), lowest = total
   if total == 0 { return }
   var scores = period_scores(draft, penalties)
 
@@ -59,7 +59,7 @@ pub fn spread(edit draft: Draft, swaps: Size, edit rng: Rng) {
     }
 
     if total < lowest {
-      best = draft.sittings
+      best = draft.save_all()
       lowest = total
     }
   }
@@ -213,14 +213,13 @@ fn try_swap(
   tolerance: F64,
   edit rng: Rng,
 ) -> Int {
-  periods = swap.periods
-  affected = periods_affected(draft.session, periods)
+  affected = periods_affected(draft.session, swap.periods)
 
   // Most swaps are too costly even at their best, and those needn't be seated.
   least_change = swap.pair_change - affected.sum(period => scores[period])
   if F64(least_change) > tolerance { return 0 }
 
-  saved = periods.map(period => draft.sittings[period])
+  saved = draft.save(swap.periods)
   if reseat(edit draft, swap, edit rng) {
     new_scores = affected.map(period => penalties.of_period(draft, period))
     change = least_change + new_scores.sum()
@@ -230,8 +229,7 @@ fn try_swap(
     }
   }
 
-  for period in periods { _ = draft.clear(period) }
-  for at, sittings in take saved { draft.put_back(periods[at], sittings) }
+  draft.restore(saved)
   0
 }
 
