@@ -1,11 +1,14 @@
-// Which exams have students in common.
-import ./session { ExamId, Session, StudentId }
+// Which exams have students in common, and when that keeps one out of a period.
+import ./session { ExamId, PeriodId, Session, StudentId }
 
 // One exam's link to another that shares its students. Of those students, the one with the most
 // extra time needs `minutes` for this exam and `other_minutes` for the other, with the break after.
 pub data Link { other: ExamId, students: Int, minutes: Int, other_minutes: Int }
 
 pub type Links = SideTable<ExamId, List<Link>>
+
+// The period of each exam that has one, in a draft or in a change that's being worked out.
+pub type Layout = SideTable<ExamId, PeriodId?>
 
 pub fn find_links(session: Session) -> Links {
   Links.filled_by(session.exam_ids(), exam => links_of(session, exam))
@@ -35,4 +38,18 @@ fn minutes_needed(session: Session, exam: ExamId, student: StudentId) -> Int {
 // at these times.
 pub fn Link.is_too_close(self, start: Int, other_start: Int) -> Bool {
   other_start < start + @minutes and start < other_start + @other_minutes
+}
+
+// The exams that keep the one with these links out of this period.
+pub fn clashes(session: Session, layout: Layout, links: [Link], period: PeriodId) -> List<ExamId> {
+  links.filter_map(link => if link.is_clash(session, layout, period) { link.other } else { none })
+}
+
+// Whether `clashes` is empty. This stops at the first.
+pub fn is_clear(session: Session, layout: Layout, links: [Link], period: PeriodId) -> Bool {
+  not links.any(link => link.is_clash(session, layout, period))
+}
+
+fn Link.is_clash(self, session: Session, layout: Layout, period: PeriodId) -> Bool {
+  layout[@other] is some(other) and @is_too_close(period.start, other.start)
 }

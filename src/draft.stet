@@ -1,6 +1,6 @@
 // A timetable that's being worked on, and what it leaves free.
 import random { Rng }
-import ./conflicts { Links }
+import ./conflicts { Layout, Links }
 import ./homes { Homes, Offer }
 import ./kept { Kept }
 import ./seating { Part, Sitting, Vacancies }
@@ -24,7 +24,7 @@ pub type Draft {
   pub readonly stakes: SideTable<ExamId, Int>,  // What it costs to leave each exam out.
   pub readonly homes: Homes,
   pub readonly sittings: Sittings,
-  pub readonly period_of: SideTable<ExamId, PeriodId?>,
+  pub readonly period_of: Layout,
   longest_stay: SideTable<PeriodId, Int>,  // The most minutes that anyone there writes for.
   unlent_rooms: SideTable<PeriodId, Vacancies>,
   fitting: SideTable<ExamId, SideTable<PeriodId, Bool>>,  // The answers of `fits_alone`.
@@ -43,7 +43,7 @@ pub fn Draft.new(session: Session, kept: Kept = Kept.new()) -> Draft {
     }),
     homes: homes.find_homes(session, kept),
     sittings: Sittings.filled(session.periods, []),
-    period_of: SideTable<ExamId, PeriodId?>.filled(session.exams, none),
+    period_of: Layout.filled(session.exams, none),
     longest_stay: SideTable<PeriodId, Int>.filled(session.periods, 0),
     fitting: SideTable.filled_by(session.exam_ids(), exam => SideTable.filled_by(periods, id => {
       session.allows(id, exam) and seating.find_seats(session, exam, unlent_rooms[id]) is not none
@@ -104,17 +104,12 @@ pub fn Draft.stake_left_out(self) -> Int {
 // The placed exams that one of this exam's students would be writing at the same time, or within
 // the break.
 pub fn Draft.clashes(self, exam: ExamId, period: PeriodId) -> List<ExamId> {
-  @links[exam].filter_map(link => {
-    other_period = try @period_of[link.other]
-    if link.is_too_close(period.start, other_period.start) { link.other } else { none }
-  })
+  conflicts.clashes(@session, @period_of, @links[exam], period)
 }
 
 // Whether `clashes` is empty.
 pub fn Draft.is_clear(self, exam: ExamId, period: PeriodId) -> Bool {
-  not @links[exam].any(link => {
-    @period_of[link.other] is some(other) and link.is_too_close(period.start, other.start)
-  })
+  conflicts.is_clear(@session, @period_of, @links[exam], period)
 }
 
 // This period, the earlier ones that run into it, and the later ones that these exams would run

@@ -20,7 +20,7 @@ pub fn fill_gaps(edit draft: Draft) -> Bool {
   for exam in draft.by_stake(waiting) {
     for period in draft.session.period_ids() {
       if not draft.fits_alone(period, exam) { continue }
-      if draft.clashes(exam, period).is_empty() and draft.seat(period, exam) { break }
+      if draft.is_clear(exam, period) and draft.seat(period, exam) { break }
     }
   }
 

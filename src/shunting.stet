@@ -1,7 +1,7 @@
 // Finds a way for one exam to take another period: those that it clashes with there move on to
 // periods of their own, and so on. Whether they all find seats is left to the caller.
 import random { Rng }
-import ./conflicts { Link }
+import ./conflicts { Layout }
 import ./draft { Draft }
 import ./session { ExamId, PeriodId }
 
@@ -16,21 +16,16 @@ const odds_of_freeing_rooms = 0.3
 
 pub data Move { exam: ExamId, to: PeriodId }
 
-// Where each exam would be. One that's waiting for its turn has no period.
-type Layout = SideTable<ExamId, PeriodId?>
-
 // Moves that start with `first`, and leave nobody with two papers too close together. No exam moves
 // twice, leaves its pinned or kept period, or gets one that it doesn't fit.
 pub fn find_moves(draft: Draft, first: Move, edit rng: Rng) -> List<Move>? {
+  // In this layout, an exam that's waiting for its turn has no period.
   var layout = copy draft.period_of, moves = List<Move>(), waiting = List<ExamId>(), next = first
   loop {
     if draft.is_home(next.exam) or not draft.fits_alone(next.to, next.exam) { return none }
     layout[next.exam] = next.to
     moves.push(next)
-    var displaced = draft.links[next.exam].filter_map(link => {
-      if is_in_the_way(draft, layout, link, next.to) { link.other } else { none }
-    })
-
+    var displaced = conflicts.clashes(draft.session, layout, draft.links[next.exam], next.to)
     if rng.chance(odds_of_freeing_rooms) {
       nearby = draft.periods_in_reach(next.to, [next.exam]).flat_map(id => draft.exams_in(id))
       unmoved = nearby.filter(other => layout[other] == draft.period_of[other])
@@ -51,18 +46,9 @@ fn choose_period(draft: Draft, layout: Layout, exam: ExamId, edit rng: Rng) -> P
   rng.shuffle(edit periods)
   if rng.chance(odds_of_a_clear_period) {
     for period in periods {
-      if not draft.links[exam].any(link => is_in_the_way(draft, layout, link, period)) {
-        return period
-      }
+      if conflicts.is_clear(draft.session, layout, draft.links[exam], period) { return period }
     }
   }
 
   periods.first()
-}
-
-// Whether the other exam of this link is too close to this period.
-fn is_in_the_way(draft: Draft, layout: Layout, link: Link, period: PeriodId) -> Bool {
-  periods = draft.session.periods
-  layout[link.other] is some(other)
-    and link.is_too_close(periods[Int(period)].start, periods[Int(other)].start)
 }
