@@ -1,7 +1,9 @@
 #!/usr/bin/env python3
 """Checks that a full-size first run which would leave exams out searches on, as a revision does."""
-from full_size import check_report, figure, run
-from university import write_session
+from support.checks import check_report
+from support.printed import figure
+from support.program import run
+from support.university import write_session
 
 # Without that search, some 25 exams are left out here.
 write_session("in", students=6000, subjects=25, days=8)

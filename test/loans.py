@@ -2,8 +2,10 @@
 """Lends out rooms of a crowded, full-size session, and checks the seats and every reason."""
 import random
 
-from full_size import check_report, rows, run, write_loans
-from university import write_session
+from support.checks import check_report
+from support.files import rows, write_loans
+from support.program import run
+from support.university import write_session
 
 
 def plan(lent):

@@ -1,7 +1,7 @@
 #!/usr/bin/env python3
 """Like lost_period.py, with every hall lent for the last five periods of ten days."""
-from full_size import rows
-from lost_period import publish, revise
+from support.files import rows
+from support.revisions import publish, revise
 
 publish(days=10)
 last_five = [period[:2] for period in rows("in", "periods")[-5:]]

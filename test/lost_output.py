@@ -3,7 +3,7 @@
 import os
 import subprocess
 
-from university import write_session
+from support.university import write_session
 
 write_session("in", students=100, subjects=1)
 reader, closed_pipe = os.pipe()

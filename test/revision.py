@@ -6,9 +6,13 @@ import re
 from collections import Counter, defaultdict
 from datetime import date as Date
 
-from full_size import check_report, loan_spans, room_lists, rows, run, timed, write_loans
-from reasons import Judge, moment
-from university import write_session
+from support.checks import check_report, loan_spans
+from support.clock import moment
+from support.files import rows, write_loans
+from support.printed import room_lists
+from support.program import run, timed
+from support.reasons import Judge
+from support.university import write_session
 
 
 def rewrite(name, change):

@@ -14,8 +14,8 @@ from itertools import combinations
 from math import inf
 from pathlib import Path
 
-from full_size import run
-from university import minute
+from support.clock import minute
+from support.program import run
 
 DAYS = [
     [("09:00", "12:00"), ("13:00", "16:00"), ("16:30", "18:30")],

@@ -1,14 +1,9 @@
-"""Works out what the report should say against each period, for full_size.py."""
+"""Works out what the report should say against each period."""
 from collections import Counter, defaultdict, namedtuple
-from datetime import date as Date
 
-from university import minute
+from .clock import moment
 
 Use = namedtuple("Use", "start end length seats")
-
-
-def moment(date, clock):
-    return Date.fromisoformat(date).toordinal() * 24 * 60 + minute(clock)
 
 
 def names(students):

@@ -1,17 +1,15 @@
-"""Makes up a university's exam session, for the scripts beside this file."""
+"""Makes up a university's exam session."""
 import csv
 import os
 import random
 from collections import Counter
 from itertools import product
 
+from .clock import minute
+
 HALLS = [420, 260, 180, 120, 300, 200, 90, 60, 240, 150, 80, 40]
 DATES = [f"2027-05-{day}" for day in [10, 11, 12, 13, 14, 17, 18, 19, 20, 21]]
 TIMES = [("09:00", "12:00"), ("13:00", "16:00"), ("16:30", "18:30")]
-
-
-def minute(clock):
-    return int(clock[:2]) * 60 + int(clock[3:])
 
 
 def write_session(folder, students, subjects, days=10, hall_scale=1.0):
