@@ -3,13 +3,13 @@
 import random
 
 from support.checks import check_report
-from support.files import rows, write_loans
+from support.files import rows, write_files
 from support.program import run
 from support.university import write_session
 
 
 def plan(lent):
-    write_loans(lent)
+    write_files(".", lent=lent)
     code, report = run("in", "--effort", "100", "--lent", "lent.csv")
     assert code == 1
     return report

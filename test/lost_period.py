@@ -1,13 +1,10 @@
 #!/usr/bin/env python3
 """Checks that a tight, full-size revision places all that a first run does, and moves far less."""
-from pathlib import Path
-
+from support.files import edit_file
 from support.revisions import publish, revise
 
 publish(days=9)
-periods = Path("in/periods.csv")
-headings, _, *rest = periods.read_text().splitlines(keepends=True)
-periods.write_text("".join([headings, *rest]))
+edit_file("in", "periods", lambda old: old[1:])
 
 # Starting afresh moves over 28,000 of the 29,941 papers.
 moved = revise()

@@ -8,18 +8,11 @@ from datetime import date as Date
 
 from support.checks import check_report, loan_spans
 from support.clock import moment
-from support.files import rows, write_loans
+from support.files import edit_file, rows, write_files
 from support.printed import room_lists
 from support.program import run, timed
 from support.reasons import Judge
 from support.university import write_session
-
-
-def rewrite(name, change):
-    with open(f"in/{name}.csv", newline="") as file:
-        headings, *old = csv.reader(file)
-    with open(f"in/{name}.csv", "w", newline="") as file:
-        csv.writer(file).writerows([headings, *change(old)])
 
 
 def places_in_csv(printed):
@@ -105,7 +98,7 @@ for (_, exam), place in was.items():
 in_hall = Counter(place[:2] for place in was.values() if place[2] == "Hall0")
 afternoon = max((period for period in in_hall if period[1] == "13:00"), key=in_hall.get)
 lent = [("Hall0", *afternoon)]
-write_loans(lent)
+write_files(".", lent=lent)
 moved, reseated = revise(was, {}, "--lent", "lent.csv", lent=lent)
 assert in_hall[afternoon] <= moved + reseated <= in_hall[afternoon] * 2, (moved, reseated)
 
@@ -116,8 +109,9 @@ clashes = [
     (student, exam, rng.choice(sorted(exams_at[was[student, exam][:2]] - {exam})))
     for student, exam in papers[:24]
 ]
+withdrawn = papers[24:]
 late = [(student, other) for student, _, other in clashes]
-rewrite("enrollments", lambda old: [row for row in old if tuple(row) not in papers[24:]] + late)
+edit_file("in", "enrollments", lambda old: [row for row in old if row not in withdrawn] + late)
 moved, reseated = revise(was, {})
 smaller_sides = sum(min(sizes[exam], sizes[other]) for _, exam, other in clashes)
 
@@ -126,12 +120,11 @@ assert moved <= smaller_sides * 2 and reseated <= 100, (moved, smaller_sides, re
 
 # Then a hall and a period fall through too, and an exam is promised another date.
 periods = sorted(exams_at)
-rewrite("rooms", lambda old: [row for row in old if row[0] != "Hall5"])
-rewrite("periods", lambda old: [row for row in old if tuple(row[:2]) != periods[8]])
+edit_file("in", "rooms", lambda old: [row for row in old if row[0] != "Hall5"])
+edit_file("in", "periods", lambda old: [row for row in old if row[:2] != periods[8]])
 promised = min(exams_at[periods[0]])
 pins = {promised: periods[3]}
-with open("pins.csv", "w", newline="") as file:
-    csv.writer(file).writerows([("exam", "date", "start"), *((e, *at) for e, at in pins.items())])
+write_files(".", pins=[(promised, *pins[promised])])
 moved, reseated = revise(was, pins, "--pins", "pins.csv")
 in_the_period = sum(place[:2] == periods[8] for place in was.values())
 in_the_hall = sum(place[2] == "Hall5" for place in was.values())

@@ -12,9 +12,9 @@ from dataclasses import dataclass
 from functools import cache
 from itertools import combinations
 from math import inf
-from pathlib import Path
 
 from support.clock import minute
+from support.files import write_files
 from support.program import run
 
 DAYS = [
@@ -51,15 +51,14 @@ def plan(session):
     """Runs the program, with a room for each exam. Returns their periods' positions, or None."""
     starts = [(f"2027-05-{period.day}", period.start) for period in session.periods]
     exams = range(len(session.lengths))
-    files = {
-        "periods": ["date,start,end", *("2027-05-{},{},{}".format(*p) for p in session.periods)],
-        "rooms": ["room,seats,site", *(f"{exam},100,Main" for exam in exams)],
-        "exams": ["exam,minutes", *(f"{exam},{session.lengths[exam]}" for exam in exams)],
-        "enrollments": ["student,exam", *(f"{s},{e}" for e in exams for s in session.takers[e])],
-        "extra_time": ["student,percent", *(f"{s},{p}" for s, p in session.grants.items())],
-    }
-    for name, lines in files.items():
-        Path(f"{name}.csv").write_text("\n".join(lines))
+    write_files(
+        ".",
+        periods=[(*start, period.end) for start, period in zip(starts, session.periods)],
+        rooms=[(exam, 100, "Main") for exam in exams],
+        exams=enumerate(session.lengths),
+        enrollments=[(student, exam) for exam in exams for student in session.takers[exam]],
+        extra_time=session.grants.items(),
+    )
     code, printed = run(".", "--csv", "--break", str(session.rest))
     assert code in (0, 1)
     papers = csv.reader(printed.splitlines()[1:])

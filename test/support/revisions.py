@@ -2,7 +2,7 @@
 from pathlib import Path
 
 from .checks import check_report
-from .files import rows, write_loans
+from .files import rows, write_files
 from .printed import room_lists
 from .program import run, timed
 from .university import write_session
@@ -17,7 +17,7 @@ def publish(days):
 
 def revise(lent=()):
     """Returns how many papers left their periods."""
-    write_loans(lent)
+    write_files(".", lent=lent)
     code, _, afresh = timed("in", "--lent", "lent.csv")
     assert code == 0, "the session is too tight for a first run"
     code, report, seconds = timed("in", "--lent", "lent.csv", "--keep", "published.csv")

@@ -1,11 +1,10 @@
 """Makes up a university's exam session."""
-import csv
-import os
 import random
 from collections import Counter
 from itertools import product
 
 from .clock import minute
+from .files import edit_file, write_files
 
 HALLS = [420, 260, 180, 120, 300, 200, 90, 60, 240, 150, 80, 40]
 DATES = [f"2027-05-{day}" for day in [10, 11, 12, 13, 14, 17, 18, 19, 20, 21]]
@@ -28,13 +27,12 @@ def write_session(folder, students, subjects, days=10, hall_scale=1.0):
             grants.append((student, rng.choice([25, 25, 25, 50, 100])))
 
     lengths = [(exam, rng.choice([90, 120, 120, 180])) for exam in exams]
-    write_files(folder, lengths, enrollments, grants, days, hall_scale)
+    write_in_halls(folder, lengths, enrollments, grants, days, hall_scale)
 
 
 def add_exam(folder, exam, minutes, student):
-    for name, row in [("exams", (exam, minutes)), ("enrollments", (student, exam))]:
-        with open(f"{folder}/{name}.csv", "a", newline="") as file:
-            csv.writer(file).writerow(row)
+    edit_file(folder, "exams", lambda old: [*old, (exam, minutes)])
+    edit_file(folder, "enrollments", lambda old: [*old, (student, exam)])
 
 
 def write_packed_session(folder, share):
@@ -54,20 +52,18 @@ def write_packed_session(folder, share):
 
     rng.shuffle(exams)
     enrollments = [(f"{exam}.{at}", exam) for exam, _, size in exams for at in range(size)]
-    write_files(folder, [exam[:2] for exam in exams], enrollments)
+    write_in_halls(folder, [exam[:2] for exam in exams], enrollments)
 
 
-def write_files(folder, lengths, enrollments, grants=(), days=10, hall_scale=1.0):
-    files = {
-        "periods": ("date,start,end", [(date, *time) for date in DATES[:days] for time in TIMES]),
-        "rooms": ("room,seats,site", [
+def write_in_halls(folder, lengths, enrollments, grants=(), days=10, hall_scale=1.0):
+    """Writes a session of these exams, with the university's halls and periods."""
+    write_files(
+        folder,
+        periods=[(date, *time) for date in DATES[:days] for time in TIMES],
+        rooms=[
             (f"Hall{at}", int(seats * hall_scale), f"Site{at // 4}") for at, seats in enumerate(HALLS)
-        ]),
-        "exams": ("exam,minutes", lengths),
-        "enrollments": ("student,exam", enrollments),
-        "extra_time": ("student,percent", grants),
-    }
-    os.makedirs(folder)
-    for name, (headings, rows) in files.items():
-        with open(f"{folder}/{name}.csv", "w", newline="") as file:
-            csv.writer(file).writerows([headings.split(","), *rows])
+        ],
+        exams=lengths,
+        enrollments=enrollments,
+        extra_time=grants,
+    )
