@@ -6,12 +6,13 @@ import re
 from collections import Counter, defaultdict
 from datetime import date as Date
 
-from support.checks import check_report, loan_spans
+from support.checks import check_report
 from support.clock import moment
-from support.files import edit_file, rows, write_files
+from support.files import edit_file, write_files
 from support.printed import room_lists
 from support.program import run, timed
 from support.reasons import Judge
+from support.session import Session
 from support.university import write_session
 
 
@@ -28,27 +29,20 @@ def place_text(place):
     return "{:%a} {} {}, {}".format(Date.fromisoformat(place[0]), *place) if place else "none"
 
 
-def reasons_to_leave(lists, students, exam, date, start, pins, lent):
-    ends = {(date, start): moment(date, end) for date, start, end in rows("in", "periods")}
-    if (date, start) not in ends:
+def reasons_to_leave(session, lists, exam, date, start, pins):
+    if (date, start) not in session.ends:
         return ["the period is no longer listed"]
     if pins.get(exam, (date, start)) != (date, start):
         return ["is pinned to another period"]
     others = [(*place, [seat for seat in seats if seat[1] != exam]) for *place, seats in lists]
-    judge = Judge(
-        {room: (int(seats), site) for room, seats, site in rows("in", "rooms")},
-        {exam: int(minutes) for exam, minutes in rows("in", "exams")},
-        {student: int(percent) for student, percent in rows("in", "extra_time")},
-        [(student, exam) for student in students],
-        [one for one in others if one[0] == date and one[3]],
-        rest=30,
-        loans=loan_spans("in", lent),
-    )
-    return "\n".join(judge.reasons(exam, moment(date, start), ends[date, start])).splitlines()
+    judge = Judge(session, [one for one in others if one[0] == date and one[3]])
+    reasons = judge.reasons(exam, moment(date, start), session.ends[date, start])
+    return "\n".join(reasons).splitlines()
 
 
 def check_changes(report, was, pins, lent):
     """Works out the section again. Returns the papers that left their periods, and their rooms."""
+    session = Session("in", lent=lent)
     now, lists = places_in_report(report), list(room_lists(report))
     table, *blocks = report.split("CHANGES\n")[1].split("\n\nEXAMS THAT")[0].split("\n\n")
     assert [re.split("  +", line) for line in table.splitlines()[1:]] == [
@@ -64,8 +58,7 @@ def check_changes(report, was, pins, lent):
     for block, (exam, (date, start)) in zip(blocks, sorted(left.items())):
         heading, *lines = block.splitlines()
         assert heading == f"{exam} can't stay at {Date.fromisoformat(date):%a} {date} {start}"
-        students = [student for student, other in now if other == exam]
-        expected = reasons_to_leave(lists, students, exam, date, start, pins, lent)
+        expected = reasons_to_leave(session, lists, exam, date, start, pins)
         assert lines and sorted(line.strip() for line in lines) == sorted(expected), block
 
     both = [(was[paper], now[paper]) for paper in was if paper in now]

@@ -18,3 +18,21 @@ def room_lists(report):
         heading, _, *lines = block.splitlines()
         date, start, room = re.match(r"\w+ (\S+) (\S+), (\S+)", heading).groups()
         yield date, start, room, [tuple(line.split()[1:4]) for line in lines]
+
+
+def timetable(report):
+    """The seats of each part of an exam, by its date, start, exam and room."""
+    parts = re.findall(r"^\w{3} (\S+) (\S+)  \S+ +(\S+) +(\S+) +(\d+)", report, re.M)
+    return {part[:4]: int(part[4]) for part in parts}
+
+
+def unplaced(report):
+    """For each exam that wasn't placed, the date, start and reasons of each period that has any."""
+    found = {}
+    for exam, block in re.findall(r"^(\S+) \(.*minutes\)\n((?:  .*\n)+)", report, re.M):
+        periods = re.findall(r"^  \w{3} (\S+) (\S+)\n((?:    \w.*\n)(?:    .*\n)*)", block, re.M)
+        found[exam] = [
+            (date, start, [line.strip() for line in lines.splitlines()])
+            for date, start, lines in periods
+        ]
+    return found

@@ -61,7 +61,8 @@ def write_in_halls(folder, lengths, enrollments, grants=(), days=10, hall_scale=
         folder,
         periods=[(date, *time) for date in DATES[:days] for time in TIMES],
         rooms=[
-            (f"Hall{at}", int(seats * hall_scale), f"Site{at // 4}") for at, seats in enumerate(HALLS)
+            (f"Hall{at}", int(seats * hall_scale), f"Site{at // 4}")
+            for at, seats in enumerate(HALLS)
         ],
         exams=lengths,
         enrollments=enrollments,
