@@ -1,28 +1,18 @@
 #!/usr/bin/env python3
 """Publishes a full-size session, revises it, and checks what changed against the CSV files."""
-import csv
 import random
 import re
 from collections import Counter, defaultdict
 from datetime import date as Date
+from pathlib import Path
 
-from support.checks import check_report
 from support.clock import moment
 from support.files import edit_file, write_files
-from support.printed import room_lists
-from support.program import run, timed
+from support.printed import places_in_report, room_lists
+from support.program import run
 from support.reasons import Judge
+from support.revisions import disturbance, publish, revise
 from support.session import Session
-from support.university import write_session
-
-
-def places_in_csv(printed):
-    papers = csv.reader(printed.splitlines()[1:])
-    return {(student, exam): (date, start, room) for student, exam, date, start, _, room in papers}
-
-
-def places_in_report(report):
-    return {seat[:2]: tuple(place) for *place, seats in room_lists(report) for seat in seats}
 
 
 def place_text(place):
@@ -40,8 +30,8 @@ def reasons_to_leave(session, lists, exam, date, start, pins):
     return "\n".join(reasons).splitlines()
 
 
-def check_changes(report, was, pins, lent):
-    """Works out the section again. Returns the papers that left their periods, and their rooms."""
+def check_changes(report, was, pins, lent=()):
+    """Works out the CHANGES section again."""
     session = Session("in", lent=lent)
     now, lists = places_in_report(report), list(room_lists(report))
     table, *blocks = report.split("CHANGES\n")[1].split("\n\nEXAMS THAT")[0].split("\n\n")
@@ -61,27 +51,13 @@ def check_changes(report, was, pins, lent):
         expected = reasons_to_leave(session, lists, exam, date, start, pins)
         assert lines and sorted(line.strip() for line in lines) == sorted(expected), block
 
-    both = [(was[paper], now[paper]) for paper in was if paper in now]
-    return sum(a[:2] != b[:2] for a, b in both), sum(a[:2] == b[:2] and a != b for a, b in both)
 
-
-def revise(was, pins, *options, lent=()):
-    code, report, seconds = timed("in", "--keep", "published.csv", *options)
-    assert code == 0, "an exam was left out"
-    assert seconds <= afresh, f"revising took {seconds} s, and planning {afresh} s"
-    check_report("in", report, lent=lent)
-    return check_changes(report, was, pins, lent)
-
-
-write_session("in", students=6000, subjects=25)
-code, published, afresh = timed("in", "--csv")
-assert code == 0
-with open("published.csv", "w") as file:
-    file.write(published)
+# With periods to spare, no revision may take longer than planning afresh did.
+was, afresh = publish(days=10)
+published = Path("published.csv").read_text()
 for options in [("--seed", "2"), ("--effort", "0")]:
     assert run("in", "--keep", "published.csv", "--csv", *options) == (0, published)
 
-was = places_in_csv(published)
 exams_at, sizes = defaultdict(set), defaultdict(int)
 for (_, exam), place in was.items():
     exams_at[place[:2]].add(exam)
@@ -92,7 +68,9 @@ in_hall = Counter(place[:2] for place in was.values() if place[2] == "Hall0")
 afternoon = max((period for period in in_hall if period[1] == "13:00"), key=in_hall.get)
 lent = [("Hall0", *afternoon)]
 write_files(".", lent=lent)
-moved, reseated = revise(was, {}, "--lent", "lent.csv", lent=lent)
+report = revise("--lent", "lent.csv", seconds_allowed=afresh, lent=lent)
+check_changes(report, was, pins={}, lent=lent)
+moved, reseated = disturbance(was, report)
 assert in_hall[afternoon] <= moved + reseated <= in_hall[afternoon] * 2, (moved, reseated)
 
 # Each of 24 late students joins an exam that clashes with one of theirs, and 12 withdraw from one.
@@ -105,7 +83,9 @@ clashes = [
 withdrawn = papers[24:]
 late = [(student, other) for student, _, other in clashes]
 edit_file("in", "enrollments", lambda old: [row for row in old if row not in withdrawn] + late)
-moved, reseated = revise(was, {})
+report = revise(seconds_allowed=afresh)
+check_changes(report, was, pins={})
+moved, reseated = disturbance(was, report)
 smaller_sides = sum(min(sizes[exam], sizes[other]) for _, exam, other in clashes)
 
 # Many exams have no free period, so others make way. Fifteen times the effort moves 1.6 times this.
@@ -118,7 +98,9 @@ edit_file("in", "periods", lambda old: [row for row in old if row[:2] != periods
 promised = min(exams_at[periods[0]])
 pins = {promised: periods[3]}
 write_files(".", pins=[(promised, *pins[promised])])
-moved, reseated = revise(was, pins, "--pins", "pins.csv")
+report = revise("--pins", "pins.csv", seconds_allowed=afresh)
+check_changes(report, was, pins)
+moved, reseated = disturbance(was, report)
 in_the_period = sum(place[:2] == periods[8] for place in was.values())
 in_the_hall = sum(place[2] == "Hall5" for place in was.values())
 in_the_way = {e for student, e in was if (student, promised) in was} & exams_at[periods[3]]

@@ -1,4 +1,5 @@
 """Reads back what the program printed."""
+import csv
 import re
 
 
@@ -18,6 +19,15 @@ def room_lists(report):
         heading, _, *lines = block.splitlines()
         date, start, room = re.match(r"\w+ (\S+) (\S+), (\S+)", heading).groups()
         yield date, start, room, [tuple(line.split()[1:4]) for line in lines]
+
+
+def places_in_csv(printed):
+    papers = csv.reader(printed.splitlines()[1:])
+    return {(student, exam): (date, start, room) for student, exam, date, start, _, room in papers}
+
+
+def places_in_report(report):
+    return {seat[:2]: tuple(place) for *place, seats in room_lists(report) for seat in seats}
 
 
 def timetable(report):
