@@ -5,6 +5,10 @@ import ./samples { afternoon, evening, files, morning, tuesday }
 
 data File { path: Text, text: Text }
 
+fn csv_file(path: Str, headings: Str, rows: Str) -> File {
+  File { path, text: "{headings}\n{rows.replace(";", "\n")}" }
+}
+
 // A session's five files, in the folder "in".
 fn folder(given: input.Files) -> List<File> {
   [
@@ -29,6 +33,10 @@ fn run_on(disk: [File], arguments: Str = "in", effort: Int = 50) -> CommandResul
   result
 }
 
+const csv_headings = "student,exam,date,start,end,room"
+
+// `pins`, `kept` and `lent` are the rows of pins.csv, published.csv and lent.csv, with no headings.
+// Semicolons or line breaks separate them.
 fn run(
   given: input.Files,
   arguments: Str = "in",
@@ -38,9 +46,9 @@ fn run(
   effort: Int = 50,
 ) -> CommandResult {
   beside = [
-    File { path: "pins.csv", text: "exam,date,start\n{pins.replace(";", "\n")}" },
-    File { path: "published.csv", text: kept },
-    File { path: "lent.csv", text: "room,date,start\n{lent.replace(";", "\n")}" },
+    csv_file("pins.csv", "exam,date,start", pins),
+    csv_file("published.csv", csv_headings, kept),
+    csv_file("lent.csv", "room,date,start", lent),
   ]
   run_on(folder(given) + beside, arguments, effort)
 }
@@ -365,7 +373,7 @@ test "a pinned exam gets its period or goes unplaced, and outranks a larger one"
   exams = "Law,180,Ada Bea Chen;Art,120,Ada;Music,150,Dev"
   given = files([morning, "2027-05-11,09:00,11:00"], "Hall,10,North;Gym,10,South", exams)
   pins = "Art,2027-05-10,09:00;Music,2027-05-11,09:00"
-  result = run(given, "in --pins pins.csv --only unplaced", pins)
+  result = run(given, "in --pins pins.csv --only unplaced", pins: pins)
   expect result.exit_code == 1 and result.stdout == """
     EXAMS THAT COULDN'T BE PLACED
 
@@ -387,7 +395,7 @@ test "a pinned exam gets its period or goes unplaced, and outranks a larger one"
 test "spreading moves no pinned exam" with scenarios {
   given = files([morning, afternoon, tuesday], "Hall,9,N", "Law,60,Ada;Art,60,Ada")
   pins = "Art,2027-05-10,09:00;Law,2027-05-10,13:00"
-  expect run(given, "in --pins pins.csv --csv", pins).stdout == """
+  expect run(given, "in --pins pins.csv --csv", pins: pins).stdout == """
     student,exam,date,start,end,room
     Ada,Art,2027-05-10,09:00,10:00,Hall
     Ada,Law,2027-05-10,13:00,14:00,Hall
@@ -400,7 +408,7 @@ test "a bad or missing file of pins prints no timetable" with scenarios {
     ("pins.csv", "pins.csv, line 2: exam Latin isn't in exams.csv"),
     ("in/pins.csv", "in/pins.csv: no such file or folder"),
   )
-  expect run(split_and_shared(), "in --pins {file}", "Latin,2027-05-10,09:00")
+  expect run(split_and_shared(), "in --pins {file}", pins: "Latin,2027-05-10,09:00")
     == CommandResult { exit_code: 2, stderr: "timetable: {message}\n" }
 }
 
@@ -408,7 +416,6 @@ test "a kept timetable that still works comes back unchanged" with scenarios {
   periods = [morning, afternoon, "2027-05-12,09:00,12:00"]
   given = files(periods, "Hall,10,North;Annex,2,North", "Law,120,Ada Bea Chen;Art,120,Ada Bea")
   kept = """
-    student,exam,date,start,end,room
     Ada,Law,2027-05-10,09:00,11:00,Annex
     Ada,Art,2027-05-10,13:00,15:00,Annex
     Bea,Law,2027-05-10,09:00,11:00,Hall
@@ -416,13 +423,14 @@ test "a kept timetable that still works comes back unchanged" with scenarios {
     Chen,Law,2027-05-10,09:00,11:00,Annex
     """
   expect run(given, "in --keep published.csv --csv --seed 7", kept: kept)
-    == CommandResult { stdout: kept + "\n" }
+    == CommandResult { stdout: "{csv_headings}\n{kept}\n" }
 }
 
 test "what --csv prints can be kept, and the changes come after the summary" with scenarios {
   given = each(awkward_names(), split_and_shared())
   before = run(given).stdout
-  after = run(given, "in --keep published.csv --seed 2", kept: run(given, "in --csv").stdout).stdout
+  published = File { path: "published.csv", text: run(given, "in --csv").stdout }
+  after = run_on(folder(given) + [published], "in --keep published.csv --seed 2").stdout
   expect after == before.replace("\nEXAMS THAT", "\nCHANGES\nNone.\n\nEXAMS THAT")
 }
 
@@ -431,7 +439,6 @@ const changes_only = "in --keep published.csv --only changes"
 test "a late student moves the exam with fewer kept papers" with scenarios {
   given = files([morning, tuesday], "Hall,10,North", "Art,120,Dev Ada;Law,120,Ada Bea Chen")
   kept = """
-    student,exam,date,start,end,room
     Ada,Law,2027-05-10,09:00,11:00,Hall
     Bea,Law,2027-05-10,09:00,11:00,Hall
     Chen,Law,2027-05-10,09:00,11:00,Hall
@@ -454,7 +461,6 @@ test "a late student moves the exam with fewer kept papers" with scenarios {
 test "students, exams and rooms may have gone" with scenarios {
   given = files([morning, tuesday], "Hall,2,North;Annex,4,North", "Law,120,Ada Bea Chen Dev")
   kept = """
-    student,exam,date,start,end,room
     Ada,Law,2027-05-10,09:00,11:00,Annex
     Ada,Art,2027-05-11,09:00,11:00,Hall
     Bea,Law,2027-05-10,09:00,11:00,Hall
@@ -478,7 +484,6 @@ test "an exam moves to make room for one that has lost its period" with scenario
   periods = [morning, "2027-05-11,09:00,11:00"]
   given = files(periods, "Hall,10,North", "Law,180,Ada Bea;Art,120,Ada Chen Dev")
   kept = """
-    student,exam,date,start,end,room
     Ada,Art,2027-05-10,09:00,11:00,Hall
     Ada,Law,2027-05-12,09:00,12:00,Hall
     Bea,Law,2027-05-12,09:00,12:00,Hall
@@ -510,13 +515,12 @@ test "a pin and a new grant of extra time each move an exam" with scenarios {
   exams = "Law,180,Ada Bea;Art,120,Ada;Music,120,Chen"
   given = files([morning, afternoon, tuesday], "Hall,10,North", exams, "Ada,25")
   kept = """
-    student,exam,date,start,end,room
     Ada,Law,2027-05-10,09:00,12:00,Hall
     Ada,Art,2027-05-10,13:00,15:00,Hall
     Bea,Law,2027-05-10,09:00,12:00,Hall
     Chen,Music,2027-05-11,09:00,11:00,Hall
     """
-  expect run(given, "{changes_only} --pins pins.csv", "Music,2027-05-10,13:00", kept)
+  expect run(given, "{changes_only} --pins pins.csv", pins: "Music,2027-05-10,13:00", kept: kept)
     == CommandResult {
       stdout: """
         CHANGES
@@ -537,7 +541,7 @@ test "a pin and a new grant of extra time each move an exam" with scenarios {
 test "a new exam is spread around kept ones, which stay however hard their day is" with scenarios {
   periods = [morning, afternoon, "2027-05-10,17:00,20:00", tuesday, "2027-05-14,09:00,12:00"]
   given = files(periods, "Hall,10,North", "Law,60,Ada;Art,60,Ada;Music,60,Ada")
-  kept = "student,exam,date,start,room\nAda,Law,2027-05-10,9:00,Hall\nAda,Art,2027-05-10,13:00,Hall"
+  kept = "Ada,Law,2027-05-10,9:00,10:00,Hall;Ada,Art,2027-05-10,13:00,14:00,Hall"
   expect run(given, changes_only, kept: kept).stdout == """
     CHANGES
     Student  Exam   Was   Now
@@ -546,10 +550,16 @@ test "a new exam is spread around kept ones, which stay however hard their day i
     """
 }
 
+test "the kept file needs no end column" with scenarios {
+  given = files([morning, tuesday], "Hall,10,North", "Law,120,Ada")
+  kept = csv_file("published.csv", "student,exam,date,start,room", "Ada,Law,2027-05-11,9:00,Hall")
+  expect run_on(folder(given) + [kept], changes_only)
+    == CommandResult { stdout: "CHANGES\nNone.\n" }
+}
+
 test "a kept exam with two starts is refused" with scenarios {
   given = files([morning, tuesday], "Hall,10,North", "Law,120,Ada Bea")
   kept = """
-    student,exam,date,start,end,room
     Ada,Law,2027-05-10,09:00,11:00,Hall
     Bea,law,2027-05-11,09:00,11:00,Hall
     """
@@ -609,7 +619,7 @@ test "a lent room's seats aren't counted for an exam that's short of them" with 
 test "a pin doesn't win a lent room back" with scenarios {
   given = files([morning, tuesday], "Hall,10,North", "Law,120,Ada Bea")
   arguments = "in --lent lent.csv --pins pins.csv --only unplaced"
-  result = run(given, arguments, "Law,2027-05-10,09:00", lent: hall_on_monday)
+  result = run(given, arguments, pins: "Law,2027-05-10,09:00", lent: hall_on_monday)
   expect result.exit_code == 1 and result.stdout == """
     EXAMS THAT COULDN'T BE PLACED
 
@@ -687,7 +697,6 @@ test "a bad or missing file of loans prints no timetable" with scenarios {
 fn revise_for_a_loan(rooms: Str) -> CommandResult {
   given = files([morning, tuesday, "2027-05-12,09:00,12:00"], rooms, "Law,120,Ada Bea;Art,120,Ada")
   kept = """
-    student,exam,date,start,end,room
     Ada,Law,2027-05-10,09:00,11:00,Hall
     Ada,Art,2027-05-11,09:00,11:00,Hall
     Bea,Law,2027-05-10,09:00,11:00,Hall
@@ -724,7 +733,7 @@ test "kept papers whose only room is lent get another period" with scenarios {
 
 test "a loan in the next period moves just the kept paper that would run into it" with scenarios {
   given = law_then_art("Hall,10,North;Gym,10,North", "Law,180,Ada Bea", "Bea,50")
-  kept = "student,exam,date,start,room\nAda,Law,2027-05-10,9:00,Hall\nBea,Law,2027-05-10,9:00,Hall"
+  kept = "Ada,Law,2027-05-10,9:00,12:00,Hall;Bea,Law,2027-05-10,9:00,13:30,Hall"
   expect run(
     given,
     "{changes_only} --lent lent.csv",
@@ -792,13 +801,13 @@ test "a revision of 30 exams that has lost a period places them all" with scenar
   given.extra_time.add("u29,25\nu34,25\nu36,25\nu37,25")
   exams = thirty_exams.words().map(exam => exam.split(',').list())
   for at, exam in exams { given.exams.add("E{at},{exam[0]},\n") }
-  var kept = "student,exam,date,start,room\n"
+  var kept = ""
   for student, taken in their_students.words().list() {
     for number in taken.split(',') {
       exam = exams[number.to_int() else panic("not a number")]
       room = if student == 52 and number == "23" { "H0" } else { exam[3] }
       given.enrollments.add("u{student},E{number}\n")
-      kept.add("u{student},E{number},2027-05-{exam[1]},{exam[2]},{room}\n")
+      kept.add("u{student},E{number},2027-05-{exam[1]},{exam[2]},,{room}\n")
     }
   }
 
@@ -930,7 +939,7 @@ test "--hardest lists that many students, from the hardest day down" with scenar
   exams = "Law,120,Ada Bea Chen;Art,60,Bea Chen;Music,180,Ada Chen"
   given = files([morning, afternoon, evening], "Hall,10,North", exams)
   pins = "Law,2027-05-10,09:00;Art,2027-05-10,13:00;Music,2027-05-10,17:00"
-  expect run(given, "in --pins pins.csv --only hardest --hardest 2", pins) == CommandResult {
+  expect run(given, "in --pins pins.csv --only hardest --hardest 2", pins: pins) == CommandResult {
     stdout: """
       STUDENTS WITH THE HARDEST DAYS
       Student  Day             Papers  In a row  Minutes  Exams
@@ -975,7 +984,7 @@ test "an exam goes unplaced sooner than be split between sites" with scenarios {
 
 test "a loan is for one period, whatever an end column says" with scenarios {
   given = files([morning, afternoon], "Hall,10,North", "Law,120,Ada")
-  lent = File { path: "lent.csv", text: "room,date,start,end\nHall,2027-05-10,09:00,16:00\n" }
+  lent = csv_file("lent.csv", "room,date,start,end", "Hall,2027-05-10,09:00,16:00")
   expect run_on(folder(given) + [lent], "in --lent lent.csv --csv") == CommandResult {
     stdout: """
       student,exam,date,start,end,room
@@ -987,7 +996,7 @@ test "a loan is for one period, whatever an end column says" with scenarios {
 
 test "a paper that wasn't kept is new, and a later end is no change" with scenarios {
   given = files([morning, afternoon], "Hall,10,North", "Law,180,Ada Bea")
-  kept = "student,exam,date,start,end,room\nAda,Law,2027-05-10,13:00,15:00,Hall"
+  kept = "Ada,Law,2027-05-10,13:00,15:00,Hall"
   expect run(given, changes_only, kept: kept) == CommandResult {
     stdout: """
       CHANGES
@@ -1001,7 +1010,6 @@ test "a paper that wasn't kept is new, and a later end is no change" with scenar
 test "a kept paper is refused if it's given under two spellings of one name" with scenarios {
   given = files([morning], "Hall,10,North", "Law,120,O'Neil")
   kept = """
-    student,exam,date,start,end,room
     O'Neil,Law,2027-05-10,09:00,11:00,Hall
     O’Neil,Law,2027-05-10,09:00,11:00,Hall
     """
