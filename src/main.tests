@@ -774,44 +774,13 @@ fn three_a_day(days: Size) -> List<Text> {
   })
 }
 
-// Each exam's length, and the day in May, the start and the room that were published for it.
-const thirty_exams = """
-  120,12,13:00,H1 90,10,16:30,H1 120,11,16:30,H1 120,10,13:00,H1 120,11,13:00,H0
-  120,12,16:30,H1 180,11,13:00,H1 120,10,13:00,H0 90,10,16:30,H0 90,12,13:00,H0
-  120,12,13:00,H1 90,10,16:30,H0 90,12,09:00,H1 120,11,16:30,H1 90,10,16:30,H1
-  120,12,16:30,H1 120,11,09:00,H1 120,12,16:30,H0 180,11,09:00,H0 120,11,09:00,H1
-  120,12,16:30,H1 180,11,09:00,H0 180,10,09:00,H1 120,10,13:00,H1 120,11,16:30,H1
-  120,12,13:00,H1 180,12,09:00,H0 90,11,16:30,H0 180,10,09:00,H0 90,12,09:00,H1
-  """
-
-// The three exams of each student.
-const their_students = """
-  18,5,22 12,3,1 26,18,20 22,19,29 2,28,4 8,26,27 8,4,29 27,17,1 14,4,3 3,5,6
-  7,17,26 8,18,27 12,11,16 2,21,22 6,9,23 7,14,4 22,15,19 3,2,9 14,12,28 14,10,6
-  18,27,12 22,1,25 0,4,23 20,28,27 15,7,26 8,9,22 29,5,13 25,3,21 1,22,17 9,27,3
-  6,19,25 22,2,20 22,24,20 2,4,14 3,19,25 17,4,28 0,16,7 24,9,3 21,5,2 15,9,6
-  23,8,21 15,14,19 14,2,26 15,28,19 17,23,21 28,11,16 28,7,17 25,19,24 27,17,22 6,8,25
-  9,13,1 3,5,27 6,10,23 3,22,0 7,27,9 20,1,12 10,26,16 19,13,8 2,21,14 26,3,4
-  16,27,26 9,4,8 19,7,26 1,13,17
-  """
+// Thirty exams were published in three days and two halls, with E23 split between the halls. Then
+// the second morning was dropped from periods.csv, which leaves them barely enough room.
+const thirty_exams = embed "command/thirty_exams/"
 
 test "a revision of 30 exams that has lost a period places them all" with scenarios {
-  periods = three_a_day(days: 3)
-  var given = files(periods[..3] + periods[4..], "H0,10,Main;H1,15,Main", "")
-  given.extra_time.add("u29,25\nu34,25\nu36,25\nu37,25")
-  exams = thirty_exams.words().map(exam => exam.split(',').list())
-  for at, exam in exams { given.exams.add("E{at},{exam[0]},\n") }
-  var kept = ""
-  for student, taken in their_students.words().list() {
-    for number in taken.split(',') {
-      exam = exams[number.to_int() else panic("not a number")]
-      room = if student == 52 and number == "23" { "H0" } else { exam[3] }
-      given.enrollments.add("u{student},E{number}\n")
-      kept.add("u{student},E{number},2027-05-{exam[1]},{exam[2]},,{room}\n")
-    }
-  }
-
-  expect run(given, "in --keep published.csv --only unplaced", kept: kept, effort: 2000)
+  disk = thirty_exams.map(((name, bytes)) => File { path: "in/{name}", text: bytes.utf8_lossy() })
+  expect run_on(disk, "in --keep in/published.csv --only unplaced", effort: 2000)
     == CommandResult { stdout: "EXAMS THAT COULDN'T BE PLACED\nNone.\n" }
 }
 

@@ -1,0 +1,3 @@
+room,seats,site
+H0,10,Main
+H1,15,Main
