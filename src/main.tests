@@ -1,16 +1,17 @@
 // These tests run the real main on a simulated machine.
 import random
 import server/scenarios { CommandResult, run_command }
+import ./command/sessions { awkward_names, law_then_art, quarter_of_an_hour, split_and_shared }
 import ./samples { afternoon, evening, files, morning, tuesday }
 
-data File { path: Text, text: Text }
+pub data File { path: Text, text: Text }
 
-fn csv_file(path: Str, headings: Str, rows: Str) -> File {
+pub fn csv_file(path: Str, headings: Str, rows: Str) -> File {
   File { path, text: "{headings}\n{rows.replace(";", "\n")}" }
 }
 
 // A session's five files, in the folder "in".
-fn folder(given: input.Files) -> List<File> {
+pub fn folder(given: input.Files) -> List<File> {
   [
     File { path: "in/periods.csv", text: given.periods },
     File { path: "in/rooms.csv", text: given.rooms },
@@ -21,7 +22,7 @@ fn folder(given: input.Files) -> List<File> {
 }
 
 // Runs the command on a machine that has just these files.
-fn run_on(disk: [File], arguments: Str = "in", effort: Int = 50) -> CommandResult {
+pub fn run_on(disk: [File], arguments: Str = "in", effort: Int = 50) -> CommandResult {
   var result = CommandResult {}
   scenarios.run(
     main,
@@ -33,11 +34,11 @@ fn run_on(disk: [File], arguments: Str = "in", effort: Int = 50) -> CommandResul
   result
 }
 
-const csv_headings = "student,exam,date,start,end,room"
+pub const csv_headings = "student,exam,date,start,end,room"
 
 // `pins`, `kept` and `lent` are the rows of pins.csv, published.csv and lent.csv, with no headings.
 // Semicolons or line breaks separate them.
-fn run(
+pub fn run(
   given: input.Files,
   arguments: Str = "in",
   pins: Str = "",
@@ -51,11 +52,6 @@ fn run(
     csv_file("lent.csv", "room,date,start", lent),
   ]
   run_on(folder(given) + beside, arguments, effort)
-}
-
-fn split_and_shared() -> input.Files {
-  exams = "Math,180,di cy bo ann;Art,60,ed;Law,60,flo"
-  files([morning], "Hall,3,N;Annex,1,N;Gym,2,S", exams, "di,25")
 }
 
 test "the timetable shows splits, shared rooms and extra time" with scenarios {
@@ -160,16 +156,6 @@ test "extra time that would keep a room too long is blamed" with scenarios {
   periods = ["2027-05-10,9:00,10:00", "2027-05-10,10:00,13:00"]
   expect run(files(periods, "Hall,2,N", "Math,180,a b;Law,60,c", "c,1")).stdout
     .contains("09:00\n    its extra time would run into later exams in the free rooms\n  Mon")
-}
-
-// Law only fits the morning, and Art can only follow it.
-fn law_then_art(rooms: Str, exams: Str, extra_time: Str = "") -> input.Files {
-  files([morning, "2027-05-10,13:00,15:00"], rooms, exams, extra_time)
-}
-
-// With her extra time, Ada has 15 minutes between the two.
-fn quarter_of_an_hour() -> input.Files {
-  law_then_art("Hall,10,North", "Law,180,Ada Bea Chen;Art,120,Ada Bea", "Ada,25")
 }
 
 test "an exam is left out sooner than cut a break, of 30 minutes by default" with scenarios {
@@ -347,12 +333,6 @@ test "--csv has a row for each paper, by student and then time" with scenarios {
   }
 }
 
-fn awkward_names() -> input.Files {
-  var given = files([morning], "=Hall 'A' #1,9,N", `"Law, ""old""",60,;Epic,181,ann`)
-  given.enrollments.add(`"Lee, Bo","Law, ""old"""`)
-  given
-}
-
 test "--csv quotes only commas and quote marks, and keeps the exit code" with scenarios {
   expect run(awkward_names(), "in --csv") == CommandResult {
     exit_code: 1,
@@ -369,382 +349,10 @@ test "--csv with --only is a bad option" with scenarios {
   expect result.stderr.contains("--csv can't be used with --only")
 }
 
-test "a pinned exam gets its period or goes unplaced, and outranks a larger one" with scenarios {
-  exams = "Law,180,Ada Bea Chen;Art,120,Ada;Music,150,Dev"
-  given = files([morning, "2027-05-11,09:00,11:00"], "Hall,10,North;Gym,10,South", exams)
-  pins = "Art,2027-05-10,09:00;Music,2027-05-11,09:00"
-  result = run(given, "in --pins pins.csv --only unplaced", pins: pins)
-  expect result.exit_code == 1 and result.stdout == """
-    EXAMS THAT COULDN'T BE PLACED
-
-    Law (3 students, 180 minutes)
-      Mon 2027-05-10 09:00
-        clashes with Art for Ada
-      Tue 2027-05-11 09:00
-        the period lasts only 120 minutes
-
-    Music (1 student, 150 minutes)
-      Mon 2027-05-10 09:00
-        is pinned to another period
-      Tue 2027-05-11 09:00
-        the period lasts only 120 minutes
-
-    """
-}
-
-test "spreading moves no pinned exam" with scenarios {
-  given = files([morning, afternoon, tuesday], "Hall,9,N", "Law,60,Ada;Art,60,Ada")
-  pins = "Art,2027-05-10,09:00;Law,2027-05-10,13:00"
-  expect run(given, "in --pins pins.csv --csv", pins: pins).stdout == """
-    student,exam,date,start,end,room
-    Ada,Art,2027-05-10,09:00,10:00,Hall
-    Ada,Law,2027-05-10,13:00,14:00,Hall
-
-    """
-}
-
-test "a bad or missing file of pins prints no timetable" with scenarios {
-  (file, message) = each(
-    ("pins.csv", "pins.csv, line 2: exam Latin isn't in exams.csv"),
-    ("in/pins.csv", "in/pins.csv: no such file or folder"),
-  )
-  expect run(split_and_shared(), "in --pins {file}", pins: "Latin,2027-05-10,09:00")
-    == CommandResult { exit_code: 2, stderr: "timetable: {message}\n" }
-}
-
-test "a kept timetable that still works comes back unchanged" with scenarios {
-  periods = [morning, afternoon, "2027-05-12,09:00,12:00"]
-  given = files(periods, "Hall,10,North;Annex,2,North", "Law,120,Ada Bea Chen;Art,120,Ada Bea")
-  kept = """
-    Ada,Law,2027-05-10,09:00,11:00,Annex
-    Ada,Art,2027-05-10,13:00,15:00,Annex
-    Bea,Law,2027-05-10,09:00,11:00,Hall
-    Bea,Art,2027-05-10,13:00,15:00,Annex
-    Chen,Law,2027-05-10,09:00,11:00,Annex
-    """
-  expect run(given, "in --keep published.csv --csv --seed 7", kept: kept)
-    == CommandResult { stdout: "{csv_headings}\n{kept}\n" }
-}
-
-test "what --csv prints can be kept, and the changes come after the summary" with scenarios {
-  given = each(awkward_names(), split_and_shared())
-  before = run(given).stdout
-  published = File { path: "published.csv", text: run(given, "in --csv").stdout }
-  after = run_on(folder(given) + [published], "in --keep published.csv --seed 2").stdout
-  expect after == before.replace("\nEXAMS THAT", "\nCHANGES\nNone.\n\nEXAMS THAT")
-}
-
-const changes_only = "in --keep published.csv --only changes"
-
-test "a late student moves the exam with fewer kept papers" with scenarios {
-  given = files([morning, tuesday], "Hall,10,North", "Art,120,Dev Ada;Law,120,Ada Bea Chen")
-  kept = """
-    Ada,Law,2027-05-10,09:00,11:00,Hall
-    Bea,Law,2027-05-10,09:00,11:00,Hall
-    Chen,Law,2027-05-10,09:00,11:00,Hall
-    Dev,Art,2027-05-10,09:00,11:00,Hall
-    """
-  expect run(given, changes_only, kept: kept) == CommandResult {
-    stdout: """
-      CHANGES
-      Student  Exam  Was                         Now
-      Ada      Art   none                        Tue 2027-05-11 09:00, Hall
-      Dev      Art   Mon 2027-05-10 09:00, Hall  Tue 2027-05-11 09:00, Hall
-
-      Art can't stay at Mon 2027-05-10 09:00
-        clashes with Law for Ada
-
-      """,
-  }
-}
-
-test "students, exams and rooms may have gone" with scenarios {
-  given = files([morning, tuesday], "Hall,2,North;Annex,4,North", "Law,120,Ada Bea Chen Dev")
-  kept = """
-    Ada,Law,2027-05-10,09:00,11:00,Annex
-    Ada,Art,2027-05-11,09:00,11:00,Hall
-    Bea,Law,2027-05-10,09:00,11:00,Hall
-    Chen,Law,2027-05-10,09:00,11:00,Hall
-    Dev,Law,2027-05-10,09:00,11:00,Loft
-    Eve,Law,2027-05-10,09:00,11:00,Annex
-    """
-  expect run(given, changes_only, kept: kept) == CommandResult {
-    stdout: """
-      CHANGES
-      Student  Exam  Was                          Now
-      Ada      Art   Tue 2027-05-11 09:00, Hall   none
-      Dev      Law   Mon 2027-05-10 09:00, Loft   Mon 2027-05-10 09:00, Annex
-      Eve      Law   Mon 2027-05-10 09:00, Annex  none
-
-      """,
-  }
-}
-
-test "an exam moves to make room for one that has lost its period" with scenarios {
-  periods = [morning, "2027-05-11,09:00,11:00"]
-  given = files(periods, "Hall,10,North", "Law,180,Ada Bea;Art,120,Ada Chen Dev")
-  kept = """
-    Ada,Art,2027-05-10,09:00,11:00,Hall
-    Ada,Law,2027-05-12,09:00,12:00,Hall
-    Bea,Law,2027-05-12,09:00,12:00,Hall
-    Chen,Art,2027-05-10,09:00,11:00,Hall
-    Dev,Art,2027-05-10,09:00,11:00,Hall
-    """
-  expect run(given, changes_only, kept: kept) == CommandResult {
-    stdout: """
-      CHANGES
-      Student  Exam  Was                         Now
-      Ada      Art   Mon 2027-05-10 09:00, Hall  Tue 2027-05-11 09:00, Hall
-      Ada      Law   Wed 2027-05-12 09:00, Hall  Mon 2027-05-10 09:00, Hall
-      Bea      Law   Wed 2027-05-12 09:00, Hall  Mon 2027-05-10 09:00, Hall
-      Chen     Art   Mon 2027-05-10 09:00, Hall  Tue 2027-05-11 09:00, Hall
-      Dev      Art   Mon 2027-05-10 09:00, Hall  Tue 2027-05-11 09:00, Hall
-
-      Art can't stay at Mon 2027-05-10 09:00
-        clashes with Law for Ada
-        needs 3 seats, and the most that it can get at one site is 0
-
-      Law can't stay at Wed 2027-05-12 09:00
-        the period is no longer listed
-
-      """,
-  }
-}
-
-test "a pin and a new grant of extra time each move an exam" with scenarios {
-  exams = "Law,180,Ada Bea;Art,120,Ada;Music,120,Chen"
-  given = files([morning, afternoon, tuesday], "Hall,10,North", exams, "Ada,25")
-  kept = """
-    Ada,Law,2027-05-10,09:00,12:00,Hall
-    Ada,Art,2027-05-10,13:00,15:00,Hall
-    Bea,Law,2027-05-10,09:00,12:00,Hall
-    Chen,Music,2027-05-11,09:00,11:00,Hall
-    """
-  expect run(given, "{changes_only} --pins pins.csv", pins: "Music,2027-05-10,13:00", kept: kept)
-    == CommandResult {
-      stdout: """
-        CHANGES
-        Student  Exam   Was                         Now
-        Ada      Art    Mon 2027-05-10 13:00, Hall  Tue 2027-05-11 09:00, Hall
-        Chen     Music  Tue 2027-05-11 09:00, Hall  Mon 2027-05-10 13:00, Hall
-
-        Art can't stay at Mon 2027-05-10 13:00
-          leaves less than 30 minutes after Law for Ada
-
-        Music can't stay at Tue 2027-05-11 09:00
-          is pinned to another period
-
-        """,
-    }
-}
-
-test "a new exam is spread around kept ones, which stay however hard their day is" with scenarios {
-  periods = [morning, afternoon, "2027-05-10,17:00,20:00", tuesday, "2027-05-14,09:00,12:00"]
-  given = files(periods, "Hall,10,North", "Law,60,Ada;Art,60,Ada;Music,60,Ada")
-  kept = "Ada,Law,2027-05-10,9:00,10:00,Hall;Ada,Art,2027-05-10,13:00,14:00,Hall"
-  expect run(given, changes_only, kept: kept).stdout == """
-    CHANGES
-    Student  Exam   Was   Now
-    Ada      Music  none  Fri 2027-05-14 09:00, Hall
-
-    """
-}
-
-test "the kept file needs no end column" with scenarios {
-  given = files([morning, tuesday], "Hall,10,North", "Law,120,Ada")
-  kept = csv_file("published.csv", "student,exam,date,start,room", "Ada,Law,2027-05-11,9:00,Hall")
-  expect run_on(folder(given) + [kept], changes_only)
-    == CommandResult { stdout: "CHANGES\nNone.\n" }
-}
-
-test "a kept exam with two starts is refused" with scenarios {
-  given = files([morning, tuesday], "Hall,10,North", "Law,120,Ada Bea")
-  kept = """
-    Ada,Law,2027-05-10,09:00,11:00,Hall
-    Bea,law,2027-05-11,09:00,11:00,Hall
-    """
-  expect run(given, "in --keep published.csv", kept: kept) == CommandResult {
-    exit_code: 2,
-    stderr: "timetable: published.csv, line 3: exam law has another start above\n",
-  }
-}
-
 test "--only changes without --keep is a bad option" with scenarios {
   result = run(split_and_shared(), "in --only summary --only changes")
   expect result.exit_code == 2 and result.stdout == ""
   expect result.stderr.contains("--only changes needs --keep")
-}
-
-const hall_on_monday = "Hall,2027-05-10,09:00"
-
-test "an exam passes over a room that's lent" with scenarios {
-  given = files([morning], "Hall,3,North;Gym,10,South", "Law,120,Ada Bea Chen")
-  expect run(given, "in --lent lent.csv --csv", lent: hall_on_monday) == CommandResult {
-    stdout: """
-      student,exam,date,start,end,room
-      Ada,Law,2027-05-10,09:00,11:00,Gym
-      Bea,Law,2027-05-10,09:00,11:00,Gym
-      Chen,Law,2027-05-10,09:00,11:00,Gym
-
-      """,
-  }
-}
-
-test "a lent room is on offer in other periods, from the minute that it's back" with scenarios {
-  given = files([morning, "2027-05-10,12:00,15:00", tuesday], "Hall,10,North", "Law,120,Ada Bea")
-  lent = "hall,2027-05-10,9:00;Hall,2027-05-11,09:00;Hall,2027-05-10,09:00"
-  expect run(given, "in --lent lent.csv --only timetable", lent: lent) == CommandResult {
-    stdout: """
-      TIMETABLE
-      Start                 End    Exam  Room  Seats  Notes
-      Mon 2027-05-10 12:00  14:00  Law   Hall  2
-
-      """,
-  }
-}
-
-test "a lent room's seats aren't counted for an exam that's short of them" with scenarios {
-  given = files([morning], "Hall,3,North;Gym,2,North", "Law,120,Ada Bea Chen")
-  result = run(given, "in --lent lent.csv --only unplaced", lent: hall_on_monday)
-  expect result.exit_code == 1 and result.stdout == """
-    EXAMS THAT COULDN'T BE PLACED
-
-    Law (3 students, 120 minutes)
-      Mon 2027-05-10 09:00
-        needs 3 seats, and the most that it can get at one site is 2
-
-    """
-}
-
-test "a pin doesn't win a lent room back" with scenarios {
-  given = files([morning, tuesday], "Hall,10,North", "Law,120,Ada Bea")
-  arguments = "in --lent lent.csv --pins pins.csv --only unplaced"
-  result = run(given, arguments, pins: "Law,2027-05-10,09:00", lent: hall_on_monday)
-  expect result.exit_code == 1 and result.stdout == """
-    EXAMS THAT COULDN'T BE PLACED
-
-    Law (2 students, 120 minutes)
-      Mon 2027-05-10 09:00
-        needs 2 seats, and the most that it can get at one site is 0
-      Tue 2027-05-11 09:00
-        is pinned to another period
-
-    """
-}
-
-test "a student whose extra time would run into a loan sits nearby" with scenarios {
-  given = law_then_art("Hall,10,North;Den,1,North", "Law,180,Ada Bea Chen", "Bea,50")
-  expect run(given, "in --lent lent.csv --csv", lent: "Hall,2027-05-10,13:00").stdout == """
-    student,exam,date,start,end,room
-    Ada,Law,2027-05-10,09:00,12:00,Hall
-    Bea,Law,2027-05-10,09:00,13:30,Den
-    Chen,Law,2027-05-10,09:00,12:00,Hall
-
-    """
-}
-
-test "an exam that would run into a loan is told so" with scenarios {
-  given = law_then_art("Hall,10,North", "Law,180,Ada Bea;Epic,241,Chen", "Bea,50")
-  result = run(given, "in --lent lent.csv --only unplaced", lent: "Hall,2027-05-10,13:00")
-  expect result.exit_code == 1 and result.stdout == """
-    EXAMS THAT COULDN'T BE PLACED
-
-    Epic (1 student, 241 minutes)
-      Mon 2027-05-10 09:00
-        the period lasts only 180 minutes
-        it would run into later exams in the free rooms, or into a period for which one is lent
-      Mon 2027-05-10 13:00
-        the period lasts only 120 minutes
-        needs 1 seat, and the most that it can get at one site is 0
-
-    Law (2 students, 180 minutes)
-      Mon 2027-05-10 09:00
-        its extra time would run into later exams in the free rooms, or into a period for which one is lent
-      Mon 2027-05-10 13:00
-        the period lasts only 120 minutes
-        needs 2 seats, and the most that it can get at one site is 0
-
-    """
-}
-
-test "a loan that an exam wouldn't reach isn't blamed" with scenarios {
-  periods = ["2027-05-10,9:00,10:00", "2027-05-10,10:00,13:00", tuesday]
-  given = files(periods, "Hall,2,N", "Math,180,a b;Law,60,c", "c,1")
-  expect run(given, "in --lent lent.csv", lent: "Hall,2027-05-11,09:00").stdout
-    .contains("09:00\n    its extra time would run into later exams in the free rooms\n  Mon")
-}
-
-test "a file of loans with just the headings changes nothing" with scenarios {
-  given = each(split_and_shared(), quarter_of_an_hour())
-  expect run(given, "in --lent lent.csv") == run(given)
-}
-
-test "a bad or missing file of loans prints no timetable" with scenarios {
-  (file, lent, message) = each(
-    (
-      "lent.csv",
-      "{hall_on_monday};Chapel,2027-05-11,09:00",
-      ", line 3: room Chapel isn't in rooms.csv",
-    ),
-    ("lent.csv", "Hall,2027-05-10,10:00", ", line 2: period 2027-05-10 10:00 isn't in periods.csv"),
-    ("in/lent.csv", "", ": no such file or folder"),
-  )
-  given = files([morning, tuesday], "Hall,10,North", "Law,120,Ada")
-  expect run(given, "in --lent {file}", lent: lent)
-    == CommandResult { exit_code: 2, stderr: "timetable: {file}{message}\n" }
-}
-
-fn revise_for_a_loan(rooms: Str) -> CommandResult {
-  given = files([morning, tuesday, "2027-05-12,09:00,12:00"], rooms, "Law,120,Ada Bea;Art,120,Ada")
-  kept = """
-    Ada,Law,2027-05-10,09:00,11:00,Hall
-    Ada,Art,2027-05-11,09:00,11:00,Hall
-    Bea,Law,2027-05-10,09:00,11:00,Hall
-    """
-  run(given, "{changes_only} --lent lent.csv", kept: kept, lent: hall_on_monday)
-}
-
-test "kept papers whose room is lent get another in their period" with scenarios {
-  expect revise_for_a_loan("Hall,10,North;Gym,10,South") == CommandResult {
-    stdout: """
-      CHANGES
-      Student  Exam  Was                         Now
-      Ada      Law   Mon 2027-05-10 09:00, Hall  Mon 2027-05-10 09:00, Gym
-      Bea      Law   Mon 2027-05-10 09:00, Hall  Mon 2027-05-10 09:00, Gym
-
-      """,
-  }
-}
-
-test "kept papers whose only room is lent get another period" with scenarios {
-  expect revise_for_a_loan("Hall,10,North") == CommandResult {
-    stdout: """
-      CHANGES
-      Student  Exam  Was                         Now
-      Ada      Law   Mon 2027-05-10 09:00, Hall  Wed 2027-05-12 09:00, Hall
-      Bea      Law   Mon 2027-05-10 09:00, Hall  Wed 2027-05-12 09:00, Hall
-
-      Law can't stay at Mon 2027-05-10 09:00
-        needs 2 seats, and the most that it can get at one site is 0
-
-      """,
-  }
-}
-
-test "a loan in the next period moves just the kept paper that would run into it" with scenarios {
-  given = law_then_art("Hall,10,North;Gym,10,North", "Law,180,Ada Bea", "Bea,50")
-  kept = "Ada,Law,2027-05-10,9:00,12:00,Hall;Bea,Law,2027-05-10,9:00,13:30,Hall"
-  expect run(
-    given,
-    "{changes_only} --lent lent.csv",
-    kept: kept,
-    lent: "Hall,2027-05-10,13:00",
-  ).stdout == """
-    CHANGES
-    Student  Exam  Was                         Now
-    Bea      Law   Mon 2027-05-10 09:00, Hall  Mon 2027-05-10 09:00, Gym
-
-    """
 }
 
 test "an option that takes a value is refused if it's given twice" with scenarios {
@@ -758,7 +366,7 @@ test "an option that takes a value is refused if it's given twice" with scenario
     ("--seed", "1", "1"),
   )
   arguments = "in {option} {first} --only timetable {option}{each(" ", "=")}{second}"
-  result = run(split_and_shared(), arguments, lent: hall_on_monday)
+  result = run(split_and_shared(), arguments, lent: "Hall,2027-05-10,09:00")
   expect result.exit_code == 2 and result.stdout == ""
   expect result.stderr.contains("{option} was given twice")
 }
@@ -772,16 +380,6 @@ fn three_a_day(days: Size) -> List<Text> {
   List.filled_by(days, at => 10 + at).flat_map(day => {
     ["09:00,12:00", "13:00,16:00", "16:30,18:30"].map(times => "2027-05-{day},{times}")
   })
-}
-
-// Thirty exams were published in three days and two halls, with E23 split between the halls. Then
-// the second morning was dropped from periods.csv, which leaves them barely enough room.
-const thirty_exams = embed "command/thirty_exams/"
-
-test "a revision of 30 exams that has lost a period places them all" with scenarios {
-  disk = thirty_exams.map(((name, bytes)) => File { path: "in/{name}", text: bytes.utf8_lossy() })
-  expect run_on(disk, "in --keep in/published.csv --only unplaced", effort: 2000)
-    == CommandResult { stdout: "EXAMS THAT COULDN'T BE PLACED\nNone.\n" }
 }
 
 fn no_name(place: Str, column: Str, mark: Str) -> CommandResult {
@@ -948,43 +546,6 @@ test "an exam goes unplaced sooner than be split between sites" with scenarios {
 
       """,
     stderr: "timetable: 1 exam couldn't be placed\n",
-  }
-}
-
-test "a loan is for one period, whatever an end column says" with scenarios {
-  given = files([morning, afternoon], "Hall,10,North", "Law,120,Ada")
-  lent = csv_file("lent.csv", "room,date,start,end", "Hall,2027-05-10,09:00,16:00")
-  expect run_on(folder(given) + [lent], "in --lent lent.csv --csv") == CommandResult {
-    stdout: """
-      student,exam,date,start,end,room
-      Ada,Law,2027-05-10,13:00,15:00,Hall
-
-      """,
-  }
-}
-
-test "a paper that wasn't kept is new, and a later end is no change" with scenarios {
-  given = files([morning, afternoon], "Hall,10,North", "Law,180,Ada Bea")
-  kept = "Ada,Law,2027-05-10,13:00,15:00,Hall"
-  expect run(given, changes_only, kept: kept) == CommandResult {
-    stdout: """
-      CHANGES
-      Student  Exam  Was   Now
-      Bea      Law   none  Mon 2027-05-10 13:00, Hall
-
-      """,
-  }
-}
-
-test "a kept paper is refused if it's given under two spellings of one name" with scenarios {
-  given = files([morning], "Hall,10,North", "Law,120,O'Neil")
-  kept = """
-    O'Neil,Law,2027-05-10,09:00,11:00,Hall
-    O’Neil,Law,2027-05-10,09:00,11:00,Hall
-    """
-  expect run(given, "in --keep published.csv", kept: kept) == CommandResult {
-    exit_code: 2,
-    stderr: "timetable: published.csv, line 3: exam Law is listed twice for student O’Neil\n",
   }
 }
 
