@@ -1,6 +1,6 @@
 // Holding exams to their periods, with --pins.
 import server/scenarios { CommandResult }
-import ../main { folder, run }
+import ../main { run }
 import ../samples { afternoon, files, morning, tuesday }
 import ./sessions { split_and_shared }
 
