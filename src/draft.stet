@@ -15,6 +15,8 @@ pub type Packing = in_turn | at_random
 
 type Sittings = SideTable<PeriodId, List<Sitting>>
 
+pub data Move { exam: ExamId, to: PeriodId }
+
 // What some periods held at one time.
 pub type Snapshot { periods: List<(PeriodId, List<Sitting>)> }
 

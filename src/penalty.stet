@@ -1,6 +1,6 @@
 // Scores how hard a draft is on its students. Lower is better.
 import time
-import ./draft { Draft }
+import ./draft { Draft, Move }
 import ./seating
 import ./session { ExamId, PeriodId, Session }
 
@@ -39,7 +39,23 @@ pub fn Penalties.new(session: Session) -> Penalties {
 }
 
 // The penalty for one student with a paper in each of these periods.
-pub fn Penalties.of_pair(self, a: PeriodId, b: PeriodId) -> Int { @pairs[a][b] }
+fn Penalties.of_pair(self, a: PeriodId, b: PeriodId) -> Int { @pairs[a][b] }
+
+// What these moves of placed exams would add to the penalty for pairs of papers.
+pub fn Penalties.pair_change(self, draft: Draft, moves: [Move]) -> Int {
+  var layout = copy draft.period_of, change = 0
+  for move in moves {
+    source = layout[move.exam] else panic("only placed exams are moved")
+    for link in draft.links[move.exam] {
+      other = layout[link.other] else continue
+      change += link.students * (@of_pair(move.to, other) - @of_pair(source, other))
+    }
+
+    layout[move.exam] = move.to
+  }
+
+  change
+}
 
 // The penalty that pairs don't cover: this period's needless splits, and the runs that reach it.
 pub fn Penalties.of_period(self, draft: Draft, period: PeriodId) -> Int {

@@ -2,7 +2,7 @@
 // periods of their own, and so on. Whether they all find seats is left to the caller.
 import random { Rng }
 import ./conflicts { Layout }
-import ./draft { Draft }
+import ./draft { Draft, Move }
 import ./session { ExamId, PeriodId }
 
 // A longer shunt is hardly ever a gain, and would slow a large session down.
@@ -13,8 +13,6 @@ const odds_of_a_clear_period = 0.8
 
 // An exam also displaces one that may have the rooms that it needs.
 const odds_of_freeing_rooms = 0.3
-
-pub data Move { exam: ExamId, to: PeriodId }
 
 // Moves that start with `first`, and leave nobody with two papers too close together. No exam moves
 // twice, leaves its pinned or kept period, or gets one that it doesn't fit.

@@ -3,10 +3,10 @@
 // exam that's in its kept period is left alone, seats and all.
 import random { Rng }
 import ./annealing
-import ./draft { Draft, Packing }
+import ./draft { Draft, Move, Packing }
 import ./penalty { Penalties, periods_affected }
 import ./session { ExamId, PeriodId }
-import ./shunting { Move }
+import ./shunting
 
 // The temperature is the size of setback that's often accepted. It falls in this many stages.
 const stages = 100
@@ -29,12 +29,7 @@ const reseatings: [Reseating; 5] = [:just_the_group, :just_the_group, :afresh, :
 const odds_of_shunting = 0.1
 
 // `periods` are those that the moves leave or go to. With no moves, a swap can only change rooms.
-data Swap {
-  periods: List<PeriodId>,
-  moves: List<Move>,
-  pair_change: Int,
-  reseating: Reseating = :just_the_group,
-}
+data Swap { periods: List<PeriodId>, moves: List<Move>, reseating: Reseating = :just_the_group }
 
 // `Penalties.of_period` for each period, kept up to date because it's slow to work out.
 type PeriodScores = SideTable<PeriodId, Int>
@@ -52,7 +47,7 @@ pub fn spread(edit draft: Draft, swaps: Size, edit rng: Rng) {
   for stage in 0..stages {
     temperature = annealing.temperature(first_temperature, last_temperature, stage, stages)
     for _ in stage..swaps by stages {
-      swap = random_swap(draft, penalties, loose, edit rng) else continue
+      swap = random_swap(draft, loose, edit rng) else continue
       tolerance = annealing.tolerance(temperature, edit rng)
       total += try_swap(edit draft, edit scores, penalties, swap, tolerance, edit rng)
       if total == 0 { return }
@@ -81,7 +76,7 @@ pub fn settle(edit draft: Draft, swaps: Size, edit rng: Rng) {
           if source == target { break }
           if tried == swaps { return }
           tried += 1
-          swap = linked_swap(draft, penalties, source, target, seeds) else continue
+          swap = linked_swap(draft, source, target, seeds) else continue
           change += try_swap(edit draft, edit scores, penalties, swap, only_gains, edit rng)
         }
       }
@@ -110,17 +105,15 @@ fn period_scores(draft: Draft, penalties: Penalties) -> PeriodScores {
   PeriodScores.filled_by(draft.session.period_ids(), period => penalties.of_period(draft, period))
 }
 
-fn random_swap(draft: Draft, penalties: Penalties, loose: [ExamId], edit rng: Rng) -> Swap? {
+fn random_swap(draft: Draft, loose: [ExamId], edit rng: Rng) -> Swap? {
   exam = try rng.choice(loose)
   source = draft.period_of[exam] else panic("a swap never leaves an exam out")
   target = PeriodId(rng.below(draft.session.periods.size))
   reseating = reseatings[rng.below(reseatings.size)]
-  if target == source {
-    return Swap { periods: [source], moves: [], pair_change: 0, reseating }
-  }
+  if target == source { return Swap { periods: [source], moves: [], reseating } }
 
   if rng.chance(odds_of_shunting) {
-    return Swap { ..try shunt_swap(draft, penalties, exam, target, edit rng), reseating }
+    return Swap { ..try shunt_swap(draft, exam, target, edit rng), reseating }
   }
 
   // A full period can only take an exam in exchange for others, even if they aren't linked.
@@ -130,22 +123,16 @@ fn random_swap(draft: Draft, penalties: Penalties, loose: [ExamId], edit rng: Rn
     seeds.push_unique(rng.choice(draft.exams_in(period)) else break)
   }
 
-  swap = try linked_swap(draft, penalties, min(source, target), max(source, target), seeds)
+  swap = try linked_swap(draft, min(source, target), max(source, target), seeds)
   Swap { ..swap, reseating }
 }
 
 // Grows the group to take in every exam of the two periods that shares a student with it. Returns
 // none if the swap would move an exam from its pinned or kept period, or put one in too short a
 // period or too close to a student's next or last paper.
-fn linked_swap(
-  draft: Draft,
-  penalties: Penalties,
-  first: PeriodId,
-  second: PeriodId,
-  take group: List<ExamId>,
-) -> Swap? {
+fn linked_swap(draft: Draft, first: PeriodId, second: PeriodId, take group: List<ExamId>) -> Swap? {
   periods = draft.session.periods
-  var pair_change = 0, visited = 0
+  var visited = 0
   while visited < group.size {
     exam = group[visited]
     visited += 1
@@ -161,9 +148,6 @@ fn linked_swap(
       if other == target {
         group.push_unique(link.other)
         other = source
-      } else {
-        change = penalties.of_pair(target, other) - penalties.of_pair(source, other)
-        pair_change += link.students * change
       }
 
       if link.is_too_close(periods[Int(target)].start, periods[Int(other)].start) { return none }
@@ -175,32 +159,18 @@ fn linked_swap(
     to: if draft.period_of[exam] == first { second } else { first },
   })
 
-  Swap { periods: [first, second], moves, pair_change }
+  Swap { periods: [first, second], moves }
 }
 
-fn shunt_swap(
-  draft: Draft,
-  penalties: Penalties,
-  exam: ExamId,
-  target: PeriodId,
-  edit rng: Rng,
-) -> Swap? {
+fn shunt_swap(draft: Draft, exam: ExamId, target: PeriodId, edit rng: Rng) -> Swap? {
   moves = try shunting.find_moves(draft, Move { exam, to: target }, edit rng)
-  var period_of = copy draft.period_of, periods = List<PeriodId>(), pair_change = 0
+  var periods = List<PeriodId>()
   for move in moves {
-    source = period_of[move.exam] else panic("only placed exams are shunted")
-    for link in draft.links[move.exam] {
-      other = period_of[link.other] else continue
-      pair_change += link.students
-        * (penalties.of_pair(move.to, other) - penalties.of_pair(source, other))
-    }
-
-    period_of[move.exam] = move.to
-    periods.push_unique(source)
+    periods.push_unique(draft.period_of[move.exam] else panic("only placed exams are shunted"))
     periods.push_unique(move.to)
   }
 
-  Swap { periods, moves, pair_change }
+  Swap { periods, moves }
 }
 
 // Makes the swap if everyone gets a seat and the penalty rises by no more than `tolerance`. Returns
@@ -216,7 +186,7 @@ fn try_swap(
   affected = periods_affected(draft.session, swap.periods)
 
   // Most swaps are too costly even at their best, and those needn't be seated.
-  least_change = swap.pair_change - affected.sum(period => scores[period])
+  least_change = penalties.pair_change(draft, swap.moves) - affected.sum(period => scores[period])
   if F64(least_change) > tolerance { return 0 }
 
   saved = draft.save(swap.periods)

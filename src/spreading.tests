@@ -43,7 +43,7 @@ test "a swap takes along the whole linked group, and nothing else" {
   given = sample([morning, friday], "Hall,9,N", "A,60,x;B,60,x y;C,60,y;D,60,z")
   var draft = Draft.new(given)
   _ = placing.fill_gaps(edit draft)
-  swap = linked_swap(draft, Penalties.new(given), PeriodId(0), PeriodId(1), [ExamId(0)])
+  swap = linked_swap(draft, PeriodId(0), PeriodId(1), [ExamId(0)])
   expect swap?.moves.map(move => move.exam) == [ExamId(0), ExamId(1), ExamId(2)]
 }
 
@@ -59,7 +59,7 @@ test "a swap changes the penalty by just what it reports" (seed: u8) {
   penalties = Penalties.new(given)
   var scores = period_scores(draft, penalties), total = penalties.total(draft)
   for _ in 0..50 {
-    swap = random_swap(draft, penalties, given.exam_ids(), edit rng) else continue
+    swap = random_swap(draft, given.exam_ids(), edit rng) else continue
     total += try_swap(edit draft, edit scores, penalties, swap, 300.0, edit rng)
     expect total == penalties.total(draft) and draft.unplaced().is_empty()
   }
