@@ -1,12 +1,13 @@
-// Spreads out each student's papers by swapping linked groups of exams between two periods. In the
-// literature, this is simulated annealing over Kempe chains. Some swaps take in more periods. An
-// exam that's in its kept period is left alone, seats and all.
+// Spreads out each student's papers, by simulated annealing over three kinds of swap. A trade
+// exchanges linked groups of exams between two periods, a shunt moves exams on through several, and
+// a change of rooms moves none. An exam that's in its kept period is left alone, seats and all.
 import random { Rng }
 import ./annealing
 import ./draft { Draft, Move, Packing }
 import ./penalty { Penalties, periods_affected }
 import ./session { ExamId, PeriodId }
 import ./shunting
+import ./trading
 
 // The temperature is the size of setback that's often accepted. It falls in this many stages.
 const stages = 100
@@ -28,7 +29,7 @@ const reseatings: [Reseating; 5] = [:just_the_group, :just_the_group, :afresh, :
 // A trade between two periods can't get past an exam in a third, so some swaps are shunts.
 const odds_of_shunting = 0.1
 
-// `periods` are those that the moves leave or go to. With no moves, a swap can only change rooms.
+// `periods` are those that the swap touches, in the order that they're seated again.
 data Swap { periods: List<PeriodId>, moves: List<Move>, reseating: Reseating = :just_the_group }
 
 // `Penalties.of_period` for each period, kept up to date because it's slow to work out.
@@ -72,11 +73,11 @@ pub fn settle(edit draft: Draft, swaps: Size, edit rng: Rng) {
     for exam in loose_exams(draft) {
       for target in draft.session.period_ids() {
         for seeds in plain_exchanges(draft, exam, target) {
-          source = draft.period_of[exam] else panic("a swap never leaves an exam out")
+          source = period_of(draft, exam)
           if source == target { break }
           if tried == swaps { return }
           tried += 1
-          swap = linked_swap(draft, source, target, seeds) else continue
+          swap = trade(draft, source, target, seeds) else continue
           change += try_swap(edit draft, edit scores, penalties, swap, only_gains, edit rng)
         }
       }
@@ -107,70 +108,41 @@ fn period_scores(draft: Draft, penalties: Penalties) -> PeriodScores {
 
 fn random_swap(draft: Draft, loose: [ExamId], edit rng: Rng) -> Swap? {
   exam = try rng.choice(loose)
-  source = draft.period_of[exam] else panic("a swap never leaves an exam out")
+  source = period_of(draft, exam)
   target = PeriodId(rng.below(draft.session.periods.size))
   reseating = reseatings[rng.below(reseatings.size)]
-  if target == source { return Swap { periods: [source], moves: [], reseating } }
-
-  if rng.chance(odds_of_shunting) {
-    return Swap { ..try shunt_swap(draft, exam, target, edit rng), reseating }
+  swap = if target == source {
+    change_of_rooms(source)
+  } else if rng.chance(odds_of_shunting) {
+    try shunt(draft, Move { exam, to: target }, edit rng)
+  } else {
+    seeds = trading.draw_seeds(draft, exam, source, target, edit rng)
+    try trade(draft, min(source, target), max(source, target), seeds)
   }
 
-  // A full period can only take an exam in exchange for others, even if they aren't linked.
-  var seeds: List<ExamId> = [exam]
-  while rng.chance(0.3) {
-    period = if seeds.size > 1 and rng.chance(0.5) { source } else { target }
-    seeds.push_unique(rng.choice(draft.exams_in(period)) else break)
-  }
-
-  swap = try linked_swap(draft, min(source, target), max(source, target), seeds)
   Swap { ..swap, reseating }
 }
 
-// Grows the group to take in every exam of the two periods that shares a student with it. Returns
-// none if the swap would move an exam from its pinned or kept period, or put one in too short a
-// period or too close to a student's next or last paper.
-fn linked_swap(draft: Draft, first: PeriodId, second: PeriodId, take group: List<ExamId>) -> Swap? {
-  periods = draft.session.periods
-  var visited = 0
-  while visited < group.size {
-    exam = group[visited]
-    visited += 1
-    (source, target) = if draft.period_of[exam] == first {
-      (first, second)
-    } else {
-      (second, first)
-    }
+fn change_of_rooms(period: PeriodId) -> Swap { Swap { periods: [period], moves: [] } }
 
-    if draft.is_home(exam) or not draft.session.allows(target, exam) { return none }
-    for link in draft.links[exam] {
-      var other = draft.period_of[link.other] else continue
-      if other == target {
-        group.push_unique(link.other)
-        other = source
-      }
-
-      if link.is_too_close(periods[Int(target)].start, periods[Int(other)].start) { return none }
-    }
-  }
-
-  moves = group.map(exam => Move {
-    exam,
-    to: if draft.period_of[exam] == first { second } else { first },
-  })
-
+fn trade(draft: Draft, first: PeriodId, second: PeriodId, take seeds: List<ExamId>) -> Swap? {
+  moves = try trading.find_moves(draft, first, second, seeds)
   Swap { periods: [first, second], moves }
 }
 
-fn shunt_swap(draft: Draft, exam: ExamId, target: PeriodId, edit rng: Rng) -> Swap? {
-  moves = try shunting.find_moves(draft, Move { exam, to: target }, edit rng)
+fn shunt(draft: Draft, first: Move, edit rng: Rng) -> Swap? {
+  moves = try shunting.find_moves(draft, first, edit rng)
   var periods = List<PeriodId>()
   for move in moves {
-    periods.push_unique(draft.period_of[move.exam] else panic("only placed exams are shunted"))
+    periods.push_unique(period_of(draft, move.exam))
     periods.push_unique(move.to)
   }
 
   Swap { periods, moves }
+}
+
+fn period_of(draft: Draft, exam: ExamId) -> PeriodId {
+  draft.period_of[exam] else panic("a swap never leaves an exam out")
 }
 
 // Makes the swap if everyone gets a seat and the penalty rises by no more than `tolerance`. Returns

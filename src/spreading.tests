@@ -43,7 +43,7 @@ test "a swap takes along the whole linked group, and nothing else" {
   given = sample([morning, friday], "Hall,9,N", "A,60,x;B,60,x y;C,60,y;D,60,z")
   var draft = Draft.new(given)
   _ = placing.fill_gaps(edit draft)
-  swap = linked_swap(draft, PeriodId(0), PeriodId(1), [ExamId(0)])
+  swap = trade(draft, PeriodId(0), PeriodId(1), [ExamId(0)])
   expect swap?.moves.map(move => move.exam) == [ExamId(0), ExamId(1), ExamId(2)]
 }
 
