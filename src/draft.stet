@@ -184,6 +184,7 @@ pub fn Draft.pack(
 ) -> Bool {
   require exams.all(exam => @period_of[exam] is none)
 
+  if exams.is_empty() { return true }
   for at in 0..exams.size {
     if packing.disturbs(exams.size, edit rng) { exams.swap(at, rng.below(exams.size)) }
   }

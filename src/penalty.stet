@@ -46,9 +46,13 @@ pub fn Penalties.pair_change(self, draft: Draft, moves: [Move]) -> Int {
   var layout = copy draft.period_of, change = 0
   for move in moves {
     source = layout[move.exam] else panic("only placed exams are moved")
+
+    // This is `of_pair`, with its first lookup taken out of the loop.
+    before = @pairs[source]
+    after = @pairs[move.to]
     for link in draft.links[move.exam] {
       other = layout[link.other] else continue
-      change += link.students * (@of_pair(move.to, other) - @of_pair(source, other))
+      change += link.students * (after[other] - before[other])
     }
 
     layout[move.exam] = move.to

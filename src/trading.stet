@@ -39,7 +39,10 @@ pub fn find_moves(
   take group: List<ExamId>,
 ) -> List<Move>? {
   session = draft.session
-  var visited = 0
+
+  // With few periods a group can have hundreds of exams, too many to search for each link.
+  var is_in_group = SideTable<ExamId, Bool>.filled(session.exams, false), visited = 0
+  for seed in group { is_in_group[seed] = true }
   while visited < group.size {
     exam = group[visited]
     visited += 1
@@ -50,16 +53,16 @@ pub fn find_moves(
     }
 
     if draft.is_home(exam) or not session.allows(target, exam) { return none }
+    start = session.periods[target].start
     for link in draft.links[exam] {
       var other = draft.period_of[link.other] else continue
       if other == target {
-        group.push_unique(link.other)
+        if not is_in_group[link.other] { group.push(link.other) }
+        is_in_group[link.other] = true
         other = source
       }
 
-      if link.is_too_close(session.periods[target].start, session.periods[other].start) {
-        return none
-      }
+      if link.is_too_close(start, session.periods[other].start) { return none }
     }
   }
 
