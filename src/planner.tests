@@ -8,6 +8,18 @@ import ./report
 import ./samples { published, sample, with_loans, with_pins }
 import ./session { BreakMinutes, ExamId, StudentId }
 
+// A world is small enough for brute force. Its courses, people and halls go by their numbers.
+const course_count = 5
+const person_count = 6
+const hall_count = 3
+const slot_count = 4
+const most_loans = 4
+const most_papers = course_count * person_count
+
+const all_courses: List<Int> = List.filled_by(course_count, course => course)
+const all_people: List<Int> = List.filled_by(person_count, person => person)
+const all_halls: List<Int> = List.filled_by(hall_count, hall => hall)
+
 type Few = Int where 1 <= it <= 4
 
 table Length | minutes: Int {
@@ -47,18 +59,18 @@ table Rest  | minutes: BreakMinutes {
 }
 
 data Hall { seats: Few, is_north: Bool }
-data Course { length: Length, takers: [Bool; 6] }
+data Course { length: Length, takers: [Bool; person_count] }
 
-type HallId = Int where 0 <= it <= 2
+type HallId = Int where 0 <= it < hall_count
 data Lending { hall: HallId, slot: Slot }
 
 data World {
-  is_closed: [Bool; 4],
-  halls: [Hall; 3],
-  courses: [Course; 5],
-  grants: [Grant; 6],
+  is_closed: [Bool; slot_count],
+  halls: [Hall; hall_count],
+  courses: [Course; course_count],
+  grants: [Grant; person_count],
   rest: Rest,
-  lendings: [Lending?; 4],
+  lendings: [Lending?; most_loans],
 }
 
 // One student in one seat, from `start` until `end`. Those are in hundredths of a minute, so that
@@ -66,14 +78,14 @@ data World {
 data Stay { person: Int, course: Int, hall: Int, start: Int, end: Int }
 
 fn World.slots(self) -> List<Slot> { Slot.all.filter(slot => not @is_closed[Int(slot)]) }
-fn Course.people(self) -> List<Int> { [0, 1, 2, 3, 4, 5].filter(person => @takers[person]) }
+fn Course.people(self) -> List<Int> { all_people.filter(person => @takers[person]) }
 
 // A loan for a closed slot would be refused, so there's none.
 fn World.loans(self) -> List<Lending> {
   @lendings.filter_map(lending => lending).filter(loan => @slots().has(loan.slot))
 }
 
-fn World.without_loans(self) -> World { World { ..self, lendings: [none; 4] } }
+fn World.without_loans(self) -> World { World { ..self, lendings: [none; most_loans] } }
 
 // Has a test run both with and without the loans.
 fn World.each_way(self) -> World {
@@ -81,8 +93,8 @@ fn World.each_way(self) -> World {
 }
 
 fn World.to_session(self, more_exams: Str = "") -> Session {
-  rooms = List.filled_by(@halls.size, at => "{at},{@halls[at].seats},{@halls[at].is_north}")
-  exams = List.filled_by(@courses.size, at => {
+  rooms = all_halls.map(at => "{at},{@halls[at].seats},{@halls[at].is_north}")
+  exams = all_courses.map(at => {
     "{at},{@courses[at].length.minutes},{@courses[at].people().map(one => "{one}").join(" ")}"
   })
 
@@ -135,7 +147,7 @@ fn World.wanted(self, course: Int, slot: Slot) -> List<Stay> {
 // Tries every hall for everyone who's waiting.
 fn World.can_seat(self, stays: [Stay], waiting: [Stay]) -> Bool {
   next = waiting.first() else return true
-  [0, 1, 2].any(hall => {
+  all_halls.any(hall => {
     added = Stay { ..next, hall }
     @has_room_for(stays, added) and @can_seat(stays + [added], waiting[1..])
   })
@@ -144,7 +156,7 @@ fn World.can_seat(self, stays: [Stay], waiting: [Stay]) -> Bool {
 // The most that can sit at one site, if they stay from `first.start` until `end`.
 fn World.most_seats(self, stays: [Stay], first: Stay, end: Int) -> Int {
   var north = 0, south = 0
-  for hall in 0..@halls.size {
+  for hall in all_halls {
     // Each hall is filled by itself, so that none is ruled out by the site of the one before.
     var seated = copy stays
     added = Stay { ..first, hall, end }
@@ -228,8 +240,8 @@ fn for_each_student(
 fn number(name: Str) -> Int { name.to_int() else panic("every name here is a number") }
 
 // The slot that each course is pinned to, if any.
-type Pins = [Slot?; 5]
-const no_pins: Pins = [none; 5]
+type Pins = [Slot?; course_count]
+const no_pins: Pins = [none; course_count]
 
 // A pin to a closed slot would be refused, so that course goes without one.
 fn World.usable(self, take pins: Pins) -> Pins {
@@ -241,7 +253,7 @@ fn World.usable(self, take pins: Pins) -> Pins {
 }
 
 fn World.to_pinned_session(self, pins: Pins) -> Session {
-  rows = [0, 1, 2, 3, 4].filter_map(course => "{course},{(try pins[course]).row.cut_last(',').0}")
+  rows = all_courses.filter_map(course => "{course},{(try pins[course]).row.cut_last(',').0}")
   with_pins(@to_session(), rows.join(";"))
 }
 
@@ -324,9 +336,9 @@ fn World.can_join(self, pins: Pins, chosen: [Stay], course: Int, slot: Slot) -> 
     and @can_seat([], with_linked(added, chosen))
 }
 
-// There are at most 30 papers, so a pinned one outranks all the rest.
+// A pinned paper outranks all the rest.
 fn World.stake(self, pins: Pins, course: Int) -> Int {
-  @courses[course].people().size * if pins[course] is none { 1 } else { 100 }
+  @courses[course].people().size * if pins[course] is none { 1 } else { most_papers + 1 }
 }
 
 // Whether the courses from `course` on can join `chosen` with a stake of less than `limit` left
@@ -339,7 +351,7 @@ fn World.can_beat(
   course: Size = 0,
 ) -> Bool {
   if limit <= 0 { return false }
-  if course == @courses.size { return true }
+  if course == course_count { return true }
   can_place = @slots().any(slot => {
     @can_join(pins, chosen, course, slot)
       and @can_beat(limit, pins, chosen + @wanted(course, slot), course + 1)
@@ -411,16 +423,18 @@ test "an exam that could never be placed changes nobody's seat" (
     == plan(world.to_session(), seed, effort: 20).lists
 }
 
-// A kept course has a slot, which may be closed, and a hall for each person who was on it. There's
-// no hall 3 any more. Nothing says that this was ever a sound timetable.
-type KeptHall = Int where 0 <= it <= 3
-data KeptCourse { slot: Slot, halls: [KeptHall?; 6] }
-type Past = [KeptCourse; 5]
+const gone_hall = hall_count
+type KeptHall = Int where 0 <= it <= gone_hall
+
+// A kept course has a slot, which may be closed, and a hall for each person who was on it. The
+// hall may have gone. Nothing says that this was ever a sound timetable.
+data KeptCourse { slot: Slot, halls: [KeptHall?; person_count] }
+type Past = [KeptCourse; course_count]
 
 fn to_kept(past: Past) -> Kept {
   published(
-    [0, 1, 2, 3, 4]
-      .flat_map(course => [0, 1, 2, 3, 4, 5].filter_map(person => {
+    all_courses
+      .flat_map(course => all_people.filter_map(person => {
         "{person},{course},{past[course].slot.row.cut_last(',').0},{try past[course].halls[person]}"
       }))
       .join(";")
@@ -441,7 +455,7 @@ fn is_reseated(past: Past, stay: Stay) -> Bool {
 
 fn World.score(self, pins: Pins, past: Past, stays: [Stay]) -> Score {
   var stake = 0, moved = 0
-  for course in 0..5 {
+  for course in all_courses {
     start = stays.first_where(stay => stay.course == course)?.start
     if start is none { stake += @stake(pins, course) }
     if start != past[course].slot.start * 100 { moved += @kept_papers(past, course) }
@@ -454,7 +468,7 @@ fn World.score(self, pins: Pins, past: Past, stays: [Stay]) -> Score {
 fn World.fewest_reseated(self, past: Past, stays: [Stay], waiting: [Stay], limit: Int) -> Int {
   next = waiting.first() else return min(0, limit)
   var fewest = limit
-  for hall in 0..3 {
+  for hall in all_halls {
     added = Stay { ..next, hall }
     cost = if is_reseated(past, added) { 1 } else { 0 }
     if cost < fewest and @has_room_for(stays, added) {
@@ -470,7 +484,7 @@ fn World.fewest_in_all(self, past: Past, stays: [Stay]) -> Int {
   first = stays.first() else return 0
   is_first = stays.filter(stay => stay.course == first.course)
   group = with_linked(is_first, stays.filter(stay => stay.course != first.course))
-  @fewest_reseated(past, [], group, limit: 99)
+  @fewest_reseated(past, [], group, limit: most_papers + 1)
     + @fewest_in_all(past, stays.filter(stay => not group.has(stay)))
 }
 
@@ -486,7 +500,7 @@ fn World.can_revise(
 ) -> Bool {
   (stake, moved, reseated) = limit
   if limit <= (0, 0, 0) { return false }
-  if course == 5 { return (0, 0, @fewest_in_all(past, chosen)) < limit }
+  if course == course_count { return (0, 0, @fewest_in_all(past, chosen)) < limit }
   kept = @kept_papers(past, course)
   can_place = @slots().any(slot => {
     added = @wanted(course, slot)
@@ -530,7 +544,7 @@ fn place_text(place: Place?) -> Text {
 
 // A line for each paper that's no longer just where it was.
 fn World.differences(self, past: Past, stays: [Stay]) -> List<Text> {
-  [0, 1, 2, 3, 4].flat_map(course => [0, 1, 2, 3, 4, 5].filter_map(person => {
+  all_courses.flat_map(course => all_people.filter_map(person => {
     was = past[course].halls[person].map(hall => "{past[course].slot.start} {hall}") else "none"
     stay = stays.first_where(one => one.course == course and one.person == person)
     now = stay.map(one => "{one.start / 100} {one.hall}") else "none"
@@ -565,7 +579,8 @@ test "at any effort, no paper moves without need, and every change is told" (
       expect cause is none
     } else if own.any(stay => stay.start == was.slot.start * 100) {
       reseated = own.count(stay => is_reseated(past, stay))
-      expect cause is none and world.fewest_reseated(past, others, own, limit: 99) == reseated
+      expect cause is none
+        and world.fewest_reseated(past, others, own, limit: most_papers + 1) == reseated
     } else if cause is some(:blocked(period, found)) {
       expect world.slots()[Int(period)] == was.slot
       world.expect_reasons(given, found, others, course, was.slot, pins[course])
@@ -578,20 +593,20 @@ test "at any effort, no paper moves without need, and every change is told" (
 test "any timetable that seats every paper within the rules and pins comes back unchanged" (
   generated: World,
   past: Past,
-  is_pinned: [Bool; 5],
+  is_pinned: [Bool; course_count],
   seed: u8,
   effort: Effort,
 ) {
   // Just those are enrolled whose kept seats suit the ones before. The rest have withdrawn.
   var world = generated.each_way(), stays = List<Stay>(), pins = no_pins
   for course, was in past {
-    world.courses[course].takers = [false; 6]
+    world.courses[course].takers = [false; person_count]
     if not world.slots().has(was.slot) { continue }
     if is_pinned[course] { pins[course] = was.slot }
     if was.slot.minutes < world.courses[course].length.minutes { continue }
-    for person in 0..6 {
+    for person in all_people {
       added = world.stay(person, course, was.halls[person] else continue, was.slot)
-      if added.hall == 3 or not world.has_room_for(stays, added) { continue }
+      if added.hall == gone_hall or not world.has_room_for(stays, added) { continue }
       if stays.any(stay => world.is_too_close(stay, added)) { continue }
       world.courses[course].takers[person] = true
       stays.push(added)
